@@ -1,0 +1,3 @@
+# The Tape Runs Late
+
+A trading card game for the terminal. SPEC.md describes it.
