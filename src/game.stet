@@ -1,0 +1,204 @@
+// The rules of play: whose turn it is, what they may do, and when the tape prints.
+import random
+import ./market { Broker, Market, Shortage, Trade }
+import ./news { Card }
+import ./tape { Tape }
+
+pub const rounds = 10
+pub const turns_per_round = 4
+pub const total_turns = rounds * turns_per_round
+pub const peek_fee = 3
+
+pub type HandSlot = Int where 0 <= it < 3
+pub type Hand = [Card; 3]
+
+// What everyone saw of a turn. Turns count from 0, and turn n plants the card at position n of the
+// tape.
+pub data Turn {
+  printed_before: Size,  // how many cards had printed when the turn began
+  trade: Trade? = none,
+  peeks: List<Size> = [],  // positions on the tape
+}
+
+// Each turn is `planting` and then `dealing`. After the last one the bell rings, and the tape is
+// `running_out` until the game is `closed`.
+pub type Phase = planting | dealing | running_out | closed
+
+// A trade ends the turn by itself. `end_turn` is for holding, or for when a broker has peeked
+// enough.
+pub type Move = plant(HandSlot) | trade(Trade) | peek(position: Size) | end_turn
+
+pub type Refusal = wrong_phase | trade_after_peek | nothing_to_learn | short_of(Shortage)
+
+pub fn Refusal.message(self) -> Str {
+  match self {
+    :wrong_phase => "It isn't the time for that."
+    :trade_after_peek => "You can't trade on a turn when you peek."
+    :nothing_to_learn => "There's no card there that you don't already know."
+    :short_of(shortage) => shortage.message
+  }
+}
+
+pub type Game {
+  pub readonly tape: Tape,
+  pub readonly market: Market,
+  pub readonly turns: List<Turn>,
+  pub readonly phase: Phase,
+  pub readonly hands: [Hand; 4],
+  deck: List<Card>,
+}
+  claim @turns.size == @tape.cards.size
+  claim match @phase {
+    :planting => @turns.size < total_turns
+    :dealing => 0 < @turns.size <= total_turns
+    :running_out => @turns.size == total_turns and @tape.printed < total_turns
+    // **No news is lost.** The game closes only when every card has printed.
+    :closed => @turns.size == total_turns and @tape.printed == total_turns
+  }
+  // **Time to act.** Until the bell, the five newest cards are face down, so a card outlasts its
+  // planter's next turn.
+  claim if @phase is :planting | :dealing { @tape.printed <= max(@turns.size - 5, 0) }
+
+pub fn Game.new(seed: Int) -> Game {
+  var rng = random.new(seed)
+  var deck = news.shuffled_deck(edit rng)
+  hands = [deal(edit deck), deal(edit deck), deal(edit deck), deal(edit deck)]
+  Game { tape: Tape.new(), market: Market.new(), turns: [], phase: :planting, hands, deck }
+}
+
+fn deal(edit deck: List<Card>) -> Hand { [draw(edit deck), draw(edit deck), draw(edit deck)] }
+
+fn draw(edit deck: List<Card>) -> Card {
+  deck.pop() else panic("the deck has enough cards for every hand and every turn")
+}
+
+pub fn broker_for(turn: Size) -> Broker { Broker.all[turn % turns_per_round] }
+
+// The number of the turn that's being played, or none after the bell.
+pub fn Game.current_turn(self) -> Size? {
+  match @phase {
+    :planting => @turns.size
+    :dealing => @turns.size - 1
+    :running_out | :closed => none
+  }
+}
+
+pub fn Game.to_move(self) -> Broker? { broker_for(try @current_turn()) }
+
+// Whether a broker planted the card at this position, or has paid to peek at it.
+pub fn Game.has_seen(self, broker: Broker, position: Size) -> Bool {
+  broker_for(position) == broker or @peeked_on(broker, position) is not none
+}
+
+// The turn on which a broker peeked at the card at this position.
+pub fn Game.peeked_on(self, broker: Broker, position: Size) -> Size? {
+  for number, turn in @turns {
+    if broker_for(number) == broker and turn.peeks.has(position) { return number }
+  }
+
+  none
+}
+
+// The delay after these turns, which depends on the shares that were traded in the last four.
+pub fn delay_after(turns: [Turn]) -> Size {
+  claim result >= 5
+
+  var volume: Size = 0
+  for turn in turns.last_items(turns_per_round) {
+    if turn.trade is some(trade) { volume += trade.shares }
+  }
+
+  tape.delay_for(volume)
+}
+
+// Makes a move for the broker whose turn it is.
+pub fn Game.play(edit self, move: Move) {
+  claim if fails { self == old self }
+
+  // Only planting changes the cards on the tape, and it adds the chosen one at the end.
+  claim if succeeds and move is :plant(slot) {
+    @tape.cards == old @tape.cards + [(old @hands)[(old @turns).size % 4][slot]]
+  } else {
+    @tape.cards == old @tape.cards
+  }
+
+  claim @tape.printed >= old @tape.printed
+
+  match (@phase, move) {
+    (:planting, :plant(slot)) => @plant(slot)
+    (:dealing, :trade(trade)) => @trade(trade)
+    (:dealing, :peek(position)) => @peek(position)
+    (:dealing, :end_turn) => @end_turn()
+    else => fail Refusal.wrong_phase
+  }
+}
+
+fn Game.plant(edit self, slot: HandSlot) {
+  require @phase == :planting
+
+  edit hand = @hands[Int(broker_for(@turns.size))]
+  @tape.add(replace(edit hand[slot], draw(edit @deck)))
+  @turns.push(Turn { printed_before: @tape.printed })
+  @phase = :dealing
+}
+
+fn Game.trade(edit self, trade: Trade) {
+  require @phase == :dealing
+
+  number = @turns.size - 1
+  if not @turns[number].peeks.is_empty() { fail Refusal.trade_after_peek }
+  @market.settle(broker_for(number), trade, @tape.price(trade.company)) catch shortage {
+    fail Refusal.short_of(shortage)
+  }
+
+  @turns[number].trade = trade
+  @end_turn()
+}
+
+fn Game.peek(edit self, position: Size) {
+  require @phase == :dealing
+
+  number = @turns.size - 1
+  broker = broker_for(number)
+  is_face_down = @tape.printed <= position < @tape.cards.size
+  if not is_face_down or @has_seen(broker, position) { fail Refusal.nothing_to_learn }
+  @market.charge(broker, peek_fee) catch shortage { fail Refusal.short_of(shortage) }
+  @turns[number].peeks.push(position)
+}
+
+fn Game.end_turn(edit self) {
+  require @phase == :dealing
+
+  if @turns.size == total_turns {
+    @phase = :running_out
+  } else {
+    @tape.catch_up(delay_after(@turns))
+    @phase = :planting
+  }
+}
+
+// Prints one of the cards that were still face down at the bell.
+pub fn Game.run_out_one(edit self) {
+  require @phase == :running_out
+
+  claim @tape.cards == old @tape.cards
+  claim @tape.printed == old @tape.printed + 1
+
+  @tape.print_next()
+  if @tape.face_down() == 0 { @phase = :closed }
+}
+
+pub data Standing { broker: Broker, worth: Int, place: Int }
+
+// The brokers from richest to poorest. Those who tie share a place.
+pub fn Game.standings(self) -> List<Standing> {
+  proved require @phase == :closed
+
+  worths = Broker.all.map(broker => @market.worth(broker, @tape.prices))
+  standings = Broker.all.map(broker => {
+    worth = worths[Int(broker)]
+    Standing { broker, worth, place: 1 + worths.count(other => other > worth) }
+  })
+
+  standings.sorted_by(standing => standing.place)
+}

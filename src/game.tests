@@ -1,0 +1,78 @@
+import ./market { Lot, Side }
+import ./news { Company }
+import ./scripted { attempt, finish, hold_for, take_turn }
+
+fn order(side: Side, company: Company, shares: Lot) -> Move {
+  :trade(Trade { side, company, shares })
+}
+
+test "a turn is a card and then a trade, and the card is replaced" {
+  var game = Game.new(1)
+  hand = game.hands[0]
+  expect game.play(order(:buy, :radio, 1)) fails :wrong_phase
+  expect game.play(:end_turn) fails :wrong_phase
+
+  game.play(:plant(1))
+  expect game.tape.cards == [hand[1]] and not game.hands[0].has(hand[1])
+  expect game.play(:plant(0)) fails :wrong_phase
+  expect game.play(order(:sell, :radio, 6)) fails :short_of(:shares_held)
+
+  game.play(order(:buy, :radio, 2))
+  expect game.market.cash(:you) == 400 and game.to_move() == :vera
+}
+
+test "in a quiet market the tape runs five turns late" {
+  var game = Game.new(1)
+  hold_for(edit game, 5)
+  expect game.tape.printed == 0
+  hold_for(edit game, 1)
+  expect game.tape.printed == 1
+}
+
+test "heavy trading stalls the tape, which catches up when it's over" {
+  var game = Game.new(1)
+  hold_for(edit game, 8)
+  for company in Company.all { take_turn(edit game, [order(:buy, company, 6)]) }
+  expect delay_after(game.turns) == 8 and game.tape.printed == 3
+
+  hold_for(edit game, 4)
+  expect delay_after(game.turns) == 5 and game.tape.printed == 10
+}
+
+test "each peek costs the fee, and rules out a trade" {
+  var game = Game.new(1)
+  hold_for(edit game, 3)
+  take_turn(edit game, [:peek(0), :peek(2)])
+  expect game.market.cash(:finn) == 494
+  expect game.has_seen(:finn, 0) and not game.has_seen(:finn, 1) and not game.has_seen(:otto, 0)
+  expect game.play(order(:buy, :radio, 1)) fails :trade_after_peek
+}
+
+test "nobody pays to see a card that's printed, their own, seen already or not there" {
+  var game = Game.new(1)
+  hold_for(edit game, 7)
+  take_turn(edit game, [:peek(5)])
+  expect game.play(:peek(each(1, 3, 7, 5, 8))) fails :nothing_to_learn
+  expect game.market.cash(:finn) == 497
+}
+
+test "brokers who tie share a place" {
+  var game = Game.new(1)
+  hold_for(edit game, 1)
+  take_turn(edit game, [:peek(0)])
+  finish(edit game)
+  expect game.standings().map(standing => (standing.broker, standing.place))
+    == [(:you, 1), (:otto, 1), (:finn, 1), (:vera, 4)]
+}
+
+test "whatever is tried, the game closes with 40 different cards printed" (
+  seed: Int,
+  moves: List<Move>,
+) {
+  var game = Game.new(seed)
+  for move in moves { attempt(edit game, move) }
+  finish(edit game)
+  expect game.phase == :closed and game.tape.printed == 40
+  expect Set.of(game.tape.cards).size == 40
+  expect game.play(each(Move.plant(0), Move.end_turn)) fails :wrong_phase
+}
