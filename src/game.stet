@@ -85,13 +85,26 @@ pub fn Game.current_turn(self) -> Size? {
 
 pub fn Game.to_move(self) -> Broker? { broker_for(try @current_turn()) }
 
+pub spec fn played_or_peeked(turns: [Turn], broker: Broker, position: Int) -> Bool {
+  position % 4 == Int(broker) or any number in 0..turns.size {
+    number % 4 == Int(broker) and turns[number].peeks.has(position)
+  }
+}
+
 // Whether a broker planted the card at this position, or has paid to peek at it.
 pub fn Game.has_seen(self, broker: Broker, position: Size) -> Bool {
+  claim result == played_or_peeked(@turns, broker, position)
+
   broker_for(position) == broker or @peeked_on(broker, position) is not none
 }
 
 // The turn on which a broker peeked at the card at this position.
 pub fn Game.peeked_on(self, broker: Broker, position: Size) -> Size? {
+  claim match result {
+    some(n) => n < @turns.size and n % 4 == Int(broker) and @turns[n].peeks.has(position)
+    none => every n in 0..@turns.size { n % 4 != Int(broker) or not @turns[n].peeks.has(position) }
+  }
+
   for number, turn in @turns {
     if broker_for(number) == broker and turn.peeks.has(position) { return number }
   }

@@ -1,0 +1,116 @@
+// The game as one broker sees it. Computer brokers and the trading screen are given a Seat and
+// never the Game, so they have no way to read a hidden card.
+import ./game { Game, Hand, Phase, Turn, played_or_peeked }
+import ./market { Broker, Market }
+import ./news { Card, Company }
+import ./tape { Prices }
+
+// All that a price may be estimated from.
+pub data Evidence {
+  broker: Broker,
+  prices: Prices,
+  printed: Size,
+  turns: List<Turn>,
+  // One for each turn. It's none unless this broker planted that card or peeked at it.
+  cards: List<Card?>,
+}
+
+pub data Seat {
+  evidence: Evidence,
+  hand: Hand,
+  market: Market,
+  phase: Phase,
+  printed_news: List<Card>,
+}
+
+pub fn Evidence.of(state: Game, broker: Broker) -> Evidence {
+  claim result.broker == broker and result.turns == state.turns
+  claim result.prices == state.tape.prices and result.printed == state.tape.printed
+  claim result.cards.size == state.tape.cards.size
+
+  // **Only what they've seen.** A broker has the cards that they played or peeked at, and no
+  // others.
+  claim every position, card in state.tape.cards {
+    result.cards[position]
+      == if played_or_peeked(state.turns, broker, position) { some(card) } else { none }
+  }
+
+  var cards = List<Card?>()
+  for position, card in state.tape.cards {
+    invariant cards.size == position
+    invariant every i in 0..position {
+      cards[i]
+        == if played_or_peeked(state.turns, broker, i) { some(state.tape.cards[i]) } else { none }
+    }
+
+    cards.push(if state.has_seen(broker, position) { some(card) } else { none })
+  }
+
+  Evidence {
+    broker,
+    prices: state.tape.prices,
+    printed: state.tape.printed,
+    turns: state.turns,
+    cards,
+  }
+}
+
+pub fn Seat.of(state: Game, broker: Broker) -> Seat {
+  Seat {
+    evidence: Evidence.of(state, broker),
+    hand: state.hands[Int(broker)],
+    market: state.market,
+    phase: state.phase,
+    printed_news: copy state.tape.cards[..state.tape.printed],
+  }
+}
+
+// Two games have the same public record, and agree on the cards that this broker played or peeked
+// at.
+pub spec fn same_evidence(a: Game, b: Game, broker: Broker) -> Bool {
+  a.turns == b.turns
+    and a.tape.prices == b.tape.prices
+    and a.tape.printed == b.tape.printed
+    and every position in 0..a.turns.size {
+      if played_or_peeked(a.turns, broker, position) {
+        a.tape.cards.get(position) == b.tape.cards.get(position)
+      }
+    }
+}
+
+// Changing the deck, the rivals' hands or the face-down cards that a broker hasn't seen changes
+// nothing at their seat.
+pub proof fn hidden_cards_leave_no_trace(a: Game, b: Game, broker: Broker) {
+  require same_evidence(a, b, broker)
+  require a.market == b.market
+    and a.phase == b.phase
+    and a.hands[Int(broker)] == b.hands[Int(broker)]
+  require a.tape.cards[..a.tape.printed] == b.tape.cards[..b.tape.printed]
+
+  claim Seat.of(a, broker) == Seat.of(b, broker)
+}
+
+pub fn Evidence.price(self, company: Company) -> tape.Price { @prices[Int(company)] }
+
+// The positions of rivals' face-down cards, newest first.
+pub fn Evidence.rival_positions(self) -> List<Size> {
+  var positions = List<Size>()
+  for position in reverse @printed..@cards.size {
+    if game.broker_for(position) != @broker { positions.push(position) }
+  }
+
+  positions
+}
+
+// The total of the face-down news about a company that this broker has seen.
+pub fn Evidence.inside_news(self, company: Company) -> Int {
+  @cards[@printed..].sum(known => if known is some(card) and card.company == company {
+    Int(card.change)
+  } else {
+    0
+  })
+}
+
+pub fn Seat.most(self, side: market.Side, company: Company) -> Size {
+  @market.most(@evidence.broker, side, company, @evidence.price(company))
+}
