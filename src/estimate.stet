@@ -1,0 +1,67 @@
+// How a computer broker guesses where the prices will be once the tape has caught up.
+import arrays
+import ./game { Game }
+import ./market { Broker, Trade }
+import ./news { Card, Company }
+import ./seat { Evidence }
+import ./tape
+
+// Cents a share, in the order of `Company.all`.
+pub type Estimates = [Int; 3]
+
+// How a trade compares with the card that was planted on the same turn.
+pub type Tell = honest | bluff | unrelated
+
+pub fn tell(card: Card, trade: Trade) -> Tell {
+  if trade.company != card.company { return :unrelated }
+  if (trade.side == :buy) == (card.change > 0) { :honest } else { :bluff }
+}
+
+const first_trust = 70
+
+// How far to believe a rival's trades, as a percentage. Each peek at a card of theirs shows whether
+// the trade that came with it meant anything.
+pub fn trust_in(evidence: Evidence, rival: Broker) -> Int {
+  var trust = first_trust
+  for position, turn in evidence.turns {
+    if game.broker_for(position) != rival { continue }
+    card = evidence.cards[position] else continue
+    trade = turn.trade else continue
+    trust = match tell(card, trade) {
+      :honest => (trust + 100) / 2
+      :unrelated => trust * 4 / 5
+      :bluff => trust / 3
+    }
+  }
+
+  trust
+}
+
+// The news, in cents, that an honest broker would have planted before making this trade.
+fn implied_news(trade: Trade) -> Int { trade.side.sign * (400 + 50 * trade.shares) }
+
+pub fn estimate(evidence: Evidence) -> Estimates {
+  var cents: Estimates = arrays.map(evidence.prices, price => price * 100)
+  for position in evidence.printed..evidence.turns.size {
+    if evidence.cards[position] is some(card) {
+      add_news(edit cents, card.company, card.change * 100)
+    } else if evidence.turns[position].trade is some(trade) {
+      trust = trust_in(evidence, game.broker_for(position))
+      add_news(edit cents, trade.company, implied_news(trade) * trust / 100)
+    }
+  }
+
+  cents
+}
+
+pub fn add_news(edit cents: Estimates, company: Company, change: Int) {
+  cents[Int(company)] = max(cents[Int(company)] + change, tape.lowest_price * 100)
+}
+
+// **No cheating.** Apart from the ticker and the open record of turns, an estimate depends only on
+// the cards that the broker played or peeked at.
+pub proof fn estimates_ignore_unseen_cards(a: Game, b: Game, broker: Broker) {
+  require seat.same_evidence(a, b, broker)
+
+  claim estimate(Evidence.of(a, broker)) == estimate(Evidence.of(b, broker))
+}
