@@ -38,7 +38,7 @@ pub fn trust_in(evidence: Evidence, rival: Broker) -> Int {
 }
 
 // The news, in cents, that an honest broker would have planted before making this trade.
-fn implied_news(trade: Trade) -> Int { trade.side.sign * (400 + 50 * trade.shares) }
+fn implied_news(trade: Trade) -> Int { trade.side.sign * (200 + 50 * trade.shares) }
 
 pub fn estimate(evidence: Evidence) -> Estimates {
   var cents: Estimates = arrays.map(evidence.prices, price => price * 100)

@@ -23,9 +23,9 @@ test "a card that she has seen counts in full, whatever was traded with it" {
 }
 
 test "a trade hints at an unseen card, and a larger one hints at more" {
-  expect estimate(seen_by_vera([(none, radio_trade(:buy, 2))])) == [5000, 5000, 5350]
-  expect estimate(seen_by_vera([(none, radio_trade(:buy, 8))])) == [5000, 5000, 5560]
-  expect estimate(seen_by_vera([(none, radio_trade(:sell, 8))])) == [5000, 5000, 4440]
+  expect estimate(seen_by_vera([(none, radio_trade(:buy, 2))])) == [5000, 5000, 5210]
+  expect estimate(seen_by_vera([(none, radio_trade(:buy, 8))])) == [5000, 5000, 5420]
+  expect estimate(seen_by_vera([(none, radio_trade(:sell, 8))])) == [5000, 5000, 4580]
   expect estimate(seen_by_vera([(none, none)])) == [5000, 5000, 5000]
 }
 

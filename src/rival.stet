@@ -1,0 +1,117 @@
+// How a computer broker chooses a move, from nothing but their own seat.
+import random { Rng }
+import ./estimate { Estimates }
+import ./game { HandSlot, Move }
+import ./market { Broker, Lot, Side, Trade }
+import ./news { Card, Company }
+import ./seat { Seat }
+
+data Temperament {
+  bluff_percent: Int,  // how often they bluff when they have a bad card to do it with
+  least_gain: Int,     // cents that a trade has to promise, or they'd rather peek
+  most_peeks: Int,     // in one turn
+}
+
+// Tests put a computer in the player's seat too.
+table temperament(broker: Broker) -> Temperament {
+  :vera => Temperament { bluff_percent: 0, least_gain: 600, most_peeks: 1 }
+  :otto => Temperament { bluff_percent: 15, least_gain: 2500, most_peeks: 3 }
+  :finn => Temperament { bluff_percent: 60, least_gain: 1000, most_peeks: 2 }
+  :you  => Temperament { bluff_percent: 25, least_gain: 1200, most_peeks: 2 }
+}
+
+// Returns a legal move for the broker whose turn it is.
+pub fn choose_move(seat: Seat, edit rng: Rng) -> Move {
+  require seat.phase is :planting | :dealing
+
+  estimates = estimate.estimate(seat.evidence)
+  if seat.phase == :planting { return :plant(best_slot(seat, estimates)) }
+
+  character = temperament(seat.evidence.broker)
+  peeks_so_far = seat.evidence.turns[seat.evidence.turns.size - 1].peeks.size
+  if peeks_so_far == 0 {
+    if bluff(seat) is some(trade) and rng.below(100) < character.bluff_percent {
+      return :trade(trade)
+    }
+
+    least_gain = if is_last_round(seat) { 1 } else { character.least_gain }
+    if best_plan(seat, estimates) is some(plan) and plan.gain >= least_gain {
+      return :trade(plan.trade)
+    }
+  }
+
+  if peeks_so_far < character.most_peeks and worth_a_peek(seat) is some(position) {
+    return :peek(position)
+  }
+
+  :end_turn
+}
+
+// A trade, and the cents that it's expected to make.
+data Plan { trade: Trade, gain: Int }
+
+fn best_plan(seat: Seat, estimates: Estimates) -> Plan? {
+  var plans = List<Plan>()
+  for company in Company.all {
+    for side in Side.all {
+      shares = Lot.of(seat.most(side, company)) else continue
+      edge = side.sign * (estimates[Int(company)] - seat.evidence.price(company) * 100)
+      gain = (edge - side.sign * cash_premium(seat)) * shares
+      plans.push(Plan { trade: Trade { side, company, shares }, gain })
+    }
+  }
+
+  plans.max_by(plan => plan.gain)
+}
+
+// Cents a share that a broker gives up to have cash ready for the next tip.
+fn cash_premium(seat: Seat) -> Int {
+  is_short = seat.market.cash(seat.evidence.broker) < 250
+  if is_short and not is_last_round(seat) { 150 } else { 0 }
+}
+
+// Whether the broker has no later turn. It's asked both before and after they plant.
+fn is_last_round(seat: Seat) -> Bool {
+  turn = seat.evidence.turns.size - if seat.phase == :dealing { 1 } else { 0 }
+  turn >= game.total_turns - game.turns_per_round
+}
+
+fn best_slot(seat: Seat, estimates: Estimates) -> HandSlot {
+  var best: HandSlot = 0
+  for slot in 1..3 {
+    if card_value(seat, estimates, seat.hand[slot]) > card_value(seat, estimates, seat.hand[best]) {
+      best = slot
+    }
+  }
+
+  best
+}
+
+// The cents that planting a card gains on the average rival, counting the trade that can follow it.
+fn card_value(seat: Seat, estimates: Estimates, card: Card) -> Int {
+  own = seat.market.held(seat.evidence.broker, card.company)
+  rivals = Broker.all.sum(broker => seat.market.held(broker, card.company)) - own
+  var with_card = estimates
+  estimate.add_news(edit with_card, card.company, card.change * 100)
+  trade_gain = best_plan(seat, with_card)?.gain else 0
+  card.change * 100 * (3 * own - rivals) / 3 + max(trade_gain, 0)
+}
+
+// Buys a few shares on top of their own bad news, to draw rivals in. The card is still face down
+// on their next turn, so they can sell them all again at the old price.
+fn bluff(seat: Seat) -> Trade? {
+  card = try try seat.evidence.cards.last()
+  if card.change > -5 or is_last_round(seat) { return none }
+  room_to_sell = market.largest_lot - seat.market.held(seat.evidence.broker, card.company)
+  shares = try Lot.of(min(seat.most(:buy, card.company), room_to_sell))
+  Trade { side: :buy, company: card.company, shares }
+}
+
+// The newest unseen card, if it's likely to be face down still on this broker's next turn.
+fn worth_a_peek(seat: Seat) -> Size? {
+  evidence = seat.evidence
+  if is_last_round(seat) or seat.market.cash(evidence.broker) < game.peek_fee { return none }
+  oldest_useful = evidence.turns.size + 3 - game.delay_after(evidence.turns)
+  position = try evidence.rival_positions().first_where(at => evidence.cards[at] is none)
+  if position >= oldest_useful { position } else { none }
+}

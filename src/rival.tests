@@ -1,0 +1,89 @@
+import random
+import ./game { Game }
+import ./scripted { attempt, take_turn }
+
+fn computer_move(edit state: Game, edit rng: Rng) {
+  broker = state.to_move() else panic("the bell hasn't rung")
+  state.play(choose_move(Seat.of(state, broker), edit rng))
+}
+
+fn computer_game(seed: Int) -> Game {
+  var state = Game.new(seed), rng = random.stream(seed, 1)
+  while state.to_move() is not none { computer_move(edit state, edit rng) }
+  while state.phase == :running_out { state.run_out_one() }
+  state
+}
+
+test "computers finish a game with legal moves, whatever the player does" (
+  seed: Int,
+  moves: List<Move>,
+) {
+  var state = Game.new(seed), rng = random.stream(seed, 1)
+  for move in moves {
+    attempt(edit state, move)
+    while state.to_move() is some(broker) and broker != :you { computer_move(edit state, edit rng) }
+  }
+
+  while state.to_move() is not none { computer_move(edit state, edit rng) }
+  expect state.phase == :running_out
+}
+
+// A game in which the player ignores what the rivals trade, or else plays as a computer would.
+fn final_worth(seed: Int, reads_trades: Bool) -> Int {
+  var state = Game.new(seed), rng = random.stream(seed, 1)
+  while state.to_move() is some(broker) {
+    var seat = Seat.of(state, broker)
+    if broker == :you and not reads_trades {
+      for edit turn in seat.evidence.turns { turn.trade = none }
+    }
+
+    state.play(choose_move(seat, edit rng))
+  }
+
+  scripted.finish(edit state)
+  state.market.worth(:you, state.tape.prices)
+}
+
+test "reading rivals' trades is worth over $100 a game" {
+  var advantage = 0
+  for seed in 0..100 {
+    advantage += final_worth(seed, true) - final_worth(seed, false)
+  }
+
+  expect advantage > 100 * 100
+}
+
+test "every seat wins its share of games" {
+  var wins = [0; 4]
+  for seed in 0..200 { wins[Int(computer_game(seed).standings()[0].broker)] += 1 }
+  expect wins.all(count => count >= 30)
+}
+
+test "Finn bluffs the most, and Otto peeks the most" {
+  var bluffs = [0; 4], peeks = [0; 4]
+  for seed in 0..50 {
+    state = computer_game(seed)
+    for number, turn in state.turns {
+      peeks[number % 4] += turn.peeks.size
+      if turn.trade is some(trade) and estimate.tell(state.tape.cards[number], trade) == :bluff {
+        bluffs[number % 4] += 1
+      }
+    }
+  }
+
+  expect bluffs.find_max_by(count => count) == Int(Broker.finn)
+  expect peeks.find_max_by(count => count) == Int(Broker.otto)
+}
+
+test "a rival with no news of her own follows the player's trade" {
+  var state = Game.new(1), rng = random.new(1)
+  side = each(Side.all)
+  take_turn(edit state, [:trade(Trade { side, company: :pickle, shares: 5 })])
+  state.play(:plant(0))
+
+  var seat = Seat.of(state, :vera)
+  seat.evidence.cards[1] = Card { company: :radio, change: 0 }
+  expect choose_move(seat, edit rng) is :trade(trade)
+    and trade.side == side
+    and trade.company == :pickle
+}
