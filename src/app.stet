@@ -1,5 +1,138 @@
-// The state of the interface. This module knows nothing about the screen.
+// The state of the interface, and what each key does to it. This module knows nothing about the
+// screen or the clock.
+import random { Rng }
+import ./game { Game, HandSlot, Move }
+import ./market { Broker, Lot, Side, Trade }
+import ./news { Company }
+import ./rival
+import ./seat { Seat }
 
-pub type App {}
+// What the game is waiting for.
+pub type Prompt =
+  | card
+  | action
+  | company(Side)
+  | shares(Side, Company)
+  | peek
+  | rival(Broker)
+  | bell
+  | over
 
-pub fn App.new() -> App { App {} }
+pub type App {
+  pub readonly game: Game,
+  pub readonly prompt: Prompt = :card,
+  pub readonly notice: Text = "",  // why the last key was refused
+  rivals_rng: Rng,
+}
+
+// The rivals' dice are a stream apart from the shuffle's.
+pub fn App.new(seed: Int) -> App {
+  App { game: Game.new(seed), rivals_rng: random.stream(seed, 1) }
+}
+
+pub fn App.seat(self) -> Seat { Seat.of(@game, :you) }
+
+pub fn App.has_peeked(self) -> Bool {
+  @game.turns.last() is some(turn) and not turn.peeks.is_empty()
+}
+
+// Whether the game goes on by itself, through `advance`.
+pub fn App.is_waiting(self) -> Bool { @prompt is :rival(_) | :bell }
+
+// Makes one move for a rival, or prints one card after the bell.
+pub fn App.advance(edit self) {
+  match @prompt {
+    :rival(broker) => {
+      move = rival.choose_move(Seat.of(@game, broker), edit @rivals_rng)
+      @game.play(move) catch refusal { panic("{broker.title} tried an illegal move: {refusal}") }
+    }
+    :bell => @game.run_out_one()
+    else => return
+  }
+
+  @prompt = next_prompt(@game)
+}
+
+fn next_prompt(state: Game) -> Prompt {
+  match state.to_move() {
+    some(:you) => if state.phase == :planting { :card } else { :action }
+    some(broker) => :rival(broker)
+    none => if state.phase == :closed { :over } else { :bell }
+  }
+}
+
+// A key that means nothing at this prompt is ignored.
+pub fn App.press(edit self, key: Char) {
+  @notice.clear()
+  if key.to_digit(10) is some(digit) { return @press_digit(Int(digit)) }
+  match (@prompt, key.lower_ascii()) {
+    (:action, 'b') => @prompt = :company(:buy)
+    (:action, 's') => @prompt = :company(:sell)
+    (:action, 'p') => @begin_peeking()
+    (:action, 'h') => @play(:end_turn)
+    else => {}
+  }
+}
+
+fn App.press_digit(edit self, digit: Int) {
+  match @prompt {
+    :card => if HandSlot.of(digit - 1) is some(slot) { @play(:plant(slot)) }
+    :company(side) => if Company.all.get(digit - 1) is some(company) { @choose(side, company) }
+    :shares(side, company) => if Lot.of(digit) is some(shares) {
+      @play(:trade(Trade { side, company, shares }))
+    }
+    :peek => if @seat().evidence.rival_positions().get(digit - 1) is some(position) {
+      @play(:peek(position))
+    }
+    :action | :rival(_) | :bell | :over => {}
+  }
+}
+
+// Enter trades as many shares as it can, finishes peeking, or hurries the others along.
+pub fn App.confirm(edit self) {
+  @notice.clear()
+  match @prompt {
+    :shares(side, company) => @press_digit(@seat().most(side, company))
+    :peek => if @has_peeked() { @play(:end_turn) } else { @prompt = :action }
+    :rival(_) => while @prompt is :rival(_) { @advance() }
+    :bell => while @prompt is :bell { @advance() }
+    :card | :action | :company(_) | :over => {}
+  }
+}
+
+// Takes back a choice that hasn't been acted on yet.
+pub fn App.go_back(edit self) {
+  @notice.clear()
+  match @prompt {
+    :company(_) => @prompt = :action
+    :shares(side, _) => @prompt = :company(side)
+    :peek => @confirm()
+    :card | :action | :rival(_) | :bell | :over => {}
+  }
+}
+
+fn App.choose(edit self, side: Side, company: Company) {
+  one_share = Trade { side, company, shares: 1 }
+  match @game.market.shortage(:you, one_share, @game.tape.price(company)) {
+    some(shortage) => @notice = shortage.message
+    none => @prompt = :shares(side, company)
+  }
+}
+
+fn App.begin_peeking(edit self) {
+  evidence = @seat().evidence
+  if evidence.rival_positions().is_empty() {
+    @notice = "No rival has a card on the tape yet."
+  } else {
+    @prompt = :peek
+  }
+}
+
+fn App.play(edit self, move: Move) {
+  @game.play(move) catch refusal {
+    @notice = refusal.message()
+    return
+  }
+
+  if move is not :peek(_) { @prompt = next_prompt(@game) }
+}

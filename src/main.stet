@@ -10,7 +10,11 @@ import ./app { App }
 import ./view
 
 // Plays The Tape Runs Late, a trading card game, against three computer brokers.
-data Options is cli.Cli {}
+data Options {
+  seed: Int?,  // deal the game with this number, to play it again
+}
+
+Options is cli.Cli { seed as "--seed NUMBER" }
 
 // How long the program has to finish after a signal such as SIGTERM.
 const time_to_stop = 5s
@@ -29,8 +33,8 @@ fn run_on_screen(edit app: App) -> ui.Ending {
 }
 
 fn main() -> u8 {
-  _ = cli.read<Options>("tape") catch e { return cli.report(e) }
-  var app = App.new()
+  options = cli.read<Options>("tape") catch e { return cli.report(e) }
+  var app = App.new(options.seed else Random.below(1_000_000))
   ending = run_on_screen(edit app) catch e {
     return io.report(1, "tape: can't use the terminal: {e}")
   }
