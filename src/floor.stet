@@ -1,0 +1,180 @@
+// Draws the trading floor from one broker's seat: prices and holdings, the tape, the latest news
+// and their hand.
+import extra/tui { Frame, Style }
+import ./estimate
+import ./game { Turn }
+import ./look { bold, dollars, faint, plain, put_card, put_right, put_rule, signed }
+import ./market { Broker }
+import ./news { Card, Company }
+import ./seat { Evidence, Seat }
+
+const board_row = 1
+const tape_row = 7
+const news_row = 14
+const hand_row = 18
+const card_columns = 6
+
+// While the broker is peeking, each card that they could pay to see shows its key.
+pub fn draw(edit frame: Frame, seat: Seat, is_peeking: Bool) {
+  draw_prices(edit frame, seat)
+  for broker in Broker.all { draw_account(edit frame, seat, broker) }
+  draw_tape(edit frame, seat, is_peeking)
+  draw_news(edit frame, seat)
+  draw_hand(edit frame, seat)
+}
+
+fn draw_prices(edit frame: Frame, seat: Seat) {
+  frame.put(22, board_row, "Ticker  You know  For sale", faint)
+  for index, company in Company.all {
+    row = board_row + 1 + index
+    frame.put(1, row, company.symbol, look.company_style(company))
+    frame.append(" {company.title}", plain)
+    put_right(edit frame, 28, row, dollars(seat.evidence.price(company)), bold)
+    if seat.printed_news.last_where(card => card.company == company) is some(latest) {
+      frame.append(if latest.change > 0 { "▲" } else { "▼" }, look.change_style(latest.change))
+    }
+
+    inside = seat.evidence.inside_news(company)
+    put_right(
+      edit frame,
+      38,
+      row,
+      if inside == 0 { "·" } else { signed(inside) },
+      look.change_style(inside),
+    )
+    put_right(edit frame, 48, row, "{seat.market.available(company)}", plain)
+  }
+
+  put_right(edit frame, 48, board_row + 4, "Cash", faint)
+  put_right(edit frame, 48, board_row + 5, "Worth at the ticker", faint)
+}
+
+fn draw_account(edit frame: Frame, seat: Seat, broker: Broker) {
+  end = 55 + 8 * Int(broker)
+  style = Style { bold: broker == seat.evidence.broker }
+  put_right(edit frame, end, board_row, broker.title, Style { ..style, underline: true })
+  for index, company in Company.all {
+    put_right(edit frame, end, board_row + 1 + index, "{seat.market.held(broker, company)}", style)
+  }
+
+  put_right(edit frame, end, board_row + 4, dollars(seat.market.cash(broker)), style)
+  worth = seat.market.worth(broker, seat.evidence.prices)
+  put_right(edit frame, end, board_row + 5, dollars(worth), style)
+}
+
+fn draw_tape(edit frame: Frame, seat: Seat, is_peeking: Bool) {
+  evidence = seat.evidence
+  match seat.phase {
+    :planting | :dealing => {
+      finished = evidence.turns.size - if seat.phase == :dealing { 1 } else { 0 }
+      delay = game.delay_after(evidence.turns[..finished])
+      put_rule(
+        edit frame,
+        tape_row,
+        "The tape runs {delay} turns late",
+        "oldest first, above each turn's trade",
+      )
+    }
+    :running_out => put_rule(edit frame, tape_row, "The tape is running out")
+    :closed => put_rule(edit frame, tape_row, "The tape has run out")
+  }
+
+  if evidence.printed < evidence.cards.size { frame.put(1, tape_row + 2, "◀", faint) }
+  peek_order = evidence.rival_positions()
+  for position in evidence.printed..evidence.cards.size {
+    column = 3 + card_columns * (position - evidence.printed)
+    key = if is_peeking { peek_order.find(position).map(index => index + 1) } else { none }
+    draw_card(edit frame, column, evidence, position, key)
+
+    is_undecided = seat.phase == :dealing and position == evidence.cards.size - 1
+    draw_deed(edit frame, column, evidence.turns[position], is_undecided)
+  }
+}
+
+// The top edge names the card's planter, and the bottom edge has the initials of those who peeked.
+fn draw_card(edit frame: Frame, column: Int, evidence: Evidence, position: Size, key: Int?) {
+  edge = if evidence.cards[position] is none { faint } else { plain }
+  frame.put(column, tape_row + 1, "╭────╮", edge)
+  frame.put(column + 1, tape_row + 1, game.broker_for(position).title, plain)
+  frame.put(column, tape_row + 2, "│░░░░│", edge)
+  frame.put(column, tape_row + 3, "│░░░░│", edge)
+  frame.put(column, tape_row + 4, "╰────╯", edge)
+  frame.put(column + 1, tape_row + 4, peeker_initials(evidence, position), bold)
+  if evidence.cards[position] is some(card) {
+    frame.put(column + 1, tape_row + 2, "{card.company.symbol} ", look.company_style(card.company))
+    frame.put(
+      column + 1,
+      tape_row + 3,
+      signed(card.change).pad_end(4),
+      look.change_style(card.change),
+    )
+  } else if key is some(number) {
+    frame.put(column + 1, tape_row + 2, " {number}  ", look.key)
+  }
+}
+
+fn peeker_initials(evidence: Evidence, position: Size) -> Text {
+  var initials = ""
+  for number, turn in evidence.turns {
+    if turn.peeks.has(position) { initials.add(game.broker_for(number).initial) }
+  }
+
+  initials
+}
+
+fn draw_deed(edit frame: Frame, column: Int, turn: Turn, is_undecided: Bool) {
+  if turn.trade is some(trade) {
+    frame.put(column + 1, tape_row + 5, trade.side.name, look.change_style(trade.side.sign))
+    frame.put(column + 1, tape_row + 6, "{trade.shares} ", plain)
+    frame.append(trade.company.symbol, Style { color: look.company_color(trade.company) })
+  } else {
+    deed = if not turn.peeks.is_empty() { "peek" } else if is_undecided { "…" } else { "hold" }
+    frame.put(column + 1, tape_row + 5, deed, faint)
+  }
+}
+
+fn draw_news(edit frame: Frame, seat: Seat) {
+  put_rule(edit frame, news_row, "Just printed", "newest first")
+  if seat.printed_news.is_empty() { frame.put(5, news_row + 1, "Nothing yet.", faint) }
+  for age, card in seat.printed_news.last_items(3).reversed() {
+    row = news_row + 1 + age
+    position = seat.printed_news.size - 1 - age
+    draw_headline(edit frame, row, card, Style { bold: age == 0 })
+    draw_planter(edit frame, 55, row, position, card, seat.evidence.turns[position])
+  }
+}
+
+// Says who planted a card that's now face up, and what they did on that turn.
+pub fn draw_planter(
+  edit frame: Frame,
+  column: Int,
+  row: Int,
+  position: Size,
+  card: Card,
+  turn: Turn,
+) {
+  frame.put(column, row, "{game.broker_for(position).title} ", plain)
+  if turn.trade is some(trade) {
+    frame.append(look.trade_text(trade), faint)
+    if estimate.tell(card, trade) == :bluff {
+      frame.append(" BLUFF", Style { color: :red, bold: true })
+    }
+  } else {
+    frame.append(if turn.peeks.is_empty() { "held" } else { "peeked" }, faint)
+  }
+}
+
+fn draw_hand(edit frame: Frame, seat: Seat) {
+  put_rule(edit frame, hand_row, "Your hand")
+  is_choosing =
+    seat.phase == :planting and game.broker_for(seat.evidence.turns.size) == seat.evidence.broker
+  for slot, card in seat.hand {
+    if is_choosing { frame.put(1, hand_row + 1 + slot, " {slot + 1} ", look.key) }
+    draw_headline(edit frame, hand_row + 1 + slot, card, plain)
+  }
+}
+
+fn draw_headline(edit frame: Frame, row: Int, card: Card, style: Style) {
+  put_card(edit frame, 5, row, card)
+  frame.put(14, row, card.headline(), style)
+}

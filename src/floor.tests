@@ -1,0 +1,73 @@
+import ./game { Game, Move }
+import ./market { Side, Trade }
+import ./scripted { attempt, hold_for, take_turn }
+
+fn floor_text(state: Game, is_peeking: Bool = false) -> Text {
+  var frame = Frame.new((80, 24))
+  draw(edit frame, Seat.of(state, :you), is_peeking)
+  frame.text()
+}
+
+fn busy_game() -> Game {
+  var state = Game.new(1)
+  hold_for(edit state, 1)
+  take_turn(edit state, [:trade(Trade { side: :buy, company: :radio, shares: 4 })])
+  take_turn(edit state, [:peek(0), :end_turn])
+  take_turn(edit state, [:trade(Trade { side: :sell, company: :pickle, shares: 5 })])
+  hold_for(edit state, 4)
+  take_turn(edit state, [:peek(6)])
+  state
+}
+
+test "the floor shows the board, the tape, the news and the hand" {
+  expected = """
+                          Ticker  You know  For sale    You    Vera    Otto    Finn
+     ZEP Zenith Zeppelin     $47▼        ·        20      5       5       5       5
+     PKL Peerless Pickle     $53▲       -5        25      5       5       5       0
+     RAD Rialto Radio        $53▲       -4        16      5       9       5       5
+                                                Cash   $497    $300    $497    $750
+                                 Worth at the ticker $1,262  $1,277  $1,262  $1,250
+    ─ The tape runs 5 turns late · oldest first, above each turn's trade ───────────
+       ╭Finn╮╭You─╮╭Vera╮╭Otto╮╭Finn╮╭You─╮
+     ◀ │ 4  ││RAD ││ 3  ││PKL ││ 1  ││RAD │
+       │░░░░││+4  ││░░░░││-5  ││░░░░││-8  │
+       ╰────╯╰────╯╰────╯╰Y───╯╰────╯╰────╯
+        sell  hold  hold  hold  hold  peek
+        5 PKL
+    ─ Just printed · newest first ──────────────────────────────────────────────────
+         ZEP  -3  Ballast dropped on a garden party        Otto peeked
+         PKL  +3  Blue ribbon at the state fair            Vera bought 4 RAD
+         RAD  +3  Portable set weighs just forty pounds    You held
+    ─ Your hand ────────────────────────────────────────────────────────────────────
+         ZEP +15  Airship crosses the Atlantic in two days
+         PKL  +7  Record cucumber harvest in Ohio
+         PKL  -8  Founder forgets the secret recipe
+    """
+  expect floor_text(busy_game(), is_peeking: true).lines()[1..22].join("\n") == expected
+}
+
+test "the longest tape fits, and each rival card on it has a key" {
+  var state = Game.new(1)
+  for side in [Side.buy, Side.sell, Side.buy] {
+    for company in [Company.zeppelin, Company.pickle, Company.radio, Company.zeppelin] {
+      take_turn(edit state, [:trade(Trade { side, company, shares: 9 })])
+    }
+  }
+
+  state.play(:plant(0))
+  faces = floor_text(state, is_peeking: true).lines()[tape_row + 2]
+  expect state.tape.face_down() == 12 and faces.count("│") == 24 and faces.contains("│ 9  │")
+}
+
+test "the tape shows one face for each card that the player has seen" (
+  seed: Int,
+  moves: List<Move>,
+) {
+  var state = Game.new(seed)
+  for move in moves { attempt(edit state, move) }
+  faces = floor_text(state).lines()[tape_row + 2]
+  seen =
+    List.filled_by(state.turns.size, at => at >= state.tape.printed and state.has_seen(:you, at))
+  expect Company.all.sum(company => faces.count(company.symbol)) == seen.count(is_seen => is_seen)
+  expect faces.count("│") == 2 * state.tape.face_down()
+}

@@ -1,0 +1,69 @@
+// Colors, wording and small drawing helpers that the screens share. Color only ever repeats what
+// the text says, so the game can be played without it.
+import extra/tui { Color, Frame, Style }
+import ./market { Trade }
+import ./news { Card, Company }
+
+pub const page_columns = 80
+pub const page_rows = 24
+
+pub const plain = Style {}
+pub const bold = Style { bold: true }
+pub const faint = Style { dim: true }
+pub const key = Style { bold: true, reverse: true }
+
+pub table company_color(company: Company) -> Color {
+  :zeppelin => :cyan
+  :pickle   => :yellow
+  :radio    => :magenta
+}
+
+pub fn company_style(company: Company) -> Style {
+  Style { color: company_color(company), bold: true }
+}
+
+pub fn change_style(change: Int) -> Style {
+  if change == 0 {
+    faint
+  } else {
+    Style { color: if change > 0 { :green } else { :red } }
+  }
+}
+
+pub fn signed(change: Int) -> Text {
+  if change > 0 { "+{change}" } else { "{change}" }
+}
+
+pub fn dollars(amount: Int) -> Text { "${amount.with_commas()}" }
+
+pub fn trade_text(trade: Trade) -> Text {
+  "{trade.side.past_tense} {trade.shares} {trade.company.symbol}"
+}
+
+// Writes text that ends just before this column.
+pub fn put_right(edit frame: Frame, end: Int, row: Int, text: Str, style: Style) {
+  frame.put(end - text.char_count(), row, text, style)
+}
+
+// Writes a card in seven columns, as in "ZEP +12".
+pub fn put_card(edit frame: Frame, column: Int, row: Int, card: Card) {
+  frame.put(column, row, card.company.symbol, company_style(card.company))
+  frame.append(signed(card.change).pad_start(4), change_style(card.change))
+}
+
+pub fn put_title(edit frame: Frame, left: Str, right: Str) {
+  frame.put(0, 0, " {left}".pad_end(page_columns), key)
+  put_right(edit frame, page_columns - 1, 0, right, key)
+}
+
+pub fn put_rule(edit frame: Frame, row: Int, title: Str, detail: Str = "") {
+  frame.put(0, row, "─".repeat(page_columns), faint)
+  frame.put(1, row, " {title} ", bold)
+  if not detail.is_empty() { frame.append("· {detail} ", faint) }
+}
+
+// Adds a key and what it does to the line that's being written.
+pub fn append_key(edit frame: Frame, name: Str, meaning: Str) {
+  frame.append(" {name} ", key)
+  frame.append(" {meaning}  ", plain)
+}
