@@ -1,13 +1,125 @@
-// What the screen shows, and what each key does.
+// Puts the pages on the screen, passes keys to the app, and paces the rivals.
 import extra/term_ui as ui
+import extra/tui { Frame, Style }
 import ./app { App }
+import ./floor
+import ./look { append_key, bold, faint, page_columns, page_rows }
+import ./market { Broker }
 import ./news { Company }
+import ./seat { Seat }
+import ./game
 
-pub fn show(edit _app: App) {
-  ui.panel("The Tape Runs Late", height: :fill, () => {
-    for company in Company.all { ui.label("{company.symbol} {company.title}") }
+// The pause before each move by a rival, and before each card that prints after the bell.
+const beat = 700ms
+
+const status_row = 22
+const keys_row = 23
+
+pub fn show(edit state: App) {
+  ui.with_size((columns, rows) => {
+    if columns < page_columns or rows < page_rows {
+      ui.text(
+        "The game is paused. It needs a terminal of {page_columns} by {page_rows}. Press q to quit."
+      )
+      if ui.is_pressed(:char('q')) { ui.quit() }
+      return
+    }
+
+    ui.intercept_keys(event => event is :key(key, :plain) and handle_key(edit state, key))
+    if state.is_waiting() and ui.every("beat", beat) { state.advance() }
+    ui.canvas((edit frame) => {
+      var page = Frame.new((page_columns, page_rows))
+      draw_floor(edit page, state)
+      frame.put_frame((columns - page_columns) / 2, (rows - page_rows) / 2, page)
+    })
   })
+}
 
-  if ui.is_pressed(:char('q'), help: "quit") { ui.quit() }
-  ui.key_help()
+fn handle_key(edit state: App, key: tui.Key) -> Bool {
+  match key {
+    :char('q' | 'Q') => ui.quit()
+    :enter | :char(' ') => state.confirm()
+    :escape | :backspace => state.go_back()
+    :char(char) => state.press(char)
+    else => return false
+  }
+
+  true
+}
+
+fn draw_floor(edit frame: Frame, state: App) {
+  seat = state.seat()
+  time = match state.game.current_turn() {
+    some(turn) => "Round {turn / game.turns_per_round + 1} of {game.rounds}"
+    none => "Closing bell"
+  }
+
+  look.put_title(edit frame, "THE TAPE RUNS LATE", "{time}   q quit")
+  floor.draw(edit frame, seat, is_peeking: state.prompt == :peek)
+  if state.notice.is_empty() {
+    frame.put(1, status_row, question(state.prompt, seat), bold)
+  } else {
+    frame.put(1, status_row, state.notice, Style { color: :red, bold: true })
+  }
+
+  frame.put(1, keys_row, "", faint)
+  append_keys(edit frame, state, seat)
+}
+
+fn question(prompt: app.Prompt, seat: Seat) -> Text {
+  match prompt {
+    :card => "Your turn. Which card goes on the tape?"
+    :action => "It's face down. Now buy, sell or peek."
+    :company(side) => "Which company do you want to {side}?"
+    :shares(side, company) => "How many {company.symbol} do you want to {side} at {look.dollars(seat.evidence.price(company))}?"
+    :peek => "Which card do you want to see? Each costs {look.dollars(game.peek_fee)}."
+    :rival(broker) => rival_status(broker, seat)
+    :bell => "The closing bell! Trading is over, and the rest of the news prints."
+    :over => "The prices are final."
+  }
+}
+
+fn rival_status(broker: Broker, seat: Seat) -> Text {
+  if seat.phase == :planting { return "{broker.title} is choosing a card…" }
+  has_peeked = seat.evidence.turns.last() is some(turn) and not turn.peeks.is_empty()
+  if has_peeked {
+    "{broker.title} is peeking…"
+  } else {
+    "{broker.title} plants a card, and eyes the floor…"
+  }
+}
+
+fn append_keys(edit frame: Frame, state: App, seat: Seat) {
+  match state.prompt {
+    :card => append_key(edit frame, "1-3", "plant a card")
+    :action => {
+      append_key(edit frame, "b", "buy")
+      append_key(edit frame, "s", "sell")
+      append_key(edit frame, "p", "peek at {look.dollars(game.peek_fee)} a card")
+      append_key(edit frame, "h", "hold")
+    }
+    :company(side) => {
+      for index, company in Company.all {
+        append_key(edit frame, "{index + 1}", "{company.symbol} (up to {seat.most(side, company)})")
+      }
+
+      append_key(edit frame, "Esc", "back")
+    }
+    :shares(side, company) => {
+      most = seat.most(side, company)
+      append_key(edit frame, if most == 1 { "1" } else { "1-{most}" }, "shares")
+      append_key(
+        edit frame,
+        "Enter",
+        "{side} {most} for {look.dollars(most * seat.evidence.price(company))}",
+      )
+      append_key(edit frame, "Esc", "back")
+    }
+    :peek => {
+      append_key(edit frame, "1-9", "peek at the card with that number")
+      append_key(edit frame, "Enter", if state.has_peeked() { "end your turn" } else { "back" })
+    }
+    :rival(_) | :bell => append_key(edit frame, "Enter", "skip ahead")
+    :over => {}
+  }
 }

@@ -1,11 +1,57 @@
 // A Session runs the view with no terminal.
+type Player { state: App, session: ui.Session }
 
-// Returns the text on the screen after these keys are typed.
-fn screen_after(keys: Str) -> Text {
-  var app = App.new(1), session = ui.Session.new((40, 10))
-  session.send_keys(keys)
-  frame = session.render((edit provider) => with ui.View = edit provider { show(edit app) })
+fn Player.new(size: (Int, Int) = (80, 24)) -> Player {
+  var player = Player { state: App.new(1), session: ui.Session.new(size) }
+  _ = player.screen()
+  player
+}
+
+fn Player.screen(edit self) -> Text {
+  frame = @session.render((edit provider) => with ui.View = edit provider { show(edit @state) })
   frame.text()
 }
 
-test "the screen lists the companies" { expect screen_after("").contains("ZEP Zenith Zeppelin") }
+fn Player.press(edit self, keys: Str) -> Text {
+  @session.send_keys(keys, uses_alt: false)
+  @screen()
+}
+
+fn Player.wait(edit self, beats: Int) -> Text {
+  for _ in 0..beats {
+    @session.advance(beat)
+    _ = @screen()
+  }
+
+  @screen()
+}
+
+test "each step of a turn says what its keys are" {
+  var player = Player.new()
+  expect player.screen().contains("Which card goes on the tape?")
+  expect player.press("1").contains(" b  buy   s  sell   p  peek at $3 a card   h  hold")
+  expect player.press("s").contains(" 3  RAD (up to 5)")
+  expect player.press("3").contains("Enter  sell 5 for $250")
+  expect player.press("6").contains("You don't hold that many.")
+  expect player.press("\x1b").contains("Which company do you want to sell?")
+}
+
+test "rivals move one beat at a time, and then the game waits for the player" {
+  var player = Player.new()
+  expect player.press("1h").contains("Vera is choosing a card")
+  expect player.wait(1).contains("Vera plants a card")
+  expect player.wait(30).contains("Round 2 of 10") and player.state.game.turns.size == 4
+}
+
+test "a terminal that's too small pauses the game" {
+  var player = Player.new()
+  _ = player.press("1h")
+  player.session.resize(each((79, 24), (80, 23)))
+  expect player.screen().contains("The game is paused")  // The real loop draws at each resize too.
+  expect player.wait(5).contains("The game is paused")
+  _ = player.press("\r")
+  expect player.state.game.turns.size == 1
+
+  player.session.resize((120, 40))
+  expect player.wait(2).contains("THE TAPE RUNS LATE") and player.state.game.turns.size > 1
+}

@@ -29,7 +29,9 @@ fn main() {
   :started(child) = exec.start(program, options) else panic("it didn't start")
   terminal = Exec.stream(child, :input) else panic("it has no terminal")
   var screen = tui.Pane.new(80, 24, 0)
-  wait_for(terminal, edit screen, "Zenith Zeppelin")
+  wait_for(terminal, edit screen, "Round 1 of 10")
+  terminal.add("1b11\r".bytes)
+  wait_for(terminal, edit screen, "Round 2 of 10")
   terminal.add("q".bytes)
 
   // Read to the end, since it can't end while the terminal's buffer is full.
