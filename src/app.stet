@@ -17,6 +17,7 @@ pub type Prompt =
   | rival(Broker)
   | bell
   | over
+  | chart(Company, selected: Size)
 
 pub type App {
   pub readonly game: Game,
@@ -37,9 +38,9 @@ pub fn App.has_peeked(self) -> Bool {
 }
 
 // Whether the game goes on by itself, through `advance`.
-pub fn App.is_waiting(self) -> Bool { @prompt is :rival(_) | :bell }
+pub fn App.is_waiting(self) -> Bool { @prompt is :rival(_) | :bell | :over }
 
-// Makes one move for a rival, or prints one card after the bell.
+// Makes one move for a rival, prints one card after the bell, or opens the chart.
 pub fn App.advance(edit self) {
   match @prompt {
     :rival(broker) => {
@@ -47,6 +48,7 @@ pub fn App.advance(edit self) {
       @game.play(move) catch refusal { panic("{broker.title} tried an illegal move: {refusal}") }
     }
     :bell => @game.run_out_one()
+    :over => return @show_chart(:zeppelin)
     else => return
   }
 
@@ -84,7 +86,24 @@ fn App.press_digit(edit self, digit: Int) {
     :peek => if @seat().evidence.rival_positions().get(digit - 1) is some(position) {
       @play(:peek(position))
     }
+    :chart(_, _) => if Company.all.get(digit - 1) is some(company) { @show_chart(company) }
     :action | :rival(_) | :bell | :over => {}
+  }
+}
+
+fn App.show_chart(edit self, company: Company) { @prompt = :chart(company, 0) }
+
+// Moves the chart along by this many companies, going round at either end.
+pub fn App.turn_chart(edit self, step: Int) {
+  :chart(company, _) = @prompt else return
+  @show_chart(Company.all[(Int(company) + step).floor_mod(Company.all.size)])
+}
+
+// Moves the chart's selection along by this many cards, stopping at either end.
+pub fn App.select_card(edit self, step: Int) {
+  :chart(company, selected) = @prompt else return
+  if 0 <= selected + step < @game.tape.cards.count(card => card.company == company) {
+    @prompt = :chart(company, selected + step)
   }
 }
 
@@ -96,7 +115,8 @@ pub fn App.confirm(edit self) {
     :peek => if @has_peeked() { @play(:end_turn) } else { @prompt = :action }
     :rival(_) => while @prompt is :rival(_) { @advance() }
     :bell => while @prompt is :bell { @advance() }
-    :card | :action | :company(_) | :over => {}
+    :over => @advance()
+    :card | :action | :company(_) | :chart(_, _) => {}
   }
 }
 
@@ -107,7 +127,7 @@ pub fn App.go_back(edit self) {
     :company(_) => @prompt = :action
     :shares(side, _) => @prompt = :company(side)
     :peek => @confirm()
-    :card | :action | :rival(_) | :bell | :over => {}
+    :card | :action | :rival(_) | :bell | :over | :chart(_, _) => {}
   }
 }
 

@@ -74,6 +74,9 @@ fn draw(edit deck: List<Card>) -> Card {
 
 pub fn broker_for(turn: Size) -> Broker { Broker.all[turn % turns_per_round] }
 
+// Rounds count from 1, as they do on the screen.
+pub fn round_of(turn: Size) -> Int { turn / turns_per_round + 1 }
+
 // The number of the turn that's being played, or none after the bell.
 pub fn Game.current_turn(self) -> Size? {
   match @phase {

@@ -2,6 +2,7 @@
 import extra/term_ui as ui
 import extra/tui { Frame, Style }
 import ./app { App }
+import ./chart
 import ./floor
 import ./look { append_key, bold, faint, page_columns, page_rows }
 import ./market { Broker }
@@ -14,6 +15,7 @@ const beat = 700ms
 
 const status_row = 22
 const keys_row = 23
+const tallest_chart = 36
 
 pub fn show(edit state: App) {
   ui.with_size((columns, rows) => {
@@ -28,11 +30,31 @@ pub fn show(edit state: App) {
     ui.intercept_keys(event => event is :key(key, :plain) and handle_key(edit state, key))
     if state.is_waiting() and ui.every("beat", beat) { state.advance() }
     ui.canvas((edit frame) => {
-      var page = Frame.new((page_columns, page_rows))
-      draw_floor(edit page, state)
-      frame.put_frame((columns - page_columns) / 2, (rows - page_rows) / 2, page)
+      page = draw_page(state, rows)
+      frame.put_frame((columns - page.columns) / 2, (rows - page.rows) / 2, page)
     })
   })
+}
+
+fn draw_page(state: App, rows: Size) -> Frame {
+  if state.prompt is :chart(company, selected) and state.game.phase == :closed {
+    var page = Frame.new((page_columns, min(rows, tallest_chart)))
+    draw_chart(edit page, state, company, selected)
+    return page
+  }
+
+  var page = Frame.new((page_columns, page_rows))
+  draw_floor(edit page, state)
+  page
+}
+
+fn draw_chart(edit frame: Frame, state: App, company: Company, selected: Size) {
+  proved require state.game.phase == :closed
+
+  look.put_title(edit frame, "CLOSING BELL   {chart.verdict(state.game.standings())}", "")
+  chart.draw(edit frame, state.game, company, selected)
+  frame.put(1, frame.rows - 1, "", faint)
+  append_keys(edit frame, state, state.seat())
 }
 
 fn handle_key(edit state: App, key: tui.Key) -> Bool {
@@ -40,6 +62,10 @@ fn handle_key(edit state: App, key: tui.Key) -> Bool {
     :char('q' | 'Q') => ui.quit()
     :enter | :char(' ') => state.confirm()
     :escape | :backspace => state.go_back()
+    :left => state.turn_chart(-1)
+    :right | :tab => state.turn_chart(1)
+    :up => state.select_card(-1)
+    :down => state.select_card(1)
     :char(char) => state.press(char)
     else => return false
   }
@@ -50,7 +76,7 @@ fn handle_key(edit state: App, key: tui.Key) -> Bool {
 fn draw_floor(edit frame: Frame, state: App) {
   seat = state.seat()
   time = match state.game.current_turn() {
-    some(turn) => "Round {turn / game.turns_per_round + 1} of {game.rounds}"
+    some(turn) => "Round {game.round_of(turn)} of {game.rounds}"
     none => "Closing bell"
   }
 
@@ -75,7 +101,7 @@ fn question(prompt: app.Prompt, seat: Seat) -> Text {
     :peek => "Which card do you want to see? Each costs {look.dollars(game.peek_fee)}."
     :rival(broker) => rival_status(broker, seat)
     :bell => "The closing bell! Trading is over, and the rest of the news prints."
-    :over => "The prices are final."
+    :over | :chart(_, _) => "The prices are final."
   }
 }
 
@@ -119,7 +145,11 @@ fn append_keys(edit frame: Frame, state: App, seat: Seat) {
       append_key(edit frame, "1-9", "peek at the card with that number")
       append_key(edit frame, "Enter", if state.has_peeked() { "end your turn" } else { "back" })
     }
-    :rival(_) | :bell => append_key(edit frame, "Enter", "skip ahead")
-    :over => {}
+    :rival(_) | :bell | :over => append_key(edit frame, "Enter", "skip ahead")
+    :chart(_, _) => {
+      append_key(edit frame, "← →", "company")
+      append_key(edit frame, "↑ ↓", "card")
+      append_key(edit frame, "q", "quit")
+    }
   }
 }

@@ -55,3 +55,15 @@ test "a terminal that's too small pauses the game" {
   player.session.resize((120, 40))
   expect player.wait(2).contains("THE TAPE RUNS LATE") and player.state.game.turns.size > 1
 }
+
+test "the chart follows the bell by itself, and the arrows move about it" {
+  var player = Player.new()
+  expect player.press("1h\r".repeat(10)).contains("The closing bell!")
+  expect player.wait(13).contains("Who knew what when about Zenith Zeppelin")
+  expect player.press("\x1b[A\x1b[B").contains("card 2 of")
+  expect player.press("\x1b[D").contains("about Rialto Radio")
+  expect player.press("2").contains("about Peerless Pickle")
+
+  count = player.state.game.tape.cards.count(card => card.company == :pickle)
+  expect player.press("\x1b[B".repeat(25)).contains("card {count} of {count}")
+}

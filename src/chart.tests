@@ -1,0 +1,80 @@
+import ./game { Move }
+import ./market { Trade }
+import ./scripted { attempt, finish, hold_for, take_turn }
+
+fn chart_lines(state: Game, company: Company, selected: Size, rows: Int = 24) -> List<Text> {
+  if state.phase != :closed { panic("the test should have finished the game") }
+  var frame = Frame.new((80, rows))
+  draw(edit frame, state, company, selected)
+  frame.text().lines().map(line => "{line}")
+}
+
+// You bluff on a pickle card in round 1, and Otto and Finn both peek at it.
+fn bluffed_game() -> Game {
+  var state = Game.new(1)
+  state.play(:plant(2))
+  state.play(:trade(Trade { side: :buy, company: :pickle, shares: 9 }))
+  hold_for(edit state, 1)
+  take_turn(edit state, [:peek(0), :end_turn])
+  take_turn(edit state, [:peek(0), :end_turn])
+  finish(edit state)
+  state
+}
+
+test "the chart shows the standings, the prices and who knew each card" {
+  expected = """
+      1. Vera $1,465      2. Otto $1,462      2. Finn $1,462      4. You $1,447
+    ─ Who knew what when about Peerless Pickle ─── ZEP $77 ── PKL $48 ── RAD $68 ───
+          $58 │                                      •
+              │                                            ─── the ticker's price
+          $50 │──────╮  ╭─╮                 ••••  ╭───╮    ••• had it been on time
+              │ ••   │╭─╯ │                       │•• │╭   V━━ Vera plants a card
+              │•    •╰╯   ╰╮                    ••│   ╰╯   ━O━ Otto peeks at it
+              │      ••••••╰───────╮••   ╭──╮     │        ━━● everyone knows
+          $34 │              ••••••╰─────╯••╰─────╯
+        round └1───2───3───4───5───6───7───8───9───10──bell
+    ▶ PKL  -8  Y━OF━━● ·   ·   ·   ·   ·   ·   ·   ·   ·   You bought 9 PKL BLUFF
+      PKL  +3  ·V━━━━━●·   ·   ·   ·   ·   ·   ·   ·   ·   Vera held
+      PKL  +6  ·  F━━━━━●  ·   ·   ·   ·   ·   ·   ·   ·   Finn peeked
+      PKL  -7  ·   ·V━━━━━●·   ·   ·   ·   ·   ·   ·   ·   Vera held
+      PKL  -5  ·   · O━━━━━●   ·   ·   ·   ·   ·   ·   ·   Otto held
+      PKL  -2  ·   ·   ·V━━━━━●·   ·   ·   ·   ·   ·   ·   Vera held
+      PKL  -3  ·   ·   ·   · O━━━━━●   ·   ·   ·   ·   ·   Otto held
+      PKL  +4  ·   ·   ·   ·   ·   Y━━━━━● ·   ·   ·   ·   You held
+      PKL  -4  ·   ·   ·   ·   ·   ·  F━━━━━●  ·   ·   ·   Finn held
+    ↓ PKL +15  ·   ·   ·   ·   ·   ·   ·   ·V━━━━━●·   ·   Vera held
+    ─ Founder forgets the secret recipe · card 1 of 14 ─────────────────────────────
+      You planted it in round 1. Otto and Finn peeked. Public in round 2.
+    """
+  expect chart_lines(bluffed_game(), :pickle, 0)[1..23].join("\n") == expected
+}
+
+test "any card can be selected, and its row marks who knew it when" (
+  seed: Int,
+  moves: List<Move>,
+  extra_rows: u8,
+) {
+  set_time_limit(120s)
+  var state = Game.new(seed)
+  for move in moves { attempt(edit state, move) }
+  finish(edit state)
+  company = Company.all[seed.floor_mod(3)]
+  for index, story in history.stories(state, company) {
+    lines = chart_lines(state, company, index, rows: 24 + extra_rows % 13)
+    row = lines.first_where(line => line.starts_with("▶")) else panic("no row is selected")
+    cells = row.char_list()[first_column..]
+    expect "{cells[story.planted_on]}" == ["Y", "V", "O", "F"][story.planted_on % 4]
+    expect story.peeks.all(peek => "{cells[peek.turn]}" == peek.broker.initial)
+    expect cells[..=history.bell].count(cell => cell is 'A'..='Z') == 1 + story.peeks.size
+    expect cells[story.public_on] == '●'
+    expect lines.any(line => line.contains(story.card.headline()))
+  }
+}
+
+test "the verdict names everyone who's first" {
+  first = Standing { broker: :you, worth: 9, place: 1 }
+  otto = Standing { ..first, broker: :otto }
+  expect verdict([first, Standing { ..otto, place: 2 }]) == "You win!"
+  expect verdict([otto, Standing { ..first, place: 2 }]) == "Otto wins."
+  expect verdict([first, Standing { ..first, broker: :vera }, otto]) == "You, Vera and Otto tie."
+}
