@@ -19,17 +19,25 @@ pub type Prompt =
   | over
   | chart(Company, selected: Size)
 
+// What the player has stopped the game for.
+pub type Pause = rules | quitting
+
 pub type App {
+  pub readonly seed: Int,
   pub readonly game: Game,
   pub readonly prompt: Prompt = :card,
   pub readonly notice: Text = "",  // why the last key was refused
+  pub pause: Pause? = none,
   rivals_rng: Rng,
 }
 
 // The rivals' dice are a stream apart from the shuffle's.
 pub fn App.new(seed: Int) -> App {
-  App { game: Game.new(seed), rivals_rng: random.stream(seed, 1) }
+  App { seed, game: Game.new(seed), rivals_rng: random.stream(seed, 1) }
 }
+
+// Fresh games have numbers that are short enough to write down.
+pub const seed_count = 1_000_000
 
 pub fn App.seat(self) -> Seat { Seat.of(@game, :you) }
 
@@ -38,7 +46,7 @@ pub fn App.has_peeked(self) -> Bool {
 }
 
 // Whether the game goes on by itself, through `advance`.
-pub fn App.is_waiting(self) -> Bool { @prompt is :rival(_) | :bell | :over }
+pub fn App.is_waiting(self) -> Bool { @pause is none and @prompt is :rival(_) | :bell | :over }
 
 // Makes one move for a rival, prints one card after the bell, or opens the chart.
 pub fn App.advance(edit self) {
@@ -72,6 +80,7 @@ pub fn App.press(edit self, key: Char) {
     (:action, 's') => @prompt = :company(:sell)
     (:action, 'p') => @begin_peeking()
     (:action, 'h') => @play(:end_turn)
+    (:chart(_, _), 'n') => self = App.new(@rivals_rng.below(seed_count))
     else => {}
   }
 }

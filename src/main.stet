@@ -19,10 +19,13 @@ Options is cli.Cli { seed as "--seed NUMBER" }
 // How long the program has to finish after a signal such as SIGTERM.
 const time_to_stop = 5s
 
+// No key needs Alt, so Esc and a quick second key count as two.
+const single_keys = ui.Options { uses_mouse: false, uses_alt: false }
+
 // Takes over the terminal, runs the view until it ends, and then puts the terminal back.
-fn run_on_screen(edit app: App) -> ui.Ending {
+fn run_on_screen(edit state: App) -> ui.Ending {
   (ending, received) = terminal.full_screen(time_to_stop, screen => with ScreenIo = screen.io() {
-    ui.run(edit app, (edit draft, edit provider) => with ui.View = edit provider {
+    ui.run(edit state, single_keys, (edit draft, edit provider) => with ui.View = edit provider {
       view.show(edit draft)
     })
   })
@@ -34,8 +37,9 @@ fn run_on_screen(edit app: App) -> ui.Ending {
 
 fn main() -> u8 {
   options = cli.read<Options>("tape") catch e { return cli.report(e) }
-  var app = App.new(options.seed else Random.below(1_000_000))
-  ending = run_on_screen(edit app) catch e {
+  var state = App.new(options.seed else Random.below(app.seed_count))
+  state.pause = :rules
+  ending = run_on_screen(edit state) catch e {
     return io.report(1, "tape: can't use the terminal: {e}")
   }
 

@@ -13,9 +13,10 @@ with Env = FakeEnv.new(),
 test "q quits, and the terminal is put back" {
   // If the q were lost, the program would rightly keep running.
   run_as_written()
+  Stdin.after(1s, "\r")
   Stdin.after(2s, "q")
   expect main() == 0 and Terminal.mode is :normal
-  expect Stdout.out.contains("Zeppelin")
+  expect Stdout.out.contains("How to play") and Stdout.out.contains("Zeppelin")
 }
 
 test "Ctrl-C isn't a success" {
@@ -34,4 +35,17 @@ test "the terminal is put back after SIGTERM" {
 test "it says so if there's no terminal" {
   Terminal.attached = false
   expect main() == 1 and Log.lines.any(line => line.contains("can't use the terminal"))
+}
+
+test "--seed deals a numbered game, which can be played to the chart" {
+  run_as_written()
+  Env.arguments = ["--seed", "42"]
+  Stdin.after(1s, "\r" + "1h\r".repeat(10))
+  Stdin.after(20s, "q")
+  expect main() == 0 and Stdout.out.contains("Game 42")
+}
+
+test "a seed has to be a number" {
+  Env.arguments = ["--seed", "soon"]
+  expect main() == 2
 }

@@ -4,9 +4,10 @@ import extra/tui { Frame, Style }
 import ./app { App }
 import ./chart
 import ./floor
-import ./look { append_key, bold, faint, page_columns, page_rows }
+import ./look { append_key, bold, page_columns, page_rows }
 import ./market { Broker }
 import ./news { Company }
+import ./rules_page
 import ./seat { Seat }
 import ./game
 
@@ -14,7 +15,6 @@ import ./game
 const beat = 700ms
 
 const status_row = 22
-const keys_row = 23
 const tallest_chart = 36
 
 pub fn show(edit state: App) {
@@ -37,6 +37,7 @@ pub fn show(edit state: App) {
 }
 
 fn draw_page(state: App, rows: Size) -> Frame {
+  if state.pause == :rules { return draw_rules() }
   if state.prompt is :chart(company, selected) and state.game.phase == :closed {
     var page = Frame.new((page_columns, min(rows, tallest_chart)))
     draw_chart(edit page, state, company, selected)
@@ -48,18 +49,41 @@ fn draw_page(state: App, rows: Size) -> Frame {
   page
 }
 
+fn draw_rules() -> Frame {
+  var page = Frame.new((page_columns, page_rows))
+  look.put_title(edit page, "THE TAPE RUNS LATE", "How to play")
+  rules_page.draw(edit page)
+  begin_keys(edit page)
+  append_key(edit page, "Enter", "play")
+  append_key(edit page, "q", "quit")
+  page
+}
+
 fn draw_chart(edit frame: Frame, state: App, company: Company, selected: Size) {
   proved require state.game.phase == :closed
 
-  look.put_title(edit frame, "CLOSING BELL   {chart.verdict(state.game.standings())}", "")
+  look.put_title(
+    edit frame,
+    "CLOSING BELL   {chart.verdict(state.game.standings())}",
+    "Game {state.seed}",
+  )
   chart.draw(edit frame, state.game, company, selected)
-  frame.put(1, frame.rows - 1, "", faint)
-  append_keys(edit frame, state, state.seat())
+  draw_keys(edit frame, state, state.seat())
 }
 
 fn handle_key(edit state: App, key: tui.Key) -> Bool {
+  if state.pause is some(pause) {
+    state.pause = none
+    if key is :char('q' | 'Q') {
+      if pause == :quitting { ui.quit() } else { ask_to_quit(edit state) }
+    }
+
+    return true
+  }
+
   match key {
-    :char('q' | 'Q') => ui.quit()
+    :char('q' | 'Q') => ask_to_quit(edit state)
+    :char('?') => state.pause = :rules
     :enter | :char(' ') => state.confirm()
     :escape | :backspace => state.go_back()
     :left => state.turn_chart(-1)
@@ -73,6 +97,15 @@ fn handle_key(edit state: App, key: tui.Key) -> Bool {
   true
 }
 
+// A game isn't saved, so one stray key shouldn't end it.
+fn ask_to_quit(edit state: App) {
+  if state.game.turns.is_empty() or state.game.phase == :closed {
+    ui.quit()
+  } else {
+    state.pause = :quitting
+  }
+}
+
 fn draw_floor(edit frame: Frame, state: App) {
   seat = state.seat()
   time = match state.game.current_turn() {
@@ -80,16 +113,22 @@ fn draw_floor(edit frame: Frame, state: App) {
     none => "Closing bell"
   }
 
-  look.put_title(edit frame, "THE TAPE RUNS LATE", "{time}   q quit")
+  look.put_title(edit frame, "THE TAPE RUNS LATE", "{time}   ? rules   q quit")
   floor.draw(edit frame, seat, is_peeking: state.prompt == :peek)
+  if state.pause == :quitting {
+    frame.put(1, status_row, "Leave this game unfinished?", bold)
+    begin_keys(edit frame)
+    append_key(edit frame, "q", "quit")
+    return append_key(edit frame, "any other key", "keep playing")
+  }
+
   if state.notice.is_empty() {
     frame.put(1, status_row, question(state.prompt, seat), bold)
   } else {
     frame.put(1, status_row, state.notice, Style { color: :red, bold: true })
   }
 
-  frame.put(1, keys_row, "", faint)
-  append_keys(edit frame, state, seat)
+  draw_keys(edit frame, state, seat)
 }
 
 fn question(prompt: app.Prompt, seat: Seat) -> Text {
@@ -115,7 +154,11 @@ fn rival_status(broker: Broker, seat: Seat) -> Text {
   }
 }
 
-fn append_keys(edit frame: Frame, state: App, seat: Seat) {
+// Moves to the start of the last row, which lists the keys.
+fn begin_keys(edit frame: Frame) { frame.put(0, frame.rows - 1, " ", look.plain) }
+
+fn draw_keys(edit frame: Frame, state: App, seat: Seat) {
+  begin_keys(edit frame)
   match state.prompt {
     :card => append_key(edit frame, "1-3", "plant a card")
     :action => {
@@ -149,6 +192,7 @@ fn append_keys(edit frame: Frame, state: App, seat: Seat) {
     :chart(_, _) => {
       append_key(edit frame, "← →", "company")
       append_key(edit frame, "↑ ↓", "card")
+      append_key(edit frame, "n", "new game")
       append_key(edit frame, "q", "quit")
     }
   }

@@ -67,3 +67,42 @@ test "the chart follows the bell by itself, and the arrows move about it" {
   count = player.state.game.tape.cards.count(card => card.company == :pickle)
   expect player.press("\x1b[B".repeat(25)).contains("card {count} of {count}")
 }
+
+test "the rules fit on their page, and the game waits while they're read" {
+  var player = Player.new()
+  lines = player.press("1h?").lines().map(line => "{line}")
+  expect lines[..22].any(line => line.ends_with("prints.")) and lines[22] == ""
+  _ = player.wait(5)
+  expect player.state.game.turns.size == 1
+  expect player.press("\r").contains("Vera is choosing a card")
+}
+
+test "quitting a game that's under way takes a second q" {
+  var player = Player.new()
+  expect player.press("1q").contains("Leave this game unfinished?")
+  expect player.press("h").contains("Now buy, sell or peek") and not player.session.has_quit()
+  _ = player.press("qq")
+  expect player.session.has_quit()
+}
+
+test "n deals a new game, but only from the chart" {
+  var player = Player.new()
+  expect player.press("1h\rn").contains("Round 2 of 10")
+  expect player.press("1h\r".repeat(9) + "\r\rn").contains("Round 1 of 10")
+  expect player.state.game.hands != App.new(1).game.hands
+}
+
+// Whole turns are among the choices, so that a run can reach the bell.
+const some_keys: List<Text> = [
+  "1", "2", "3", "9", "0", "b", "s", "p", "h", "n", "?", "q.", "\r", "\x1b[A", "\x1b[B", "\x1b[C",
+  "\x7f", "1b1\r\r", "2s2\r\r", "3p123456789\r\r", "1h\r1h\r1h\r1h\r",
+]
+
+test "any keys leave a screen that says what to press next" (choices: List<u8>) {
+  set_time_limit(120s)
+  var player = Player.new()
+  for choice in choices {
+    _ = player.press(some_keys[choice % some_keys.size])
+    expect not player.wait(choice % 2).lines()[23].is_blank()
+  }
+}

@@ -1,6 +1,4 @@
-// Types into the built program, PROGRAM, on a terminal of its own, and checks what it draws.
-//
-// Keep this to starting, a key or two and quitting. Test whole screens with a ui.Session.
+// Plays a whole game in the built program, PROGRAM, on a terminal of its own.
 import exec
 import net
 import settings
@@ -25,13 +23,18 @@ fn main() {
     input_permit: exec.any_input(),
   }
 
-  // To pass arguments, write "{program} ARG" in place of `program`.
   :started(child) = exec.start(program, options) else panic("it didn't start")
   terminal = Exec.stream(child, :input) else panic("it has no terminal")
   var screen = tui.Pane.new(80, 24, 0)
-  wait_for(terminal, edit screen, "Round 1 of 10")
-  terminal.add("1b11\r".bytes)
+  wait_for(terminal, edit screen, "How to play")
+  terminal.add("\r1b11".bytes)
+
+  // The rivals take this round at their own pace, and are hurried through the rest.
   wait_for(terminal, edit screen, "Round 2 of 10")
+  terminal.add("1h\r".repeat(9).bytes)
+  wait_for(terminal, edit screen, "The closing bell!")
+  terminal.add("\r".bytes)
+  wait_for(terminal, edit screen, "Who knew what when")
   terminal.add("q".bytes)
 
   // Read to the end, since it can't end while the terminal's buffer is full.
