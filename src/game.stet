@@ -48,6 +48,8 @@ pub type Game {
   deck: List<Card>,
 }
   claim @turns.size == @tape.cards.size
+  // There's a card to draw on every turn that's left.
+  claim @deck.size + @turns.size >= total_turns
   claim match @phase {
     :planting => @turns.size < total_turns
     :dealing => 0 < @turns.size <= total_turns
@@ -66,10 +68,16 @@ pub fn Game.new(seed: Int) -> Game {
   Game { tape: Tape.new(), market: Market.new(), turns: [], phase: :planting, hands, deck }
 }
 
-fn deal(edit deck: List<Card>) -> Hand { [draw(edit deck), draw(edit deck), draw(edit deck)] }
+fn deal(edit deck: List<Card>) -> Hand {
+  proved require deck.size >= 3
+
+  [draw(edit deck), draw(edit deck), draw(edit deck)]
+}
 
 fn draw(edit deck: List<Card>) -> Card {
-  deck.pop() else panic("the deck has enough cards for every hand and every turn")
+  proved require deck.size > 0
+
+  deck.remove(deck.size - 1)
 }
 
 pub fn broker_for(turn: Size) -> Broker { Broker.all[turn % turns_per_round] }
@@ -117,7 +125,7 @@ pub fn Game.peeked_on(self, broker: Broker, position: Size) -> Size? {
 
 // The delay after these turns, which depends on the shares that were traded in the last four.
 pub fn delay_after(turns: [Turn]) -> Size {
-  claim result >= 5
+  claim result == 5 + turns[max(turns.size - 4, 0)..].sum(turn => volume_of(turn)) / 6
 
   var volume: Size = 0
   for turn in turns.last_items(turns_per_round) {
@@ -125,6 +133,32 @@ pub fn delay_after(turns: [Turn]) -> Size {
   }
 
   tape.delay_for(volume)
+}
+
+spec fn volume_of(turn: Turn) -> Int {
+  if turn.trade is some(trade) { trade.shares } else { 0 }
+}
+
+spec fn is_recorded(move: Move, before: [Turn], after: [Turn], printed: Size) -> Bool {
+  if move is :plant(_) { return after == before + [Turn { printed_before: printed }] }
+  was = before.last() else return false
+  now = after.last() else return false
+  after[..after.size - 1] == before[..before.size - 1]
+    and now.printed_before == was.printed_before
+    and now.trade == if move is :trade(trade) { some(trade) } else { was.trade }
+    and if move is :peek(position) {
+      now.peeks == was.peeks + [position]
+    } else {
+      now.peeks == was.peeks
+    }
+}
+
+spec fn cost_of(move: Move, ticker: Tape) -> Int {
+  match move {
+    :trade(trade) => trade.side.sign * trade.shares * ticker.price(trade.company)
+    :peek(_) => 3
+    :plant(_) | :end_turn => 0
+  }
 }
 
 // Makes a move for the broker whose turn it is.
@@ -138,7 +172,29 @@ pub fn Game.play(edit self, move: Move) {
     @tape.cards == old @tape.cards
   }
 
-  claim @tape.printed >= old @tape.printed
+  // The tape prints only as a turn ends, and then leaves as many cards face down as the delay.
+  claim @tape.printed
+    == if succeeds and @phase == :planting {
+      max(old @tape.printed, @turns.size - delay_after(@turns))
+    } else {
+      old @tape.printed
+    }
+
+  // **Never stuck.** Planting and holding are always allowed, and each moves the game on.
+  claim if old @phase == :planting and move is :plant(_) { succeeds and @phase == :dealing }
+  claim if old @phase == :dealing and move == :end_turn {
+    succeeds and @phase is :planting | :running_out
+  }
+
+  // The open record gains just this move, so nobody has a peek that they didn't pay for.
+  claim if succeeds { is_recorded(move, old @turns, @turns, @tape.printed) }
+
+  // Only the broker to move pays or is paid: the ticker's price for a trade, or the fee for a peek.
+  claim every broker: Broker {
+    @market.cash(broker)
+      == (old @market).cash(broker)
+        - if succeeds and (old self).to_move() == broker { cost_of(move, old @tape) } else { 0 }
+  }
 
   match (@phase, move) {
     (:planting, :plant(slot)) => @plant(slot)

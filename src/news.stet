@@ -16,9 +16,15 @@ pub data Card { company: Company, change: Change }
 const card_sizes: [Change; 10] = [2, 3, 4, 5, 6, 7, 8, 10, 12, 15]
 
 pub fn shuffled_deck(edit rng: Rng) -> List<Card> {
+  claim result.size == 60
+
   var deck = List<Card>()
-  for company in Company.all {
-    for size in card_sizes {
+  for companies_done, company in Company.all {
+    invariant deck.size == 20 * companies_done
+
+    for sizes_done, size in card_sizes {
+      invariant deck.size == 20 * companies_done + 2 * sizes_done
+
       deck.push(Card { company, change: size })
       deck.push(Card { company, change: -size })
     }
