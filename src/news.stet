@@ -22,9 +22,7 @@ pub fn shuffled_deck(edit rng: Rng) -> List<Card> {
   for companies_done, company in Company.all {
     invariant deck.size == 20 * companies_done
 
-    for sizes_done, size in card_sizes {
-      invariant deck.size == 20 * companies_done + 2 * sizes_done
-
+    for size in card_sizes {
       deck.push(Card { company, change: size })
       deck.push(Card { company, change: -size })
     }

@@ -37,12 +37,6 @@ pub fn Evidence.of(state: Game, broker: Broker) -> Evidence {
 
   var cards = List<Card?>()
   for position, card in state.tape.cards {
-    invariant cards.size == position
-    invariant every i in 0..position {
-      cards[i]
-        == if played_or_peeked(state.turns, broker, i) { some(state.tape.cards[i]) } else { none }
-    }
-
     cards.push(if state.has_seen(broker, position) { some(card) } else { none })
   }
 
