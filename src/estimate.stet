@@ -1,5 +1,4 @@
 // How a computer broker guesses where the prices will be once the tape has caught up.
-import arrays
 import ./game { Game }
 import ./market { Broker, Trade }
 import ./news { Card, Company }
@@ -41,7 +40,8 @@ pub fn trust_in(evidence: Evidence, rival: Broker) -> Int {
 fn implied_news(trade: Trade) -> Int { trade.side.sign * (200 + 50 * trade.shares) }
 
 pub fn estimate(evidence: Evidence) -> Estimates {
-  var cents: Estimates = arrays.map(evidence.prices, price => price * 100)
+  var cents: Estimates = [0; 3]
+  for index, price in evidence.prices { cents[index] = price * 100 }
   for position in evidence.printed..evidence.turns.size {
     if evidence.cards[position] is some(card) {
       add_news(edit cents, card.company, card.change * 100)
