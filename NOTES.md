@@ -18,3 +18,21 @@
    unless the bell rings first.
 6. The game always reaches the closing bell, and nobody is ranked until the tape has run out.
 7. The closing chart tells the truth about who knew what when.
+
+## Other rules
+- Each broker starts with $500, five shares of each company at $50, and three cards. A planted card
+  is replaced at once.
+- The deck has 60 cards: for each company, a rise and a fall of $2, 3, 4, 5, 6, 7, 8, 10, 12 and 15.
+- No price falls below $1. The rest of such a fall is lost, so later good news counts in full.
+- A trade is 1 to 9 shares of one company, with the exchange, for no commission. The exchange can
+  run out of shares but not of money. There's no borrowing or selling short.
+- A peek costs $3 a card, for as many cards as you like. Everyone sees who peeked at which card.
+- Cards print at the end of a turn. When the delay grows the tape stalls, and when it shrinks several
+  cards print at once.
+- A broker's score is their cash plus their shares at the closing prices. Equal scores share a place.
+- "You know" is the sum of the face-down cards about a company that you planted or peeked at.
+- BLUFF marks any trade against the card planted on the same turn, whatever the reason for it.
+- A rival who peeks and finds a bluff trusts that broker's trades less for the rest of the game.
+- Games aren't saved, so quitting one that's under way takes a second q. Ctrl-C quits at once.
+- The game pauses while the rules are shown, and while the terminal is too small. There q quits at
+  once.
