@@ -1,7 +1,7 @@
 // The rules of play: whose turn it is, what they may do, and when the tape prints.
 import random
 import ./market { Broker, Market, Shortage, Trade }
-import ./news { Card }
+import ./news { Card, Company }
 import ./tape { Tape }
 
 pub const rounds = 10
@@ -62,6 +62,11 @@ pub type Game {
   claim if @phase is :planting | :dealing { @tape.printed <= max(@turns.size - 5, 0) }
 
 pub fn Game.new(seed: Int) -> Game {
+  claim result.phase == :planting and result.turns.is_empty()
+  claim every account in result.market.accounts {
+    account.cash == 500 and account.shares == [5, 5, 5]
+  }
+
   var rng = random.new(seed)
   var deck = news.shuffled_deck(edit rng)
   hands = [deal(edit deck), deal(edit deck), deal(edit deck), deal(edit deck)]
@@ -94,7 +99,16 @@ pub fn Game.current_turn(self) -> Size? {
   }
 }
 
-pub fn Game.to_move(self) -> Broker? { broker_for(try @current_turn()) }
+pub fn Game.to_move(self) -> Broker? {
+  // The brokers plant in order, and whoever planted the newest card deals.
+  claim match @phase {
+    :planting => result is some(broker) and Int(broker) == @turns.size % 4
+    :dealing => result is some(broker) and Int(broker) == (@turns.size - 1) % 4
+    :running_out | :closed => result is none
+  }
+
+  broker_for(try @current_turn())
+}
 
 pub spec fn played_or_peeked(turns: [Turn], broker: Broker, position: Int) -> Bool {
   position % 4 == Int(broker) or any number in 0..turns.size {
@@ -153,9 +167,16 @@ spec fn is_recorded(move: Move, before: [Turn], after: [Turn], printed: Size) ->
     }
 }
 
+// It's negative for a sale.
+spec fn shares_bought(move: Move, company: Company) -> Int {
+  :trade(trade) = move else return 0
+  if trade.company != company { return 0 }
+  if trade.side == :buy { trade.shares } else { -trade.shares }
+}
+
 spec fn cost_of(move: Move, ticker: Tape) -> Int {
   match move {
-    :trade(trade) => trade.side.sign * trade.shares * ticker.price(trade.company)
+    :trade(trade) => shares_bought(move, trade.company) * ticker.prices[Int(trade.company)]
     :peek(_) => 3
     :plant(_) | :end_turn => 0
   }
@@ -194,6 +215,20 @@ pub fn Game.play(edit self, move: Move) {
     @market.cash(broker)
       == (old @market).cash(broker)
         - if succeeds and (old self).to_move() == broker { cost_of(move, old @tape) } else { 0 }
+  }
+
+  // Only a trade moves shares, and just those that it names, to or from the broker to move. The
+  // exchange has the rest, by the claim on Market.
+  claim every broker: Broker {
+    every company: Company {
+      @market.held(broker, company)
+        == (old @market).held(broker, company)
+          + if succeeds and (old self).to_move() == broker {
+            shares_bought(move, company)
+          } else {
+            0
+          }
+    }
   }
 
   match (@phase, move) {
@@ -255,6 +290,9 @@ pub fn Game.run_out_one(edit self) {
 
   claim @tape.cards == old @tape.cards
   claim @tape.printed == old @tape.printed + 1
+
+  // After the bell no cash or shares change hands, and the record of turns stays as it is.
+  claim @market == old @market and @turns == old @turns
 
   @tape.print_next()
   if @tape.face_down() == 0 { @phase = :closed }

@@ -76,3 +76,31 @@ test "whatever is tried, the game closes with 40 different cards printed" (
   expect Set.of(game.tape.cards).size == 40
   expect game.play(each(Move.plant(0), Move.end_turn)) fails :wrong_phase
 }
+
+test "each closing account is the opening one, plus that broker's own trades and peeks" (
+  seed: Int,
+  moves: List<Move>,
+) {
+  var game = Game.new(seed)
+  for move in moves { attempt(edit game, move) }
+  finish(edit game)
+
+  var cash = [500; 4], shares = [[5; 3]; 4]
+  for number, turn in game.turns {
+    cash[number % 4] -= 3 * turn.peeks.size
+    trade = turn.trade else continue
+    var price = 50
+    for card in game.tape.cards[..turn.printed_before] {
+      if card.company == trade.company { price = max(price + card.change, 1) }
+    }
+
+    bought: Int = if trade.side == :buy { trade.shares } else { -trade.shares }
+    cash[number % 4] -= bought * price
+    shares[number % 4][Int(trade.company)] += bought
+  }
+
+  for index, account in game.market.accounts {
+    expect account.cash == cash[index]
+    for company, held in account.shares { expect held == shares[index][company] }
+  }
+}
