@@ -182,8 +182,24 @@ spec fn cost_of(move: Move, ticker: Tape) -> Int {
   }
 }
 
+// Whether the broker to move may make this move.
+pub spec fn Game.allows(self, move: Move) -> Bool {
+  broker = @to_move() else return false
+  if @phase == :planting { return move is :plant(_) }
+  match move {
+    :plant(_) => false
+    :trade(trade) => @turns[@turns.size - 1].peeks.is_empty()
+      and @market.allows(broker, trade, @tape.prices[Int(trade.company)])
+    :peek(position) => @tape.printed <= position < @turns.size
+      and not played_or_peeked(@turns, broker, position)
+      and @market.cash(broker) >= 3
+    :end_turn => true
+  }
+}
+
 // Makes a move for the broker whose turn it is.
 pub fn Game.play(edit self, move: Move) {
+  claim succeeds == (old self).allows(move)
   claim if fails { self == old self }
 
   // Only planting changes the cards on the tape, and it adds the chosen one at the end.

@@ -79,6 +79,11 @@ pub fn Market.shortage(self, broker: Broker, trade: Trade, price: Price) -> Shor
 
 // The most shares that a broker could buy or sell in one trade, which may be 0.
 pub fn Market.most(self, broker: Broker, side: Side, company: Company, price: Price) -> Size {
+  claim result <= 9
+  claim every shares: Lot {
+    @allows(broker, Trade { side, company, shares }, price) == (shares <= result)
+  }
+
   limit = match side {
     :buy => min(@available(company), @cash(broker) / price)
     :sell => @held(broker, company)
@@ -87,15 +92,18 @@ pub fn Market.most(self, broker: Broker, side: Side, company: Company, price: Pr
   min(limit, largest_lot)
 }
 
+// A trade goes through exactly when it leaves nobody with less than nothing.
+pub spec fn Market.allows(self, broker: Broker, trade: Trade, price: Price) -> Bool {
+  bought = if trade.side == :buy { Int(trade.shares) } else { -trade.shares }
+  @cash(broker) >= bought * price
+    and @held(broker, trade.company) + bought >= 0
+    and @available(trade.company) >= bought
+}
+
 pub fn Market.settle(edit self, broker: Broker, trade: Trade, price: Price) {
   spec bought = if trade.side == :buy { Int(trade.shares) } else { -trade.shares }
 
-  // A trade goes through exactly when it leaves nobody with less than nothing.
-  claim succeeds
-    == ((old self).cash(broker) >= bought * price
-      and (old self).held(broker, trade.company) + bought >= 0
-      and (old self).available(trade.company) >= bought)
-
+  claim succeeds == (old self).allows(broker, trade, price)
   claim if fails { self == old self }
   claim if succeeds { @cash(broker) == (old self).cash(broker) - bought * price }
   claim if succeeds {

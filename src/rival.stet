@@ -24,6 +24,8 @@ table temperament(broker: Broker) -> Temperament {
 pub fn choose_move(seat: Seat, edit rng: Rng) -> Move {
   require seat.phase is :planting | :dealing
 
+  claim seat.allows(result)
+
   estimates = estimate.estimate(seat.evidence)
   if seat.phase == :planting { return :plant(best_slot(seat, estimates)) }
 
@@ -50,7 +52,13 @@ pub fn choose_move(seat: Seat, edit rng: Rng) -> Move {
 // A trade, and the cents that it's expected to make.
 data Plan { trade: Trade, gain: Int }
 
+spec fn can_settle(seat: Seat, trade: Trade) -> Bool {
+  seat.market.allows(seat.evidence.broker, trade, seat.evidence.prices[Int(trade.company)])
+}
+
 fn best_plan(seat: Seat, estimates: Estimates) -> Plan? {
+  claim if result is some(plan) { can_settle(seat, plan.trade) }
+
   var plans = List<Plan>()
   for company in Company.all {
     for side in Side.all {

@@ -1,6 +1,6 @@
 // The game as one broker sees it. Computer brokers and the trading screen are given a Seat and
 // never the Game, so they have no way to read a hidden card.
-import ./game { Game, Hand, Phase, Turn, played_or_peeked }
+import ./game { Game, Hand, Move, Phase, Turn, played_or_peeked }
 import ./market { Broker, Market }
 import ./news { Card, Company }
 import ./tape { Prices }
@@ -49,7 +49,27 @@ pub fn Evidence.of(state: Game, broker: Broker) -> Evidence {
   }
 }
 
+// Whether this broker may make a move, supposing that it's their turn.
+pub spec fn Seat.allows(self, move: Move) -> Bool {
+  if @phase == :planting { return move is :plant(_) }
+  match move {
+    :plant(_) => false
+    :trade(trade) => @evidence.turns.last() is some(turn)
+      and turn.peeks.is_empty()
+      and @market.allows(@evidence.broker, trade, @evidence.prices[Int(trade.company)])
+    :peek(position) => @evidence.printed <= position < @evidence.cards.size
+      and @evidence.cards[position] is none
+      and @market.cash(@evidence.broker) >= 3
+    :end_turn => true
+  }
+}
+
 pub fn Seat.of(state: Game, broker: Broker) -> Seat {
+  // The broker to move can tell from their seat alone whether a move will be refused.
+  claim if state.to_move() == broker {
+    every move: Move { result.allows(move) == state.allows(move) }
+  }
+
   Seat {
     evidence: Evidence.of(state, broker),
     hand: state.hands[Int(broker)],
@@ -88,6 +108,8 @@ pub fn Evidence.price(self, company: Company) -> tape.Price { @prices[Int(compan
 
 // The positions of rivals' face-down cards, newest first.
 pub fn Evidence.rival_positions(self) -> List<Size> {
+  claim every position in result { @printed <= position < @cards.size }
+
   var positions = List<Size>()
   for position in reverse @printed..@cards.size {
     if game.broker_for(position) != @broker { positions.push(position) }
