@@ -30,6 +30,15 @@ pub type App {
   pub pause: Pause? = none,
   rivals_rng: Rng,
 }
+  // The prompt always asks for what the game is waiting for, from the broker whose turn it is.
+  claim match @prompt {
+    :card => @game.to_move() == :you and @game.phase == :planting
+    :action | :company(_) | :shares(_, _) | :peek =>
+      @game.to_move() == :you and @game.phase == :dealing
+    :rival(broker) => @game.to_move() == broker and broker != :you
+    :bell => @game.phase == :running_out
+    :over | :chart(_, _) => @game.phase == :closed
+  }
 
 // The rivals' dice are a stream apart from the shuffle's.
 pub fn App.new(seed: Int) -> App {
@@ -50,6 +59,9 @@ pub fn App.is_waiting(self) -> Bool { @pause is none and @prompt is :rival(_) | 
 
 // Makes one move for a rival, prints one card after the bell, or opens the chart.
 pub fn App.advance(edit self) {
+  // **Only legal moves.** A rival's move is never refused, so the panic below isn't reached.
+  claim Game.play never failed
+
   match @prompt {
     :rival(broker) => {
       move = rival.choose_move(Seat.of(@game, broker), edit @rivals_rng)
@@ -100,7 +112,11 @@ fn App.press_digit(edit self, digit: Int) {
   }
 }
 
-fn App.show_chart(edit self, company: Company) { @prompt = :chart(company, 0) }
+fn App.show_chart(edit self, company: Company) {
+  proved require @game.phase == :closed
+
+  @prompt = :chart(company, 0)
+}
 
 // Moves the chart along by this many companies, going round at either end.
 pub fn App.turn_chart(edit self, step: Int) {
@@ -141,6 +157,8 @@ pub fn App.go_back(edit self) {
 }
 
 fn App.choose(edit self, side: Side, company: Company) {
+  proved require @prompt is :company(_)
+
   one_share = Trade { side, company, shares: 1 }
   match @game.market.shortage(:you, one_share, @game.tape.price(company)) {
     some(shortage) => @notice = shortage.message
@@ -149,6 +167,8 @@ fn App.choose(edit self, side: Side, company: Company) {
 }
 
 fn App.begin_peeking(edit self) {
+  proved require @prompt == :action
+
   evidence = @seat().evidence
   if evidence.rival_positions().is_empty() {
     @notice = "No rival has a card on the tape yet."
@@ -158,6 +178,9 @@ fn App.begin_peeking(edit self) {
 }
 
 fn App.play(edit self, move: Move) {
+  // No key moves for a rival.
+  proved require @game.to_move() == :you
+
   @game.play(move) catch refusal {
     @notice = refusal.message()
     return
