@@ -61,6 +61,7 @@ pub fn App.is_waiting(self) -> Bool { @pause is none and @prompt is :rival(_) | 
 pub fn App.advance(edit self) {
   // **Only legal moves.** A rival's move is never refused, so the panic below isn't reached.
   claim Game.play never failed
+  claim never panics
 
   match @prompt {
     :rival(broker) => {

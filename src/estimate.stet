@@ -21,8 +21,14 @@ const first_trust = 70
 // How far to believe a rival's trades, as a percentage. Each peek at a card of theirs shows whether
 // the trade that came with it meant anything.
 pub fn trust_in(evidence: Evidence, rival: Broker) -> Int {
+  proved require evidence.is_in_range()
+
+  claim 0 <= result <= 100
+
   var trust = first_trust
   for position, turn in evidence.turns {
+    invariant 0 <= trust <= 100
+
     if game.broker_for(position) != rival { continue }
     card = evidence.cards[position] else continue
     trade = turn.trade else continue
@@ -39,10 +45,22 @@ pub fn trust_in(evidence: Evidence, rival: Broker) -> Int {
 // The news, in cents, that an honest broker would have planted before making this trade.
 fn implied_news(trade: Trade) -> Int { trade.side.sign * (200 + 50 * trade.shares) }
 
+// No card is worth more than $15, so estimates stay far too small to overflow.
+pub spec fn are_at_most(estimates: Estimates, limit: Int) -> Bool {
+  every cents in estimates { 0 <= cents <= limit }
+}
+
 pub fn estimate(evidence: Evidence) -> Estimates {
+  proved require evidence.is_in_range()
+
+  claim never panics
+  claim are_at_most(result, 125_000)
+
   var cents: Estimates = [0; 3]
   for index, price in evidence.prices { cents[index] = price * 100 }
   for position in evidence.printed..evidence.turns.size {
+    invariant are_at_most(cents, 65_000 + 1500 * position)
+
     if evidence.cards[position] is some(card) {
       add_news(edit cents, card.company, card.change * 100)
     } else if evidence.turns[position].trade is some(trade) {
@@ -55,6 +73,8 @@ pub fn estimate(evidence: Evidence) -> Estimates {
 }
 
 pub fn add_news(edit cents: Estimates, company: Company, change: Int) {
+  proved require are_at_most(cents, 125_000) and -1500 <= change <= 1500
+
   cents[Int(company)] = max(cents[Int(company)] + change, tape.lowest_price * 100)
 }
 

@@ -60,6 +60,10 @@ pub type Game {
   // **Time to act.** Until the bell, the five newest cards are face down, so a card outlasts its
   // planter's next turn.
   claim if @phase is :planting | :dealing { @tape.printed <= max(@turns.size - 5, 0) }
+  // Cash can't overflow, since a turn sells at most 9 shares, at no more than $650 each.
+  claim every account in @market.accounts {
+    account.cash <= 500 + 9 * 650 * (@turns.size - if @phase == :dealing { 1 } else { 0 })
+  }
 
 pub fn Game.new(seed: Int) -> Game {
   claim result.phase == :planting and result.turns.is_empty()
@@ -251,7 +255,7 @@ pub fn Game.play(edit self, move: Move) {
     (:planting, :plant(slot)) => @plant(slot)
     (:dealing, :trade(trade)) => @trade(trade)
     (:dealing, :peek(position)) => @peek(position)
-    (:dealing, :end_turn) => @end_turn()
+    (:dealing, :end_turn) => @phase = end_turn(edit @tape, @turns)
     else => fail Refusal.wrong_phase
   }
 }
@@ -275,7 +279,7 @@ fn Game.trade(edit self, trade: Trade) {
   }
 
   @turns[number].trade = trade
-  @end_turn()
+  @phase = end_turn(edit @tape, @turns)
 }
 
 fn Game.peek(edit self, position: Size) {
@@ -289,15 +293,11 @@ fn Game.peek(edit self, position: Size) {
   @turns[number].peeks.push(position)
 }
 
-fn Game.end_turn(edit self) {
-  require @phase == :dealing
-
-  if @turns.size == total_turns {
-    @phase = :running_out
-  } else {
-    @tape.catch_up(delay_after(@turns))
-    @phase = :planting
-  }
+// Prints the cards that are due after the last of these turns, and returns the next phase.
+fn end_turn(edit ticker: Tape, turns: [Turn]) -> Phase {
+  if turns.size == total_turns { return :running_out }
+  ticker.catch_up(delay_after(turns))
+  :planting
 }
 
 // Prints one of the cards that were still face down at the bell.

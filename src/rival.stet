@@ -23,7 +23,9 @@ table temperament(broker: Broker) -> Temperament {
 // Returns a legal move for the broker whose turn it is.
 pub fn choose_move(seat: Seat, edit rng: Rng) -> Move {
   require seat.phase is :planting | :dealing
+  proved require seat.is_in_range()
 
+  claim never panics
   claim seat.allows(result)
 
   estimates = estimate.estimate(seat.evidence)
@@ -57,6 +59,9 @@ spec fn can_settle(seat: Seat, trade: Trade) -> Bool {
 }
 
 fn best_plan(seat: Seat, estimates: Estimates) -> Plan? {
+  proved require seat.is_in_range() and estimate.are_at_most(estimates, 126_500)
+
+  claim if result is some(plan) { plan.gain <= 2_000_000 }
   claim if result is some(plan) { can_settle(seat, plan.trade) }
 
   var plans = List<Plan>()
@@ -85,6 +90,8 @@ fn is_last_round(seat: Seat) -> Bool {
 }
 
 fn best_slot(seat: Seat, estimates: Estimates) -> HandSlot {
+  proved require seat.is_in_range() and estimate.are_at_most(estimates, 125_000)
+
   var best: HandSlot = 0
   for slot in 1..3 {
     if card_value(seat, estimates, seat.hand[slot]) > card_value(seat, estimates, seat.hand[best]) {
@@ -97,6 +104,8 @@ fn best_slot(seat: Seat, estimates: Estimates) -> HandSlot {
 
 // The cents that planting a card gains on the average rival, counting the trade that can follow it.
 fn card_value(seat: Seat, estimates: Estimates, card: Card) -> Int {
+  proved require seat.is_in_range() and estimate.are_at_most(estimates, 125_000)
+
   own = seat.market.held(seat.evidence.broker, card.company)
   rivals = Broker.all.sum(broker => seat.market.held(broker, card.company)) - own
   var with_card = estimates

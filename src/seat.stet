@@ -23,6 +23,18 @@ pub data Seat {
   printed_news: List<Card>,
 }
 
+// What a computer's arithmetic relies on. Forty cards can't take a price above $650.
+pub spec fn Evidence.is_in_range(self) -> Bool {
+  @printed <= @cards.size
+    and @cards.size == @turns.size
+    and @turns.size <= 40
+    and every price in @prices { price <= 650 }
+}
+
+pub spec fn Seat.is_in_range(self) -> Bool {
+  @evidence.is_in_range() and (@phase != :dealing or @evidence.turns.size > 0)
+}
+
 pub fn Evidence.of(state: Game, broker: Broker) -> Evidence {
   claim result.broker == broker and result.turns == state.turns
   claim result.prices == state.tape.prices and result.printed == state.tape.printed
@@ -65,6 +77,11 @@ pub spec fn Seat.allows(self, move: Move) -> Bool {
 }
 
 pub fn Seat.of(state: Game, broker: Broker) -> Seat {
+  claim result.evidence == Evidence.of(state, broker) and result.hand == state.hands[Int(broker)]
+  claim result.market == state.market and result.phase == state.phase
+  claim result.printed_news == state.tape.cards[..state.tape.printed]
+  claim result.is_in_range()
+
   // The broker to move can tell from their seat alone whether a move will be refused.
   claim if state.to_move() == broker {
     every move: Move { result.allows(move) == state.allows(move) }

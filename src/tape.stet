@@ -23,6 +23,8 @@ pub type Tape {
   claim every company: Company {
     @prices[Int(company)] == price_after(@cards[..@printed], company)
   }
+  // This bound shows that sums of money can't overflow.
+  claim every price in @prices { price <= 50 + 15 * @printed }
 
 spec fn price_after(cards: [Card], company: Company) -> Int {
   last = cards.last() else return 50
