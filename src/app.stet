@@ -86,6 +86,12 @@ fn next_prompt(state: Game) -> Prompt {
 
 // A key that means nothing at this prompt is ignored.
 pub fn App.press(edit self, key: Char) {
+  claim never panics
+
+  // **The player can always finish a turn,** whatever they own.
+  claim if old @prompt == :card and key is '1'..='3' { @prompt == :action }
+  claim if old @prompt == :action and key == 'h' { @prompt == :rival(:vera) }
+
   @notice.clear()
   if key.to_digit(10) is some(digit) { return @press_digit(Int(digit)) }
   match (@prompt, key.lower_ascii()) {
@@ -135,12 +141,31 @@ pub fn App.select_card(edit self, step: Int) {
 
 // Enter trades as many shares as it can, finishes peeking, or hurries the others along.
 pub fn App.confirm(edit self) {
+  claim never panics
+  claim terminates
+
+  // **The rivals always finish,** and so does the tape.
+  claim if old @prompt is :rival(_) {
+    @prompt is :card | :bell and @game.half_turns_left() < (old @game).half_turns_left()
+  }
+
+  claim if old @prompt == :bell { @prompt == :over }
+  claim if old @prompt == :over { @prompt is :chart(_, _) }
+
   @notice.clear()
   match @prompt {
     :shares(side, company) => @press_digit(@seat().most(side, company))
     :peek => if @has_peeked() { @play(:end_turn) } else { @prompt = :action }
-    :rival(_) => while @prompt is :rival(_) { @advance() }
-    :bell => while @prompt is :bell { @advance() }
+    :rival(_) => while @prompt is :rival(_) {
+      decreases (@game.half_turns_left(), @game.market.cash(@game.to_move() else :you))
+
+      @advance()
+    }
+    :bell => while @prompt is :bell {
+      decreases @game.tape.face_down()
+
+      @advance()
+    }
     :over => @advance()
     :card | :action | :company(_) | :chart(_, _) => {}
   }
@@ -148,6 +173,13 @@ pub fn App.confirm(edit self) {
 
 // Takes back a choice that hasn't been acted on yet.
 pub fn App.go_back(edit self) {
+  claim never panics
+
+  // No prompt is a dead end.
+  claim if old @prompt is :shares(_, _) { @prompt is :company(_) }
+  claim if old @prompt is :company(_) { @prompt == :action }
+  claim if old @prompt == :peek { @prompt is :action | :rival(_) }
+
   @notice.clear()
   match @prompt {
     :company(_) => @prompt = :action

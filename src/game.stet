@@ -186,6 +186,11 @@ spec fn cost_of(move: Move, ticker: Tape) -> Int {
   }
 }
 
+// Until the bell, each turn has two halves: planting and dealing.
+pub spec fn Game.half_turns_left(self) -> Int {
+  2 * (40 - @turns.size) + if @phase == :dealing { 1 } else { 0 }
+}
+
 // Whether the broker to move may make this move.
 pub spec fn Game.allows(self, move: Move) -> Bool {
   broker = @to_move() else return false
@@ -225,6 +230,11 @@ pub fn Game.play(edit self, move: Move) {
   claim if old @phase == :planting and move is :plant(_) { succeeds and @phase == :dealing }
   claim if old @phase == :dealing and move == :end_turn {
     succeeds and @phase is :planting | :running_out
+  }
+
+  // Every move but a peek brings the bell nearer. Peeks cost money, so they can't go on for ever.
+  claim if succeeds {
+    @half_turns_left() == (old self).half_turns_left() - if move is :peek(_) { 0 } else { 1 }
   }
 
   // The open record gains just this move, so nobody has a peek that they didn't pay for.
