@@ -63,6 +63,17 @@ pub fn App.advance(edit self) {
   claim Game.play never failed
   claim never panics
 
+  // **No cheating.** The rival to move is asked once, with just their own seat and the dice, and
+  // the move that's played is their answer.
+  claim before rival.choose_move(seat, dice) {
+    (old @game).to_move() is some(broker)
+      and seat == Seat.of(old @game, broker)
+      and identical(dice, old @rivals_rng)
+  }
+
+  claim rival.choose_move.calls.size <= 1
+  claim before Game.play(_, move) { rival.choose_move returned move }
+
   match @prompt {
     :rival(broker) => {
       move = rival.choose_move(Seat.of(@game, broker), edit @rivals_rng)

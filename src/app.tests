@@ -1,6 +1,12 @@
+import ./game
+
+// The seed is a secret too, since it gives the whole deal.
+pub fn with_other_secrets(app: App, broker: Broker) -> App {
+  App { ..app, seed: app.seed ^ 1, game: game.with_other_secrets(app.game, broker) }
+}
+
 // A newline stands for Enter, and < for Esc.
-fn after_keys(keys: Str) -> App {
-  var app = App.new(1)
+fn type_keys(edit app: App, keys: Str) {
   for key in keys.chars {
     match key {
       '\n' => app.confirm()
@@ -8,7 +14,11 @@ fn after_keys(keys: Str) -> App {
       else => app.press(key)
     }
   }
+}
 
+fn after_keys(keys: Str) -> App {
+  var app = App.new(1)
+  type_keys(edit app, keys)
   app
 }
 
@@ -57,4 +67,26 @@ test "ten rounds bring the bell, and then the tape runs out a card at a time" {
   expect app.game.tape.printed == printed + 1
   app.confirm()
   expect app.prompt == :over and app.game.tape.printed == 40
+}
+
+// Each ends the player's turn, by holding if the trade or the peek is refused.
+const whole_turns: List<Text> = ["1h", "2b19<<h", "3s25<<h", "1b33<<h", "2p12<h"]
+
+test "a rival's move is the same whatever is on the cards that they haven't seen" (
+  seed: Int,
+  choices: [u8; 10],
+) {
+  var app = App.new(seed)
+  for choice in choices {
+    type_keys(edit app, whole_turns[choice % whole_turns.size])
+    while app.prompt is :rival(broker) {
+      var twin = with_other_secrets(app, broker)
+      app.advance()
+      twin.advance()
+      expect twin.game.turns == app.game.turns
+      expect twin.game.tape.cards.last() == app.game.tape.cards.last()
+    }
+  }
+
+  expect app.prompt == :bell
 }

@@ -6,6 +6,41 @@ fn order(side: Side, company: Company, shares: Lot) -> Move {
   :trade(Trade { side, company, shares })
 }
 
+// A card about another company, of another size and the opposite sign.
+fn other_card(card: Card) -> Card {
+  size = 2 + card.change.abs() % 14
+  Card {
+    company: Company.all[(Int(card.company) + 1) % 3],
+    change: if card.change > 0 { -size } else { size },
+  }
+}
+
+// The same game, except for every card that this broker has no right to know. It doesn't ask
+// `has_seen`, so that it can't share a mistake with it.
+pub fn with_other_secrets(state: Game, broker: Broker) -> Game {
+  var seen = Set<Int>()
+  for number in Int(broker)..state.turns.size by 4 {
+    seen.add(number)
+    for position in state.turns[number].peeks { seen.add(position) }
+  }
+
+  var ticker = Tape.new()
+  for position, card in state.tape.cards {
+    is_printed = position < state.tape.printed
+    ticker.add(if is_printed or seen.has(position) { card } else { other_card(card) })
+    if is_printed { ticker.print_next() }
+  }
+
+  var hands = state.hands
+  for other in Broker.all {
+    if other != broker {
+      for edit card in hands[Int(other)] { card = other_card(card) }
+    }
+  }
+
+  Game { ..state, tape: ticker, hands, deck: state.deck.map(other_card) }
+}
+
 test "a turn is a card and then a trade, and the card is replaced" {
   var game = Game.new(1)
   hand = game.hands[0]

@@ -7,7 +7,11 @@ import screen_io { ScreenIo }
 import terminal
 import extra/term_ui as ui
 import ./app { App }
+import ./game { Game }
 import ./view
+
+// Every move goes through one of these two, so their claims cover the whole program.
+claim never uses Game.play except [App.advance, App.play]
 
 // Plays The Tape Runs Late, a trading card game, against three computer brokers.
 data Options {

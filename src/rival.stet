@@ -28,6 +28,9 @@ pub fn choose_move(seat: Seat, edit rng: Rng) -> Move {
   claim never panics
   claim seat.allows(result)
 
+  // Nothing is added to the evidence, not even the printed news that the seat has too.
+  claim before estimate.estimate(evidence) { evidence == seat.evidence }
+
   estimates = estimate.estimate(seat.evidence)
   if seat.phase == :planting { return :plant(best_slot(seat, estimates)) }
 

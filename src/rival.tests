@@ -28,6 +28,16 @@ test "computers finish a game with legal moves, whatever the player does" (
   expect state.phase == :running_out
 }
 
+test "computers use printed news only through the ticker's prices" (seed: Int) {
+  var state = Game.new(seed), rng = random.stream(seed, 1)
+  while state.to_move() is some(broker) {
+    state.play(choose_move(Seat { ..Seat.of(state, broker), printed_news: [] }, edit rng))
+  }
+
+  scripted.finish(edit state)
+  expect state == computer_game(seed)
+}
+
 // A game in which the player ignores what the rivals trade, or else plays as a computer would.
 fn final_worth(seed: Int, reads_trades: Bool) -> Int {
   var state = Game.new(seed), rng = random.stream(seed, 1)
