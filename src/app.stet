@@ -50,8 +50,12 @@ pub const seed_count = 1_000_000
 
 pub fn App.seat(self) -> Seat { Seat.of(@game, :you) }
 
-pub fn App.has_peeked(self) -> Bool {
-  @game.turns.last() is some(turn) and not turn.peeks.is_empty()
+// The seed and the rivals' dice may differ too, since either would give the deal away.
+pub spec fn differ_only_in_secrets(a: App, b: App) -> Bool {
+  seat.differ_only_in_secrets(a.game, b.game, :you)
+    and a.prompt == b.prompt
+    and a.notice == b.notice
+    and a.pause == b.pause
 }
 
 // Whether the game goes on by itself, through `advance`.
@@ -166,7 +170,7 @@ pub fn App.confirm(edit self) {
   @notice.clear()
   match @prompt {
     :shares(side, company) => @press_digit(@seat().most(side, company))
-    :peek => if @has_peeked() { @play(:end_turn) } else { @prompt = :action }
+    :peek => if @seat().has_peeked() { @play(:end_turn) } else { @prompt = :action }
     :rival(_) => while @prompt is :rival(_) {
       decreases (@game.half_turns_left(), @game.market.cash(@game.to_move() else :you))
 

@@ -20,6 +20,7 @@ pub data Seat {
   hand: Hand,
   market: Market,
   phase: Phase,
+  current_turn: Size?,
   printed_news: List<Card>,
 }
 
@@ -92,6 +93,7 @@ pub fn Seat.of(state: Game, broker: Broker) -> Seat {
     hand: state.hands[Int(broker)],
     market: state.market,
     phase: state.phase,
+    current_turn: state.current_turn(),
     printed_news: copy state.tape.cards[..state.tape.printed],
   }
 }
@@ -109,14 +111,18 @@ pub spec fn same_evidence(a: Game, b: Game, broker: Broker) -> Bool {
     }
 }
 
-// Changing the deck, the rivals' hands or the face-down cards that a broker hasn't seen changes
-// nothing at their seat.
-pub proof fn hidden_cards_leave_no_trace(a: Game, b: Game, broker: Broker) {
-  require same_evidence(a, b, broker)
-  require a.market == b.market
+// Two games differ at most in the deck, the rivals' hands and the face-down cards that this broker
+// hasn't seen.
+pub spec fn differ_only_in_secrets(a: Game, b: Game, broker: Broker) -> Bool {
+  same_evidence(a, b, broker)
+    and a.market == b.market
     and a.phase == b.phase
     and a.hands[Int(broker)] == b.hands[Int(broker)]
-  require a.tape.cards[..a.tape.printed] == b.tape.cards[..b.tape.printed]
+    and a.tape.cards[..a.tape.printed] == b.tape.cards[..b.tape.printed]
+}
+
+pub proof fn hidden_cards_leave_no_trace(a: Game, b: Game, broker: Broker) {
+  require differ_only_in_secrets(a, b, broker)
 
   claim Seat.of(a, broker) == Seat.of(b, broker)
 }
@@ -146,4 +152,9 @@ pub fn Evidence.inside_news(self, company: Company) -> Int {
 
 pub fn Seat.most(self, side: market.Side, company: Company) -> Size {
   @market.most(@evidence.broker, side, company, @evidence.price(company))
+}
+
+// Whether there has been a peek on the newest turn.
+pub fn Seat.has_peeked(self) -> Bool {
+  @evidence.turns.last() is some(turn) and not turn.peeks.is_empty()
 }

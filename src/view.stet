@@ -1,7 +1,7 @@
 // Puts the pages on the screen, passes keys to the app, and paces the rivals.
 import extra/term_ui as ui
 import extra/tui { Frame, Style }
-import ./app { App }
+import ./app { App, Pause, Prompt }
 import ./chart
 import ./floor
 import ./look { append_key, bold, page_columns, page_rows }
@@ -37,6 +37,9 @@ pub fn show(edit state: App) {
 }
 
 fn draw_page(state: App, rows: Size) -> Frame {
+  // The floor is drawn from the player's seat, whoever's turn it is.
+  claim before floor.draw(_, shown, _) { shown == Seat.of(state.game, :you) }
+
   if state.pause == :rules { return draw_rules() }
   if state.prompt is :chart(company, selected) and state.game.phase == :closed {
     var page = Frame.new((page_columns, min(rows, tallest_chart)))
@@ -45,8 +48,20 @@ fn draw_page(state: App, rows: Size) -> Frame {
   }
 
   var page = Frame.new((page_columns, page_rows))
-  draw_floor(edit page, state)
+  draw_floor(edit page, state.seat(), state.prompt, state.notice, state.pause)
   page
+}
+
+// **The screen keeps secrets.** Until the tape has run out, no cell or color of the page depends on
+// a card that the player hasn't seen.
+pub proof fn hidden_cards_never_show(a: App, b: App, rows: Size) {
+  require app.differ_only_in_secrets(a, b) and a.game.phase != :closed
+
+  claim if draw_page(a, rows) returns first and draw_page(b, rows) returns second {
+    identical(first, second)
+  }
+
+  seat.hidden_cards_leave_no_trace(a.game, b.game, :you)
 }
 
 fn draw_rules() -> Frame {
@@ -68,7 +83,7 @@ fn draw_chart(edit frame: Frame, state: App, company: Company, selected: Size) {
     "Game {state.seed}",
   )
   chart.draw(edit frame, state.game, company, selected)
-  draw_keys(edit frame, state, state.seat())
+  draw_keys(edit frame, state.prompt, state.seat())
 }
 
 fn handle_key(edit state: App, key: tui.Key) -> Bool {
@@ -106,32 +121,32 @@ fn ask_to_quit(edit state: App) {
   }
 }
 
-fn draw_floor(edit frame: Frame, state: App) {
-  seat = state.seat()
-  time = match state.game.current_turn() {
+// This isn't given the App, which holds the hidden cards.
+fn draw_floor(edit frame: Frame, seat: Seat, prompt: Prompt, notice: Str, pause: Pause?) {
+  time = match seat.current_turn {
     some(turn) => "Round {game.round_of(turn)} of {game.rounds}"
     none => "Closing bell"
   }
 
   look.put_title(edit frame, "THE TAPE RUNS LATE", "{time}   ? rules   q quit")
-  floor.draw(edit frame, seat, is_peeking: state.prompt == :peek)
-  if state.pause == :quitting {
+  floor.draw(edit frame, seat, is_peeking: prompt == :peek)
+  if pause == :quitting {
     frame.put(1, status_row, "Leave this game unfinished?", bold)
     begin_keys(edit frame)
     append_key(edit frame, "q", "quit")
     return append_key(edit frame, "any other key", "keep playing")
   }
 
-  if state.notice.is_empty() {
-    frame.put(1, status_row, question(state.prompt, seat), bold)
+  if notice.is_empty() {
+    frame.put(1, status_row, question(prompt, seat), bold)
   } else {
-    frame.put(1, status_row, state.notice, Style { color: :red, bold: true })
+    frame.put(1, status_row, notice, Style { color: :red, bold: true })
   }
 
-  draw_keys(edit frame, state, seat)
+  draw_keys(edit frame, prompt, seat)
 }
 
-fn question(prompt: app.Prompt, seat: Seat) -> Text {
+fn question(prompt: Prompt, seat: Seat) -> Text {
   match prompt {
     :card => "Your turn. Which card goes on the tape?"
     :action => "It's face down. Now buy, sell or peek."
@@ -146,8 +161,7 @@ fn question(prompt: app.Prompt, seat: Seat) -> Text {
 
 fn rival_status(broker: Broker, seat: Seat) -> Text {
   if seat.phase == :planting { return "{broker.title} is choosing a card…" }
-  has_peeked = seat.evidence.turns.last() is some(turn) and not turn.peeks.is_empty()
-  if has_peeked {
+  if seat.has_peeked() {
     "{broker.title} is peeking…"
   } else {
     "{broker.title} plants a card, and eyes the floor…"
@@ -157,9 +171,9 @@ fn rival_status(broker: Broker, seat: Seat) -> Text {
 // Moves to the start of the last row, which lists the keys.
 fn begin_keys(edit frame: Frame) { frame.put(0, frame.rows - 1, " ", look.plain) }
 
-fn draw_keys(edit frame: Frame, state: App, seat: Seat) {
+fn draw_keys(edit frame: Frame, prompt: Prompt, seat: Seat) {
   begin_keys(edit frame)
-  match state.prompt {
+  match prompt {
     :card => append_key(edit frame, "1-3", "plant a card")
     :action => {
       append_key(edit frame, "b", "buy")
@@ -186,7 +200,7 @@ fn draw_keys(edit frame: Frame, state: App, seat: Seat) {
     }
     :peek => {
       append_key(edit frame, "1-9", "peek at the card with that number")
-      append_key(edit frame, "Enter", if state.has_peeked() { "end your turn" } else { "back" })
+      append_key(edit frame, "Enter", if seat.has_peeked() { "end your turn" } else { "back" })
     }
     :rival(_) | :bell | :over => append_key(edit frame, "Enter", "skip ahead")
     :chart(_, _) => {

@@ -7,10 +7,11 @@ fn Player.new(size: (Int, Int) = (80, 24)) -> Player {
   player
 }
 
-fn Player.screen(edit self) -> Text {
-  frame = @session.render((edit provider) => with ui.View = edit provider { show(edit @state) })
-  frame.text()
+fn Player.frame(edit self) -> Frame {
+  @session.render((edit provider) => with ui.View = edit provider { show(edit @state) })
 }
+
+fn Player.screen(edit self) -> Text { @frame().text() }
 
 fn Player.press(edit self, keys: Str) -> Text {
   @session.send_keys(keys, uses_alt: false)
@@ -104,5 +105,48 @@ test "any keys leave a screen that says what to press next" (choices: List<u8>) 
   for choice in choices {
     _ = player.press(some_keys[choice % some_keys.size])
     expect not player.wait(choice % 2).lines()[23].is_blank()
+  }
+}
+
+// A second player at the same game, but with other hidden cards.
+fn Player.twin(self) -> Player {
+  Player { state: app.with_other_secrets(@state, :you), session: ui.Session.new((80, 24)) }
+}
+
+// Between them, they reach every prompt, both pauses and some refusals. Each ends the turn.
+const whole_turns: List<Text> = ["1?.q.h", "2b19\x7f\x7fh", "3s294\x7f\x7fh", "2p1139\x7fh"]
+
+test "no screen before the close depends on a card that the player hasn't seen" {
+  seed = each(1..=4)
+  var player = Player { state: App.new(seed), session: ui.Session.new((80, 24)) }
+  for round in 0..10 {
+    for key in whole_turns[(seed + round) % 4].chars {
+      var twin = player.twin()
+      expect twin.frame().runs() == player.frame().runs()
+
+      // A key tells the games apart only if it has a hidden card drawn, peeked at or printed.
+      is_same = twin.press("{key}") == player.press("{key}")
+      expect is_same == (twin.state.seat() == player.state.seat())
+    }
+
+    while player.state.prompt is :rival(_) | :bell {
+      var twin = player.twin()
+      expect twin.frame().runs() == player.frame().runs()
+      player.state.advance()
+    }
+  }
+
+  expect player.state.prompt == :over
+}
+
+test "the player's own hand stays on the screen while a rival moves" {
+  var player = Player.new()
+  _ = player.press("1h")
+  screen = player.wait(each(0, 1))
+  expect player.state.prompt == :rival(:vera)
+  for broker in Broker.all {
+    for card in player.state.game.hands[Int(broker)] {
+      expect screen.contains(card.headline()) == (broker == :you)
+    }
   }
 }
