@@ -229,6 +229,10 @@ fn App.play(edit self, move: Move) {
   // No key moves for a rival.
   proved require @game.to_move() == :you
 
+  // The notice has just the reason for the refusal, which doesn't depend on any card.
+  claim every Game.play(_, _) failed refusal { @notice == refusal.message() }
+  claim if (old @game).allows(move) { @notice == old @notice }
+
   @game.play(move) catch refusal {
     @notice = refusal.message()
     return

@@ -191,6 +191,10 @@ pub spec fn Game.half_turns_left(self) -> Int {
   2 * (40 - @turns.size) + if @phase == :dealing { 1 } else { 0 }
 }
 
+pub spec fn Game.is_hidden_from(self, broker: Broker, position: Size) -> Bool {
+  @tape.printed <= position < @turns.size and not played_or_peeked(@turns, broker, position)
+}
+
 // Whether the broker to move may make this move.
 pub spec fn Game.allows(self, move: Move) -> Bool {
   broker = @to_move() else return false
@@ -199,16 +203,29 @@ pub spec fn Game.allows(self, move: Move) -> Bool {
     :plant(_) => false
     :trade(trade) => @turns[@turns.size - 1].peeks.is_empty()
       and @market.allows(broker, trade, @tape.prices[Int(trade.company)])
-    :peek(position) => @tape.printed <= position < @turns.size
-      and not played_or_peeked(@turns, broker, position)
-      and @market.cash(broker) >= 3
+    :peek(position) => @is_hidden_from(broker, position) and @market.cash(broker) >= 3
     :end_turn => true
+  }
+}
+
+// The reason that's given for a move that isn't allowed. It reads no card, so it gives none away.
+spec fn Game.reason_against(self, move: Move) -> Refusal {
+  broker = @to_move() else return :wrong_phase
+  if @phase == :planting { return :wrong_phase }
+  match move {
+    :plant(_) | :end_turn => :wrong_phase
+    :trade(_) if not @turns[@turns.size - 1].peeks.is_empty() => :trade_after_peek
+    :trade(trade) if trade.side == :sell => :short_of(:shares_held)
+    :trade(trade) if trade.shares > @market.available(trade.company) => :short_of(:shares_for_sale)
+    :peek(position) if not @is_hidden_from(broker, position) => :nothing_to_learn
+    :trade(_) | :peek(_) => :short_of(:cash)
   }
 }
 
 // Makes a move for the broker whose turn it is.
 pub fn Game.play(edit self, move: Move) {
   claim succeeds == (old self).allows(move)
+  claim if fails refusal { refusal == (old self).reason_against(move) }
   claim if fails { self == old self }
 
   // Only planting changes the cards on the tape, and it adds the chosen one at the end.
