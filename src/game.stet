@@ -60,6 +60,28 @@ pub type Game {
   // **Time to act.** Until the bell, the five newest cards are face down, so a card outlasts its
   // planter's next turn.
   claim if @phase is :planting | :dealing { @tape.printed <= max(@turns.size - 5, 0) }
+  // **A true record.** It has the tape printing in order, and nothing prints during a turn.
+  claim every later, turn in @turns {
+    turn.printed_before <= min(@tape.printed, max(later - 5, 0))
+      and every earlier in 0..later { @turns[earlier].printed_before <= turn.printed_before }
+  }
+  claim if @phase == :dealing { @turns[@turns.size - 1].printed_before == @tape.printed }
+  // Each peek was at a rival's face-down card, which that broker hadn't peeked at on an earlier
+  // turn.
+  claim every number, turn in @turns {
+    every position in turn.peeks {
+      turn.printed_before <= position < number
+        and position % 4 != number % 4
+        and every earlier in 0..number {
+          earlier % 4 != number % 4 or not @turns[earlier].peeks.has(position)
+        }
+    }
+  }
+  // **No second printing.** Nothing takes a card off the tape, moves it or turns it face down
+  // again.
+  claim every method {
+    (old @tape.cards).is_prefix_of(@tape.cards) and @tape.printed >= old @tape.printed
+  }
   // Cash can't overflow, since a turn sells at most 9 shares, at no more than $650 each.
   claim every account in @market.accounts {
     account.cash <= 500 + 9 * 650 * (@turns.size - if @phase == :dealing { 1 } else { 0 })
@@ -233,6 +255,19 @@ pub fn Game.play(edit self, move: Move) {
     @tape.cards == old @tape.cards + [(old @hands)[(old @turns).size % 4][slot]]
   } else {
     @tape.cards == old @tape.cards
+  }
+
+  // A planted card leaves its hand, and its replacement leaves the deck, so neither is played
+  // twice.
+  claim if succeeds and move is :plant(slot) {
+    planter = (old @turns).size % 4
+    old @deck == @deck + [@hands[planter][slot]] and every broker in 0..4 {
+      every at in 0..3 {
+        (broker == planter and at == slot) or @hands[broker][at] == (old @hands)[broker][at]
+      }
+    }
+  } else {
+    @hands == old @hands and @deck == old @deck
   }
 
   // The tape prints only as a turn ends, and then leaves as many cards face down as the delay.
