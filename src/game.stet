@@ -378,9 +378,26 @@ pub fn Game.run_out_one(edit self) {
 
 pub data Standing { broker: Broker, worth: Int, place: Int }
 
+spec fn Game.score(self, broker: Broker) -> Int {
+  account = @market.accounts[Int(broker)]
+  account.cash
+    + account.shares[0] * @tape.prices[0]
+    + account.shares[1] * @tape.prices[1]
+    + account.shares[2] * @tape.prices[2]
+}
+
 // The brokers from richest to poorest. Those who tie share a place.
 pub fn Game.standings(self) -> List<Standing> {
   proved require @phase == :closed
+
+  claim result.size == 4
+    and every broker: Broker { result.any(standing => standing.broker == broker) }
+  claim every standing in result {
+    standing.worth == @score(standing.broker)
+      and standing.place == 1 + Broker.all.count(other => @score(other) > standing.worth)
+  }
+
+  claim every at in 1..result.size { result[at - 1].worth >= result[at].worth }
 
   worths = Broker.all.map(broker => @market.worth(broker, @tape.prices))
   standings = Broker.all.map(broker => {

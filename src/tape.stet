@@ -26,7 +26,7 @@ pub type Tape {
   // This bound shows that sums of money can't overflow.
   claim every price in @prices { price <= 50 + 15 * @printed }
 
-spec fn price_after(cards: [Card], company: Company) -> Int {
+pub spec fn price_after(cards: [Card], company: Company) -> Int {
   last = cards.last() else return 50
   before = price_after(cards[..cards.size - 1], company)
   if last.company == company { max(before + last.change, 1) } else { before }
