@@ -1,5 +1,6 @@
 import ./game { Move }
 import ./market { Trade }
+import ./rival { computer_game }
 import ./scripted { attempt, finish, hold_for, take_turn }
 
 fn chart_lines(state: Game, company: Company, selected: Size, rows: Int = 24) -> List<Text> {
@@ -68,6 +69,69 @@ test "any card can be selected, and its row marks who knew it when" (
     expect cells[..=history.bell].count(cell => cell is 'A'..='Z') == 1 + story.peeks.size
     expect cells[story.public_on] == '●'
     expect lines.any(line => line.contains(story.card.headline()))
+  }
+}
+
+const names: List<Text> = ["You", "Vera", "Otto", "Finn"]
+
+fn deed_on(state: Game, number: Size) -> Text {
+  (turn, card) = (state.turns[number], state.tape.cards[number])
+  trade = turn.trade else return if turn.peeks.is_empty() { "held" } else { "peeked" }
+  is_buying = trade.side == :buy
+  is_against = if is_buying { card.change < 0 } else { card.change > 0 }
+  mark = if trade.company == card.company and is_against { " BLUFF" } else { "" }
+  "{if is_buying { "bought" } else { "sold" }} {trade.shares} {trade.company.symbol}{mark}"
+}
+
+test "a card's row and its sentence say what happened, however far the chart has scrolled" {
+  state = computer_game(each(1..=4))
+  company = each(Company.all)
+  for index, story in history.stories(state, company) {
+    lines = chart_lines(state, company, index)
+    row = lines.first_where(line => line.starts_with("▶")) else panic("no row is selected")
+    planter = names[story.planted_on % 4]
+    expect row.words().get(1) == company.symbol
+    expect row.words().get(2) is some(change) and change.to_int() == Int(story.card.change)
+    expect row.ends_with(" {planter} {deed_on(state, story.planted_on)}")
+
+    [planted, peeked, public, ""] = lines[22].split('.').list() else panic("it has three sentences")
+    expect planted == "  {planter} planted it in round {story.planted_on / 4 + 1}"
+    for broker, name in names {
+      expect peeked.contains(name) == story.peeks.any(peek => peek.turn % 4 == broker)
+    }
+
+    time: Text = if story.public_on == 40 {
+      "at the bell"
+    } else {
+      "in round {story.public_on / 4 + 1}"
+    }
+
+    expect public == " Public {time}"
+  }
+}
+
+fn axis_price(line: Str) -> Int? { (try line.words().first()).trim_prefix("$").to_int() }
+
+test "each turn's prices are drawn where the axis says that they belong" {
+  state = computer_game(each(1..=4))
+  company = each(Company.all)
+  lines = chart_lines(state, company, 0, rows: each(24, 36))
+  axis_row = lines.find_where(line => line.contains("round └")) else panic("there's no axis")
+  plot = lines[price_row..axis_row]
+  high = axis_price(plot[0]) else panic("the top has no price")
+  low = axis_price(plot[plot.size - 1]) else panic("the bottom has no price")
+  for turn, quote in history.quotes(state, company) {
+    column = plot.map(line => line.char_list().get(first_column + turn) else ' ')
+    rows = [quote.ticker, quote.on_time].map(price => {
+      (F64((high - price) * (plot.size - 1)) / F64(high - low)).round().to_int()
+        else panic("it's small")
+    })
+
+    // The ticker's line leaves the column to the right on its row, and covers a dot that's in its
+    // way.
+    expect column[rows[0]] is '─' | '╭' | '╰'
+    expect column[rows[1]] != ' '
+    for row, cell in column { expect cell != '•' or row == rows[1] }
   }
 }
 

@@ -1,5 +1,7 @@
+import random
 import ./game { Game, Move }
 import ./market { Side, Trade }
+import ./rival { computer_move }
 import ./scripted { attempt, hold_for, take_turn }
 
 fn floor_text(state: Game, is_peeking: Bool = false) -> Text {
@@ -70,4 +72,30 @@ test "the tape shows one face for each card that the player has seen" (
     List.filled_by(state.turns.size, at => at >= state.tape.printed and state.has_seen(:you, at))
   expect Company.all.sum(company => faces.count(company.symbol)) == seen.count(is_seen => is_seen)
   expect faces.count("│") == 2 * state.tape.face_down()
+}
+
+test "the board and the delay are right before every move of a game" {
+  seed = each(1..=3)
+  var state = Game.new(seed), rng = random.stream(seed, 1)
+  while state.current_turn() is some(now) {
+    text = floor_text(state)
+    lines = text.lines()
+    volume = state.turns[max(now - 4, 0)..now].sum(turn => if turn.trade is some(trade) {
+      Int(trade.shares)
+    } else {
+      0
+    })
+
+    expect lines[tape_row].contains("runs {5 + volume / 6} turns late")
+    for index, price in state.tape.prices {
+      row = lines[board_row + 1 + index]
+      held = state.market.accounts.map(account => "{account.shares[index]}").join(" ")
+      expect row.contains(" ${price}")
+      expect row.words().list().last_items(5).join(" ") == "{state.market.for_sale[index]} {held}"
+    }
+
+    cash = state.market.accounts.map(account => "${account.cash.with_commas()}").join(" ")
+    expect lines[board_row + 4].words().list().join(" ") == "Cash {cash}"
+    computer_move(edit state, edit rng)
+  }
 }

@@ -2,12 +2,12 @@ import random
 import ./game { Game }
 import ./scripted { attempt, take_turn }
 
-fn computer_move(edit state: Game, edit rng: Rng) {
+pub fn computer_move(edit state: Game, edit rng: Rng) {
   broker = state.to_move() else panic("the bell hasn't rung")
   state.play(choose_move(Seat.of(state, broker), edit rng))
 }
 
-fn computer_game(seed: Int) -> Game {
+pub fn computer_game(seed: Int) -> Game {
   var state = Game.new(seed), rng = random.stream(seed, 1)
   while state.to_move() is not none { computer_move(edit state, edit rng) }
   while state.phase == :running_out { state.run_out_one() }
