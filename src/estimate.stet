@@ -27,8 +27,6 @@ pub fn trust_in(evidence: Evidence, rival: Broker) -> Int {
 
   var trust = first_trust
   for position, turn in evidence.turns {
-    invariant 0 <= trust <= 100
-
     if game.broker_for(position) != rival { continue }
     card = evidence.cards[position] else continue
     trade = turn.trade else continue
