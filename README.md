@@ -21,29 +21,53 @@ screen lists the keys that you need next.
 | Arrows, `n` | On the closing chart, choose a company or a card, or deal a new game |
 | `?` `q` | Rules, and quit |
 
-## What's proved
-- Every ticker price is the result of the printed cards, each applied once, in the order that they
-  were planted. Planting adds the chosen card at the end, no move changes a card on the tape, and
-  the game closes only when all 40 have printed. Nobody is ranked before then.
-- The brokers and the exchange always hold 40 shares of each company between them, and nobody's cash
-  or shares go below zero. Only the broker to move pays or is paid, at the ticker's price or the fee
-  for a peek.
-- A price estimate depends only on the ticker, the open record of turns, and the cards that the
-  broker played or peeked at. The record has only the trades and peeks that were really made.
-- A broker's seat, which is their view of the game, is the same whatever is in the deck, in rivals'
-  hands or on face-down cards that they haven't seen.
-- The delay is five turns, plus one for every six shares traded in the last four. Until the bell, a
-  card stays face down through its planter's next turn.
-- Planting a card, and then holding, is never refused.
+## What's proved, and where each proof stops
+The numbers are those of the rules in NOTES.md.
 
-## What's only tested
-- That the trading screen and each computer broker are given the right seat, and that the screen
-  shows it correctly.
-- That computers make only legal moves, so that a game reaches the bell, and that they play sensibly.
-- The standings and the closing chart. The chart's history is compared with what each seat showed on
-  every turn of generated games.
-- The keys, resizing and signals, and that nothing crashes. test/run.stet plays a whole game in the
-  built program.
+1. **News.** Every ticker price is the result of the printed cards, each applied once, in the order
+   that they were planted. Planting moves the chosen card from the hand to the end of the tape, and
+   replaces it from the deck. No move changes a card on the tape or turns it face down again, and
+   the game closes only when all 40 have printed.
+   - Only tested: that the deck's 60 cards all differ.
+2. **Shares and money.** The brokers and the exchange always hold 40 shares of each company between
+   them. A trade that would leave anyone with less than nothing is refused, and a refused move
+   changes nothing. Only the broker to move gains or loses shares or cash: just the shares in their
+   trade, at the ticker's price, or the fee for a peek. After the bell no account changes.
+3. **Fair computers.** A broker's seat, which is their view of the game, is the same whatever is in
+   the deck, in rivals' hands or on face-down cards that they haven't seen. The computer to move is
+   given just its own seat and the dice, and the move that's played is the one that it chose. Its
+   estimate depends only on the ticker, the open record of turns, and the cards that it played or
+   peeked at.
+   - Only tested: that the rest of its choice ignores printed headlines too, and that it plays
+     sensibly.
+   - Not checked: the dice and the shuffle are separate streams of one seed, and nothing shows that
+     the deal couldn't be worked out from the dice.
+4. **Secrets.** The trading floor is always drawn from your seat. Until the tape has run out, two
+   games that differ only in cards hidden from you give the same page, at the same prompt, notice
+   and pause. Whether the rules refuse a move, and the reason that you're given, depend on no hidden
+   card.
+   - Only tested: that the prompts and the other notices give nothing away, and that nothing but
+     the page is drawn. A test plays whole games beside a twin that has other hidden cards, and
+     compares the screens at every key and move.
+5. **The delay** is five turns, plus one for every six shares traded in the last four. Until the
+   bell, a card stays face down through its planter's next turn.
+6. **Reaching the bell.** A computer's move is always legal, and its turn never panics. Planting a
+   card and then holding is never refused, and you can back out of a trade or a peek. Every move but
+   a peek brings the bell nearer, and skipping ahead always gets to your next turn or the bell, and
+   then to the chart. Handling the keys for those things never panics. Nobody is ranked until the
+   tape has run out.
+   - Only tested: the timer that paces the rivals when you don't skip ahead.
+7. **The close.** The record has just the trades and peeks that were made. The chart's history has
+   each of a company's cards once, in order, with the turn that planted it, every peek at it, and
+   the first turn that began with it printed. Its prices are the ticker's on each turn, and those
+   of a tape that was on time. The standings list all four brokers from richest to poorest, by cash
+   plus shares at the closing prices, and equal scores share a place.
+   - Only tested: drawing all that, with its sentences, BLUFF marks and verdict.
+
+## What else is only tested
+- That the floor shows a seat's cards, numbers and delay correctly, and that drawing never panics.
+- Reading keys from the terminal, moving about the chart, resizing and signals. test/run.stet plays
+  a whole game in the built program.
 
 ## Where things are
 In src/, the rules are in `news`, `tape`, `market` and `game`, and `seat` hides what a broker may not
