@@ -1,4 +1,5 @@
 import ./game
+import ./news { Card }
 
 // The seed is a secret too, since it gives the whole deal.
 pub fn with_other_secrets(app: App, broker: Broker) -> App {
@@ -89,4 +90,19 @@ test "a rival's move is the same whatever is on the cards that they haven't seen
   }
 
   expect app.prompt == :bell
+}
+
+test "Finn's trade doesn't depend on a card that only Vera has seen" {
+  var app = App.new(25)
+  type_keys(edit app, "1h")
+  app.advance()
+  expect app.game.tape.cards[1] == Card { company: :pickle, change: -12 }
+
+  milder = Card { company: :pickle, change: -4 }
+  var twin = App { ..app, game: game.with_newest_card(app.game, milder) }
+  app.confirm()
+  twin.confirm()
+  expect Seat.of(twin.game, :finn).evidence.cards == Seat.of(app.game, :finn).evidence.cards
+  expect twin.game.turns[..3] == app.game.turns[..3]
+  expect twin.game.turns[3] == app.game.turns[3]
 }

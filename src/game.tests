@@ -41,6 +41,15 @@ pub fn with_other_secrets(state: Game, broker: Broker) -> Game {
   Game { ..state, tape: ticker, hands, deck: state.deck.map(other_card) }
 }
 
+// The same game, but with another card face down at the end of the tape.
+pub fn with_newest_card(state: Game, newest: Card) -> Game {
+  var ticker = Tape.new()
+  for card in state.tape.cards[..state.tape.cards.size - 1] { ticker.add(card) }
+  ticker.add(newest)
+  ticker.catch_up(state.tape.face_down())
+  Game { ..state, tape: ticker }
+}
+
 test "a turn is a card and then a trade, and the card is replaced" {
   var game = Game.new(1)
   hand = game.hands[0]
