@@ -92,6 +92,19 @@ test "a rival's move is the same whatever is on the cards that they haven't seen
   expect app.prompt == :bell
 }
 
+test "a rival's move leaves no trace of their cards in the dice" (seed: Int, choices: [u8; 10]) {
+  var app = App.new(seed)
+  for choice in choices {
+    type_keys(edit app, whole_turns[choice % whole_turns.size])
+    while app.prompt is :rival(_) {
+      var twin = with_other_secrets(app, :you)
+      app.advance()
+      twin.advance()
+      expect twin.rivals_rng.stand_in() == app.rivals_rng.stand_in()
+    }
+  }
+}
+
 test "Finn's trade doesn't depend on a card that only Vera has seen" {
   var app = App.new(25)
   type_keys(edit app, "1h")

@@ -21,12 +21,17 @@ table temperament(broker: Broker) -> Temperament {
 }
 
 // Returns a legal move for the broker whose turn it is.
-pub fn choose_move(seat: Seat, edit rng: Rng) -> Move {
+pub fn choose_move(seat: Seat, edit rng: Rng) -> Move uses nothing {
   require seat.phase is :planting | :dealing
   proved require seat.is_in_range()
 
   claim never panics
   claim seat.allows(result)
+
+  // A generator would give away the seed, and so the deal, or carry a secret to the next rival.
+  claim never uses random.new
+  claim never uses random.stream
+  claim never uses Rng.next
 
   // Nothing is added to the evidence, not even the printed news that the seat has too.
   claim before estimate.estimate(evidence) { evidence == seat.evidence }
