@@ -67,12 +67,13 @@ pub fn App.advance(edit self) {
   claim Game.play never failed
   claim never panics
 
-  // **No cheating.** The rival to move is asked once, with just their own seat and the dice, and
-  // the move that's played is their answer.
-  claim before rival.choose_move(seat, dice) {
+  // **No cheating.** The rival to move is asked once, with just their own seat and a roll of the
+  // dice, and the move that's played is their answer.
+  claim before rival.roll(dice) { identical(dice, old @rivals_rng) }
+  claim before rival.choose_move(seat, luck) {
     (old @game).to_move() is some(broker)
       and seat == Seat.of(old @game, broker)
-      and identical(dice, old @rivals_rng)
+      and rival.roll returned luck
   }
 
   claim rival.choose_move.calls.size <= 1
@@ -80,7 +81,7 @@ pub fn App.advance(edit self) {
 
   match @prompt {
     :rival(broker) => {
-      move = rival.choose_move(Seat.of(@game, broker), edit @rivals_rng)
+      move = rival.choose_move(Seat.of(@game, broker), rival.roll(edit @rivals_rng))
       @game.play(move) catch refusal { panic("{broker.title} tried an illegal move: {refusal}") }
     }
     :bell => @game.run_out_one()

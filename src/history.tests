@@ -21,7 +21,7 @@ fn watched_game(seed: Int) -> (Game, List<List<Seat>>) {
   var state = Game.new(seed), rng = random.stream(seed, 1), watched = List<List<Seat>>()
   while state.to_move() is some(mover) {
     seats = Broker.all.map(broker => Seat.of(state, broker))
-    move = rival.choose_move(seats[Int(mover)], edit rng)
+    move = rival.choose_move(seats[Int(mover)], rival.roll(edit rng))
     if move is :trade(_) | :end_turn { watched.push(seats) }
     state.play(move)
   }

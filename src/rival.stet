@@ -20,8 +20,13 @@ table temperament(broker: Broker) -> Temperament {
   :you  => Temperament { bluff_percent: 25, least_gain: 1200, most_peeks: 2 }
 }
 
+// All the luck that goes into one move.
+pub type Roll = Int where 0 <= it < 100
+
+pub fn roll(edit dice: Rng) -> Roll { dice.below(100) }
+
 // Returns a legal move for the broker whose turn it is.
-pub fn choose_move(seat: Seat, edit rng: Rng) -> Move uses nothing {
+pub fn choose_move(seat: Seat, luck: Roll) -> Move uses nothing {
   require seat.phase is :planting | :dealing
   proved require seat.is_in_range()
 
@@ -42,9 +47,7 @@ pub fn choose_move(seat: Seat, edit rng: Rng) -> Move uses nothing {
   character = temperament(seat.evidence.broker)
   peeks_so_far = seat.evidence.turns[seat.evidence.turns.size - 1].peeks.size
   if peeks_so_far == 0 {
-    if bluff(seat) is some(trade) and rng.below(100) < character.bluff_percent {
-      return :trade(trade)
-    }
+    if bluff(seat) is some(trade) and luck < character.bluff_percent { return :trade(trade) }
 
     least_gain = if is_last_round(seat) { 1 } else { character.least_gain }
     if best_plan(seat, estimates) is some(plan) and plan.gain >= least_gain {

@@ -4,7 +4,7 @@ import ./scripted { attempt, take_turn }
 
 pub fn computer_move(edit state: Game, edit rng: Rng) {
   broker = state.to_move() else panic("the bell hasn't rung")
-  state.play(choose_move(Seat.of(state, broker), edit rng))
+  state.play(choose_move(Seat.of(state, broker), roll(edit rng)))
 }
 
 pub fn computer_game(seed: Int) -> Game {
@@ -31,7 +31,7 @@ test "computers finish a game with legal moves, whatever the player does" (
 test "computers use printed news only through the ticker's prices" (seed: Int) {
   var state = Game.new(seed), rng = random.stream(seed, 1)
   while state.to_move() is some(broker) {
-    state.play(choose_move(Seat { ..Seat.of(state, broker), printed_news: [] }, edit rng))
+    state.play(choose_move(Seat { ..Seat.of(state, broker), printed_news: [] }, roll(edit rng)))
   }
 
   scripted.finish(edit state)
@@ -47,7 +47,7 @@ fn final_worth(seed: Int, reads_trades: Bool) -> Int {
       for edit turn in seat.evidence.turns { turn.trade = none }
     }
 
-    state.play(choose_move(seat, edit rng))
+    state.play(choose_move(seat, roll(edit rng)))
   }
 
   scripted.finish(edit state)
@@ -93,7 +93,7 @@ test "a rival with no news of her own follows the player's trade" {
 
   var seat = Seat.of(state, :vera)
   seat.evidence.cards[1] = Card { company: :radio, change: 0 }
-  expect choose_move(seat, edit rng) is :trade(trade)
+  expect choose_move(seat, roll(edit rng)) is :trade(trade)
     and trade.side == side
     and trade.company == :pickle
 }
