@@ -1,7 +1,7 @@
 // How a computer broker chooses a move, from nothing but their own seat.
 import random { Rng }
 import ./estimate { Estimates }
-import ./game { HandSlot, Move }
+import ./game { Game, HandSlot, Move }
 import ./market { Broker, Lot, Side, Trade }
 import ./news { Card, Company }
 import ./seat { Seat }
@@ -142,4 +142,13 @@ fn worth_a_peek(seat: Seat) -> Size? {
   oldest_useful = evidence.turns.size + 3 - game.delay_after(evidence.turns)
   position = try evidence.rival_positions().first_where(at => evidence.cards[at] is none)
   if position >= oldest_useful { position } else { none }
+}
+
+// **No cheating.** Of all the cards that aren't in their hand, a move depends only on those that
+// the broker played or peeked at. Printed ones count only through the ticker's prices.
+pub proof fn moves_ignore_unseen_cards(a: Game, b: Game, broker: Broker, luck: Roll) {
+  require seat.same_evidence(a, b, broker) and a.hands[Int(broker)] == b.hands[Int(broker)]
+  require a.market == b.market and a.phase == b.phase and a.to_move() == broker
+
+  claim choose_move(Seat.of(a, broker), luck) == choose_move(Seat.of(b, broker), luck)
 }

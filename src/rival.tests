@@ -1,5 +1,4 @@
 import random
-import ./game { Game }
 import ./scripted { attempt, take_turn }
 
 pub fn computer_move(edit state: Game, edit rng: Rng) {
