@@ -39,6 +39,15 @@ pub type App {
     :bell => @game.phase == :running_out
     :over | :chart(_, _) => @game.phase == :closed
   }
+  // It only offers a trade before any peek, and asks how many shares only if one would go through.
+  claim if @prompt is :action | :company(_) | :shares(_, _) { not has_peeked(@game) }
+  claim if @prompt is :shares(side, company) {
+    @game.allows(:trade(Trade { side, company, shares: 1 }))
+  }
+
+spec fn has_peeked(state: Game) -> Bool {
+  state.turns.last() is some(turn) and not turn.peeks.is_empty()
+}
 
 // The rivals' dice are a stream apart from the shuffle's.
 pub fn App.new(seed: Int) -> App {
@@ -168,6 +177,14 @@ pub fn App.confirm(edit self) {
   claim if old @prompt == :bell { @prompt == :over }
   claim if old @prompt == :over { @prompt is :chart(_, _) }
 
+  // Enter is never refused, and no hidden card decides what the player is asked next.
+  claim @notice.is_empty()
+  claim if old @prompt is :card | :action | :company(_) { @prompt == old @prompt }
+  claim if old @prompt is :shares(_, _) { @prompt == :rival(:vera) }
+  claim if old @prompt == :peek {
+    @prompt == if has_peeked(old @game) { :rival(:vera) } else { :action }
+  }
+
   @notice.clear()
   match @prompt {
     :shares(side, company) => @press_digit(@seat().most(side, company))
@@ -191,10 +208,14 @@ pub fn App.confirm(edit self) {
 pub fn App.go_back(edit self) {
   claim never panics
 
-  // No prompt is a dead end.
-  claim if old @prompt is :shares(_, _) { @prompt is :company(_) }
-  claim if old @prompt is :company(_) { @prompt == :action }
-  claim if old @prompt == :peek { @prompt is :action | :rival(_) }
+  // No prompt is a dead end, and no hidden card decides what the player is asked next.
+  claim @notice.is_empty()
+  claim @prompt == match old @prompt {
+    :shares(side, _) => :company(side)
+    :company(_) => :action
+    :peek => if has_peeked(old @game) { :rival(:vera) } else { :action }
+    else => old @prompt
+  }
 
   @notice.clear()
   match @prompt {
@@ -229,6 +250,7 @@ fn App.begin_peeking(edit self) {
 fn App.play(edit self, move: Move) {
   // No key moves for a rival.
   proved require @game.to_move() == :you
+  proved require move is not :peek(_) or @prompt == :peek
 
   // The notice has just the reason for the refusal, which doesn't depend on any card.
   claim every Game.play(_, _) failed refusal { @notice == refusal.message() }
@@ -240,4 +262,16 @@ fn App.play(edit self, move: Move) {
   }
 
   if move is not :peek(_) { @prompt = next_prompt(@game) }
+}
+
+// **Keys keep secrets.** The prompt and the notice that follow a key don't depend on a hidden card.
+// Nothing calls this lemma, which isn't a `proof fn` because those can't edit.
+pub fn keys_keep_secrets(take a: App, take b: App, key: Char) -> Bool {
+  proved require differ_only_in_secrets(a, b) and a.game.phase != :closed
+
+  claim result
+
+  a.press(key)
+  b.press(key)
+  a.prompt == b.prompt and a.notice == b.notice
 }
