@@ -117,6 +117,28 @@ pub fn App.press(edit self, key: Char) {
   claim if old @prompt == :card and key is '1'..='3' { @prompt == :action }
   claim if old @prompt == :action and key == 'h' { @prompt == :rival(:vera) }
 
+  // **No move by mistake.** A key makes at most one move, and it's the one that the key stands for.
+  spec digit = Int(key) - Int('0')
+  claim Game.play.calls.size <= 1
+  claim before Game.play(_, move) {
+    match move {
+      :plant(slot) => old @prompt == :card and slot == digit - 1
+      :trade(trade) => old @prompt == :shares(trade.side, trade.company) and trade.shares == digit
+      :peek(position) => old @prompt == :peek
+        and (old self).seat().evidence.rival_positions().get(digit - 1) == position
+      :end_turn => old @prompt == :action and key is 'h' | 'H'
+    }
+  }
+
+  claim if old @prompt is :shares(_, _) and key is '1'..='9' { Game.play called }
+  claim if old @prompt == :action and @prompt is :company(side) {
+    if side == :buy { key is 'b' | 'B' } else { key is 's' | 'S' }
+  }
+
+  claim if old @prompt is :company(side) and @prompt is :shares(chosen, company) {
+    chosen == side and Int(company) == digit - 1
+  }
+
   @notice.clear()
   if key.to_digit(10) is some(digit) { return @press_digit(Int(digit)) }
   match (@prompt, key.lower_ascii()) {
