@@ -1,3 +1,4 @@
+import ./floor { deed_on, names }
 import ./game { Move }
 import ./market { Trade }
 import ./rival { computer_game }
@@ -70,17 +71,6 @@ test "any card can be selected, and its row marks who knew it when" (
     expect cells[story.public_on] == '●'
     expect lines.any(line => line.contains(story.card.headline()))
   }
-}
-
-const names: List<Text> = ["You", "Vera", "Otto", "Finn"]
-
-fn deed_on(state: Game, number: Size) -> Text {
-  (turn, card) = (state.turns[number], state.tape.cards[number])
-  trade = turn.trade else return if turn.peeks.is_empty() { "held" } else { "peeked" }
-  is_buying = trade.side == :buy
-  is_against = if is_buying { card.change < 0 } else { card.change > 0 }
-  mark = if trade.company == card.company and is_against { " BLUFF" } else { "" }
-  "{if is_buying { "bought" } else { "sold" }} {trade.shares} {trade.company.symbol}{mark}"
 }
 
 test "a card's row and its sentence say what happened, however far the chart has scrolled" {

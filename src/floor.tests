@@ -99,3 +99,110 @@ test "the board and the delay are right before every move of a game" {
     computer_move(edit state, edit rng)
   }
 }
+
+// Every position of a game between computers, from the deal to the close.
+fn positions_of(seed: Int) -> List<Game> {
+  var state = Game.new(seed), rng = random.stream(seed, 1)
+  var positions: List<Game> = [state]
+  while state.phase != :closed {
+    if state.phase == :running_out {
+      state.run_out_one()
+    } else {
+      computer_move(edit state, edit rng)
+    }
+
+    positions.push(state)
+  }
+
+  positions
+}
+
+pub const names: List<Text> = ["You", "Vera", "Otto", "Finn"]
+
+pub fn deed_on(state: Game, number: Size) -> Text {
+  (turn, card) = (state.turns[number], state.tape.cards[number])
+  trade = turn.trade else return if turn.peeks.is_empty() { "held" } else { "peeked" }
+  is_buying = trade.side == :buy
+  is_against = if is_buying { card.change < 0 } else { card.change > 0 }
+  mark = if trade.company == card.company and is_against { " BLUFF" } else { "" }
+  "{if is_buying { "bought" } else { "sold" }} {trade.shares} {trade.company.symbol}{mark}"
+}
+
+fn with_sign(n: Int) -> Text { "{if n > 0 { "+" } else { "" }}{n}" }
+
+// The six rows of the nth card on the tape and of the deed below it, without their borders.
+fn card_rows(lines: [Str], nth: Int) -> List<Text> {
+  lines[tape_row + 1..tape_row + 7].map(line => {
+    cells = line.pad_end(80).char_list()[4 + 6 * nth..9 + 6 * nth]
+    "{cells.filter(cell => cell.utf8_size() == 1).map(cell => "{cell}").join("").trim()}"
+  })
+}
+
+test "each card on the tape shows its planter, its peekers, its turn's deed and any face that's known" {
+  for state in positions_of(each(1..=3)) {
+    text = floor_text(state)
+    lines = text.lines()
+    for position in state.tape.printed..state.turns.size {
+      (card, turn) = (state.tape.cards[position], state.turns[position])
+      [planter, symbol, change, peekers, deed, lot] =
+        card_rows(lines, position - state.tape.printed) else panic("it has six rows")
+      expect planter == names[position % 4]
+      if state.has_seen(:you, position) {
+        expect symbol == card.company.symbol and change == with_sign(card.change)
+      } else {
+        expect symbol == "" and change == ""
+      }
+
+      for broker in Broker.all {
+        expect peekers.contains(broker.initial) == (state.peeked_on(broker, position) is not none)
+      }
+
+      if turn.trade is some(trade) {
+        expect deed == trade.side.name and lot == "{trade.shares} {trade.company.symbol}"
+      } else if not turn.peeks.is_empty() {
+        expect deed == "peek" and lot == ""
+      } else {
+        expect deed == (if state.current_turn() == position { "" } else { "hold" }) and lot == ""
+      }
+    }
+  }
+}
+
+test "what you know, each broker's worth, the latest news and the hand are right all game" {
+  for state in positions_of(each(1..=3)) {
+    text = floor_text(state)
+    lines = text.lines()
+    var known = [0; 3]
+    for position in state.tape.printed..state.turns.size {
+      card = state.tape.cards[position]
+      if state.has_seen(:you, position) { known[Int(card.company)] += card.change }
+    }
+
+    for index, total in known {
+      shown: Text = if total == 0 { "·" } else { with_sign(total) }
+      expect lines[board_row + 1 + index].words().get(4) == shown
+    }
+
+    worths = state.market.accounts.map(account => {
+      worth = account.cash + [0, 1, 2].sum(at => account.shares[at] * state.tape.prices[at])
+      "${worth.with_commas()}"
+    })
+
+    expect lines[board_row + 5].words().list().last_items(4).join(" ") == worths.join(" ")
+    for age in 0..min(state.tape.printed, 3) {
+      position = state.tape.printed - 1 - age
+      row = lines[news_row + 1 + age]
+      expect shows_card(row, state.tape.cards[position])
+      expect row.ends_with(" {names[position % 4]} {deed_on(state, position)}")
+    }
+
+    for slot, card in state.hands[0] { expect shows_card(lines[hand_row + 1 + slot], card) }
+  }
+}
+
+fn shows_card(row: Str, card: Card) -> Bool {
+  row.words()
+    .list()
+    .join(" ")
+    .contains("{card.company.symbol} {with_sign(card.change)} {card.headline()}")
+}
