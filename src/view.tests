@@ -1,8 +1,10 @@
+import ./market
+
 // A Session runs the view with no terminal.
 type Player { state: App, session: ui.Session }
 
-fn Player.new(size: (Int, Int) = (80, 24)) -> Player {
-  var player = Player { state: App.new(1), session: ui.Session.new(size) }
+fn Player.new(size: (Int, Int) = (80, 24), seed: Int = 1) -> Player {
+  var player = Player { state: App.new(seed), session: ui.Session.new(size) }
   _ = player.screen()
   player
 }
@@ -35,6 +37,42 @@ test "each step of a turn says what its keys are" {
   expect player.press("3").contains("Enter  sell 5 for $250")
   expect player.press("6").contains("You don't hold that many.")
   expect player.press("\x1b").contains("Which company do you want to sell?")
+}
+
+test "a trade costs what its prompts said, and Enter trades the most that they offered" {
+  var player = Player.new(seed: each(1..=3))
+  (side, company) = (each(market.Side.all), each(Company.all))
+  _ = player.press("1h\r".repeat(4) + "1")
+  before = player.state.game.market
+  offer = player.press(side.name.first_bytes(1))
+  asked = player.press("{Int(company) + 1}")
+  _ = player.press("\r")
+
+  after = player.state.game.market
+  shares = side.sign * (after.held(:you, company) - before.held(:you, company))
+  cost = side.sign * (before.cash(:you) - after.cash(:you))
+  expect offer.contains("{company.symbol} (up to {shares})")
+  if shares == 0 {
+    expect before.available(company) == 0 and asked.contains("doesn't have that many for sale")
+    return
+  }
+
+  expect asked.contains("How many {company.symbol} do you want to {side} at ${cost / shares}?")
+  expect asked.contains("Enter  {side} {shares} for ${cost}")
+}
+
+test "a peek turns over the card that had its number" {
+  var player = Player.new(seed: each(1..=6))
+
+  // Trading makes the tape long. The player holds if a company has sold out.
+  for trade in ["b1", "s1", "b2", "s2"] { _ = player.press("1{trade}\r\x7fh\r") }
+  _ = player.press("1p")
+  for number in 1..=player.state.seat().evidence.rival_positions().size {
+    faces = player.screen().lines()[9].split_text("││").map(face => "{face}")
+    nth = faces.find_where(face => face.contains(" {number} ")) else panic("no card has {number}")
+    _ = player.press("{number}")
+    expect player.state.game.turns[16].peeks.last() == player.state.game.tape.printed + nth
+  }
 }
 
 test "rivals move one beat at a time, and then the game waits for the player" {
@@ -93,6 +131,19 @@ test "n deals a new game, but only from the chart" {
   expect player.state.game.hands != App.new(1).game.hands
 }
 
+test "the chart's title has the verdict, and a number that deals the same game again" {
+  var player = Player.new()
+  for _ in 0..3 {
+    dealt = player.state.game
+    title = "{player.press("1h\r".repeat(10) + "\r\r").lines()[0]}"
+    expect title.contains(chart.verdict(player.state.game.standings()))
+    expect title.words().last() is some(word)
+      and word.to_int() is some(seed)
+      and App.new(seed).game == dealt
+    _ = player.press("n")
+  }
+}
+
 // Whole turns are among the choices, so that a run can reach the bell.
 const some_keys: List<Text> = [
   "1", "2", "3", "9", "0", "b", "s", "p", "h", "n", "?", "q.", "\r", "\x1b[A", "\x1b[B", "\x1b[C",
@@ -109,8 +160,8 @@ test "any keys leave a screen that says what to press next" (choices: List<u8>) 
 }
 
 // A second player at the same game, but with other hidden cards.
-fn Player.twin(self) -> Player {
-  Player { state: app.with_other_secrets(@state, :you), session: ui.Session.new((80, 24)) }
+fn Player.twin(self, size: (Int, Int)) -> Player {
+  Player { state: app.with_other_secrets(@state, :you), session: ui.Session.new(size) }
 }
 
 // Between them, they reach every prompt, both pauses and some refusals. Each ends the turn.
@@ -118,10 +169,11 @@ const whole_turns: List<Text> = ["1?.q.h", "2b19\x7f\x7fh", "3s294\x7f\x7fh", "2
 
 test "no screen before the close depends on a card that the player hasn't seen" {
   seed = each(1..=4)
-  var player = Player { state: App.new(seed), session: ui.Session.new((80, 24)) }
+  size = each((80, 24), (132, 43))
+  var player = Player.new(size, seed)
   for round in 0..10 {
     for key in whole_turns[(seed + round) % 4].chars {
-      var twin = player.twin()
+      var twin = player.twin(size)
       expect twin.frame().runs() == player.frame().runs()
 
       // A key tells the games apart only if it has a hidden card drawn, peeked at or printed.
@@ -130,7 +182,7 @@ test "no screen before the close depends on a card that the player hasn't seen" 
     }
 
     while player.state.prompt is :rival(_) | :bell {
-      var twin = player.twin()
+      var twin = player.twin(size)
       expect twin.frame().runs() == player.frame().runs()
       player.state.advance()
     }
