@@ -95,6 +95,12 @@ test "a terminal that's too small pauses the game" {
   expect player.wait(2).contains("THE TAPE RUNS LATE") and player.state.game.turns.size > 1
 }
 
+test "q quits a terminal that's too small, even with Caps Lock on" {
+  var player = Player.new((79, 24))
+  _ = player.press(each("q", "Q"))
+  expect player.session.has_quit()
+}
+
 test "the chart follows the bell by itself, and the arrows move about it" {
   var player = Player.new()
   expect player.press("1h\r".repeat(10)).contains("The closing bell!")
