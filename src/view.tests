@@ -150,6 +150,36 @@ test "the chart's title has the verdict, and a number that deals the same game a
   }
 }
 
+// The keys that lead to each prompt, and to both pauses.
+const ways_in: List<Text> = [
+  "",
+  "1",
+  "1b",
+  "1b1",
+  "1h",
+  "1h\r1p",
+  "1?",
+  "1q",
+  "1h\r".repeat(10),
+  "1h\r".repeat(10) + "\r",
+  "1h\r".repeat(10) + "\r\r",
+]
+
+// What the player is left with, if they press a key on this screen.
+fn outcome(way_in: Str, size: (Int, Int), key: Str) -> (Text, Bool) {
+  var player = Player.new()
+  _ = player.press(way_in)
+  player.session.resize(size)
+  _ = player.screen()
+  (player.press(key), player.session.has_quit())
+}
+
+test "a capital does what its small letter does, on every screen" {
+  (way_in, size) = (each(ways_in), each((80, 24), (79, 24)))
+  letter = "{Char(u8(each(97..=122)))}"
+  expect outcome(way_in, size, letter.upper_ascii()) == outcome(way_in, size, letter)
+}
+
 // Whole turns are among the choices, so that a run can reach the bell.
 const some_keys: List<Text> = [
   "1", "2", "3", "9", "0", "b", "s", "p", "h", "n", "?", "q.", "\r", "\x1b[A", "\x1b[B", "\x1b[C",
