@@ -23,7 +23,7 @@ pub fn show(edit state: App) {
       ui.text(
         "The game is paused. It needs a terminal of {page_columns} by {page_rows}. Press q to quit."
       )
-      if ui.is_pressed(:char('q')) { ui.quit() }
+      if ui.is_pressed(:char('q')) or ui.is_pressed(:char('Q')) { ui.quit() }
       return
     }
 
