@@ -130,6 +130,12 @@ test "quitting a game that's under way takes a second q" {
   expect player.session.has_quit()
 }
 
+test "Shift-Tab is another key, so the next q asks again" {
+  var player = Player.new()
+  expect player.press("1q\x1b[Z").contains("Now buy, sell or peek")
+  expect player.press("q").contains("Leave this game unfinished?") and not player.session.has_quit()
+}
+
 test "n deals a new game, but only from the chart" {
   var player = Player.new()
   expect player.press("1h\rn").contains("Round 2 of 10")
