@@ -130,6 +130,16 @@ test "quitting a game that's under way takes a second q" {
   expect player.session.has_quit()
 }
 
+test "any other key keeps playing, and does nothing more" (key: tui.Key, mods: tui.Mods) {
+  var player = Player.new()
+  before = player.press("1")
+  _ = player.press("q")
+  player.session.send_event(:key(key, mods))
+  is_q = key is :char('q' | 'Q') and mods == :plain
+  expect player.screen() == before
+  expect player.session.has_quit() == is_q
+}
+
 test "Shift-Tab is another key, so the next q asks again" {
   var player = Player.new()
   expect player.press("1q\x1b[Z").contains("Now buy, sell or peek")
