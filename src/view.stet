@@ -27,7 +27,7 @@ pub fn show(edit state: App) {
       return
     }
 
-    ui.intercept_keys(event => event is :key(key, :plain) and handle_key(edit state, key))
+    ui.intercept_keys(event => event is :key(key, mods) and handle_key(edit state, key, mods))
     if state.is_waiting() and ui.every("beat", beat) { state.advance() }
     ui.canvas((edit frame) => {
       page = draw_page(state, rows)
@@ -86,7 +86,13 @@ fn draw_chart(edit frame: Frame, state: App, company: Company, selected: Size) {
   draw_keys(edit frame, state.prompt, state.seat())
 }
 
-fn handle_key(edit state: App, key: tui.Key) -> Bool {
+fn handle_key(edit state: App, key: tui.Key, mods: tui.Mods) -> Bool {
+  // Such a key calls off quitting, like any other, but is passed on so that Ctrl-C still works.
+  if mods != :plain {
+    if state.pause == :quitting { state.pause = none }
+    return false
+  }
+
   if state.pause is some(pause) {
     state.pause = none
     if key is :char('q' | 'Q') {
