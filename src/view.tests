@@ -39,6 +39,11 @@ test "each step of a turn says what its keys are" {
   expect player.press("\x1b").contains("Which company do you want to sell?")
 }
 
+test "Backspace steps back on a terminal that sends it as Ctrl-H" {
+  var player = Player.new()
+  expect player.press("1b\x08").contains("Now buy, sell or peek")
+}
+
 test "a trade costs what its prompts said, and Enter trades the most that they offered" {
   var player = Player.new(seed: each(1..=3))
   (side, company) = (each(market.Side.all), each(Company.all))
