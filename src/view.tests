@@ -201,6 +201,19 @@ test "a capital does what its small letter does, on every screen" {
   expect outcome(way_in, size, letter.upper_ascii()) == outcome(way_in, size, letter)
 }
 
+test "a key does the same on every screen, however a terminal sends it" {
+  way_in = each(ways_in)
+  (usual, other) = each(
+    ("\x7f", "\x08"),
+    ("\x1b[A", "\x1bOA"),
+    ("\x1b[B", "\x1bOB"),
+    ("\x1b[C", "\x1bOC"),
+    ("\x1b[D", "\x1bOD"),
+  )
+
+  expect outcome(way_in, (80, 24), other) == outcome(way_in, (80, 24), usual)
+}
+
 // Whole turns are among the choices, so that a run can reach the bell.
 const some_keys: List<Text> = [
   "1", "2", "3", "9", "0", "b", "s", "p", "h", "n", "?", "q.", "\r", "\x1b[A", "\x1b[B", "\x1b[C",
