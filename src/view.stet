@@ -87,7 +87,11 @@ fn draw_chart(edit frame: Frame, state: App, company: Company, selected: Size) {
 }
 
 fn handle_key(edit state: App, key: tui.Key, mods: tui.Mods) -> Bool {
-  // Such a key calls off quitting, like any other, but is passed on so that Ctrl-C still works.
+  // Some terminals send Backspace as Ctrl-H.
+  if key == :char('h') and mods == :ctrl { return handle_key(edit state, :backspace, :plain) }
+
+  // A key with a modifier calls off quitting, like any other, but is passed on so that Ctrl-C
+  // works.
   if mods != :plain {
     if state.pause == :quitting { state.pause = none }
     return false
