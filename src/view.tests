@@ -140,9 +140,9 @@ test "any other key keeps playing, and does nothing more" (key: tui.Key, mods: t
   before = player.press("1")
   _ = player.press("q")
   player.session.send_event(:key(key, mods))
-  is_q = key is :char('q' | 'Q') and mods == :plain
+  quits = (key, mods) is (:char('q' | 'Q'), :plain) | (:char('c'), :ctrl)
   expect player.screen() == before
-  expect player.session.has_quit() == is_q
+  expect player.session.has_quit() == quits
 }
 
 test "Shift-Tab is another key, so the next q asks again" {
