@@ -7,6 +7,12 @@
 - **May computer brokers use printed news?** Only through the ticker's prices, which their estimates
   start from. So they learn that someone bluffs by peeking, and not by watching the tape print.
 - **Do trades move prices?** No. Only news does. Trades move the delay.
+- **Should the floor show all the news since your last turn?** It shows the newest three cards, and
+  about four print in a round. So if you skip ahead, you often see a card and its BLUFF mark only on
+  the closing chart. More would need a taller screen or a page of past news.
+- **Must the deal be safe from a search?** It isn't. There are a million fresh games, so a person
+  with a program could find theirs from their first few cards. Longer numbers would stop that, and
+  be harder to write down.
 
 ## Rules that must always hold
 1. News takes effect exactly once, in the order it joined the tape.
@@ -32,7 +38,13 @@
 - A broker's score is their cash plus their shares at the closing prices. Equal scores share a place.
 - "You know" is the sum of the face-down cards about a company that you planted or peeked at.
 - BLUFF marks any trade against the card planted on the same turn, whatever the reason for it.
-- A rival who peeks and finds a bluff trusts that broker's trades less for the rest of the game.
+  So Vera, who never means to bluff, sometimes gets one.
+- A rival's peek changes how far they trust that broker's trades. A bluff lowers it a lot, and a
+  trade in another company a little. An honest trade raises it, and two more than make up for a
+  first bluff.
+- Once you've paid for a peek, Esc ends your turn, as Enter does.
+- The game that n deals follows from the last one's number and how many moves its rivals made. So
+  after a replay, n may deal a game that you've had before.
 - Games aren't saved, so quitting one that's under way takes a second q. Ctrl-C quits at once.
 - The game pauses while the rules are shown, and while the terminal is too small. There q quits at
   once.

@@ -35,28 +35,26 @@ The numbers are those of the rules in NOTES.md.
    trade, at the ticker's price, or the fee for a peek. After the bell no account changes.
 3. **Fair computers.** A broker's seat, which is their view of the game, is the same whatever is in
    the deck, in rivals' hands or on face-down cards that they haven't seen. The computer to move is
-   given just its own seat and the dice, and the move that's played is the one that it chose. Its
-   estimate depends only on the ticker, the open record of turns, and the cards that it played or
-   peeked at.
-   - Only tested: that the rest of its choice ignores printed headlines too, and that it plays
-     sensibly.
-   - Not checked: the dice and the shuffle are separate streams of one seed, and nothing shows that
-     the deal couldn't be worked out from the dice.
+   given just its own seat and one roll from 0 to 99, and the move that's played is the one that it
+   chose. That move depends only on the roll, its hand, the ticker, the open record of turns and
+   holdings, and the cards that it played or peeked at. It can't use a generator or any input.
+   - Only tested: that the dice are left the same whatever the cards, and that it plays sensibly.
 4. **Secrets.** The trading floor is always drawn from your seat. Until the tape has run out, two
    games that differ only in cards hidden from you give the same page, at the same prompt, notice
-   and pause. Whether the rules refuse a move, and the reason that you're given, depend on no hidden
-   card.
-   - Only tested: that the prompts and the other notices give nothing away, and that nothing but
-     the page is drawn. A test plays whole games beside a twin that has other hidden cards, and
+   and pause. On your turn, the prompt and the notice that follow a key, Enter or Esc depend on no
+   hidden card, and nor does whether the rules refuse a move.
+   - Only tested: that the pauses give nothing away, and that nothing but the page is drawn. A test
+     plays whole games beside a twin that has other hidden cards, on two sizes of terminal, and
      compares the screens at every key and move.
 5. **The delay** is five turns, plus one for every six shares traded in the last four. Until the
    bell, a card stays face down through its planter's next turn.
 6. **Reaching the bell.** A computer's move is always legal, and its turn never panics. Planting a
    card and then holding is never refused, and you can back out of a trade or a peek. Every move but
    a peek brings the bell nearer, and skipping ahead always gets to your next turn or the bell, and
-   then to the chart. Handling the keys for those things never panics. Nobody is ranked until the
-   tape has run out.
-   - Only tested: the timer that paces the rivals when you don't skip ahead.
+   then to the chart. Acting on a letter, a digit, Enter or Esc never panics. Nobody is ranked until
+   the tape has run out.
+   - Only tested: the timer that paces the rivals when you don't skip ahead, and the code in `view`
+     that passes keys on or pauses the game.
 7. **The close.** The record has just the trades and peeks that were made. The chart's history has
    each of a company's cards once, in order, with the turn that planted it, every peek at it, and
    the first turn that began with it printed. Its prices are the ticker's on each turn, and those
@@ -64,7 +62,10 @@ The numbers are those of the rules in NOTES.md.
    plus shares at the closing prices, and equal scores share a place.
    - Only tested: drawing all that, with its sentences, BLUFF marks and verdict.
 
+A letter or a digit makes at most one move, and only the one that it stands for at that prompt.
+
 ## What else is only tested
+- That Enter trades the most that you can, and that a peek's number is the one shown on its card.
 - That the floor shows a seat's cards, numbers and delay correctly, and that drawing never panics.
 - Reading keys from the terminal, moving about the chart, resizing and signals. test/run.stet plays
   a whole game in the built program.
