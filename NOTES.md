@@ -1,18 +1,7 @@
 # Notes
 
 ## Open questions about the spec
-- **How many of the four brokers are people?** One. You open each round, against three computers.
-- **Must a broker buy, sell or peek?** No: a broker may also hold, so nobody is forced into a loss
-  or left with no move. A turn has one trade or some peeks, and never both.
-- **May computer brokers use printed news?** Only through the ticker's prices, which their estimates
-  start from. So they learn that someone bluffs by peeking, and not by watching the tape print.
-- **Do trades move prices?** No. Only news does. Trades move the delay.
-- **Should the floor show all the news since your last turn?** It shows the newest three cards, and
-  about four print in a round. So if you skip ahead, you often see a card and its BLUFF mark only on
-  the closing chart. More would need a taller screen or a page of past news.
-- **Must the deal be safe from a search?** It isn't. There are a million fresh games, so a person
-  with a program could find theirs from their first few cards. Longer numbers would stop that, and
-  be harder to write down.
+None.
 
 ## Rules that must always hold
 1. News takes effect exactly once, in the order it joined the tape.
@@ -24,8 +13,15 @@
    unless the bell rings first.
 6. The game always reaches the closing bell, and nobody is ranked until the tape has run out.
 7. The closing chart tells the truth about who knew what when.
+8. The page of past news gives away no face-down card, and reading it changes nothing in the game.
 
 ## Other rules
+- One broker is a person, who opens each round against three computers.
+- A broker may hold. A turn has one trade or some peeks, and never both.
+- Only news moves prices. Trades move the delay.
+- Computers use printed news only through the ticker's prices. So they learn that someone bluffs by
+  peeking, and not by watching the tape print.
+- A rival needn't undo a bluff.
 - Each broker starts with $500, five shares of each company at $50, and three cards. A planted card
   is replaced at once.
 - The deck has 60 cards: for each company, a rise and a fall of $2, 3, 4, 5, 6, 7, 8, 10, 12 and 15.
@@ -43,8 +39,27 @@
   trade in another company a little. An honest trade raises it, and two more than make up for a
   first bluff.
 - Once you've paid for a peek, Esc ends your turn, as Enter does.
+- There are a million fresh games, so a deal isn't safe from a search by a program.
 - The game that n deals follows from the last one's number and how many moves its rivals made. So
   after a replay, n may deal a game that you've had before.
 - Games aren't saved, so quitting one that's under way takes a second q. Ctrl-C quits at once.
 - The game pauses while the rules are shown, and while the terminal is too small. There q quits at
   once.
+
+### Past news
+- A printed card is new if it printed since your last finished turn, or as that turn ended. Reading
+  about it doesn't change that.
+- The floor shows the newest three printed cards, and always names the key t. When more than three
+  are new, the "Just printed" heading says how many of those it leaves out.
+- t opens the page of past news from any prompt on the floor, on anyone's turn and at the bell. It
+  does nothing on the closing chart, and is just another key on the rules page and at the question
+  before quitting.
+- The page lists every printed card, newest first, one to a line: the round it was planted in, its
+  company, change and headline, who planted it, what they did on that turn, and any BLUFF mark. New
+  cards are marked by more than color. With no cards it says "Nothing yet."
+- It fits 80 by 24 and always opens at the newest card. Up and Down scroll it, and it shows when
+  there's more.
+- The game pauses while it's open. t, Esc, Backspace, Enter or Space returns to the prompt that you
+  left, with any notice that was showing, and does nothing else.
+- There q quits as on the floor, so if you then keep playing, you're back on the floor. Other plain
+  keys do nothing, not even ?.
