@@ -272,3 +272,24 @@ test "the player's own hand stays on the screen while a rival moves" {
     }
   }
 }
+
+// A player who has held on every turn so far, and is asked for a card in this round.
+fn holding_until(round: Int, seed: Int) -> Player {
+  var player = Player.new(seed: seed)
+  _ = player.press("1h\r".repeat(round - 1))
+  player
+}
+
+test "in game 6 Vera plants ZEP +3 in round 5, doesn't sell ZEP, and has no BLUFF on the chart" {
+  var player = holding_until(10, seed: 6)
+  _ = player.press("1h\r\r\r")
+  state = player.state.game
+  expect state.tape.cards[17].company == :zeppelin and state.tape.cards[17].change == 3
+  expect state.turns[17].trade is not some(market.Trade { side: :sell, company: :zeppelin, .. })
+
+  expect player.press(each("1", "2", "3")).contains("Who knew what when")
+  for _ in 0..20 {
+    expect not player.screen().lines().any(line => line.contains("Vera") and line.contains("BLUFF"))
+    _ = player.press("\x1b[B")
+  }
+}
