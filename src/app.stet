@@ -1,6 +1,7 @@
 // The state of the interface, and what each key does to it. This module knows nothing about the
 // screen or the clock.
 import random { Rng }
+import ./estimate
 import ./game { Game, HandSlot, Move }
 import ./market { Broker, Lot, Side, Trade }
 import ./news { Company }
@@ -43,6 +44,12 @@ pub type App {
   claim if @prompt is :action | :company(_) | :shares(_, _) { not has_peeked(@game) }
   claim if @prompt is :shares(side, company) {
     @game.allows(:trade(Trade { side, company, shares: 1 }))
+  }
+  // **Vera plays it straight.** No turn of hers has what the screens mark as a bluff.
+  claim every number, turn in @game.turns {
+    if number % 4 == Int(Broker.vera) and turn.trade is some(trade) {
+      estimate.tell(@game.tape.cards[number], trade) != :bluff
+    }
   }
 
 spec fn has_peeked(state: Game) -> Bool {

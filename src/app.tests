@@ -105,6 +105,22 @@ test "a rival's move leaves no trace of their cards in the dice" (seed: Int, cho
   }
 }
 
+test "Vera never trades against her own card, whatever the player does" (
+  seed: Int,
+  choices: [u8; 10],
+) {
+  var app = App.new(seed)
+  for choice in choices {
+    type_keys(edit app, whole_turns[choice % whole_turns.size] + "\n")
+  }
+
+  for number in 1..40 by 4 {
+    card = app.game.tape.cards[number]
+    trade = app.game.turns[number].trade else continue
+    expect trade.company != card.company or (trade.side == :buy) == (card.change > 0)
+  }
+}
+
 test "Finn's trade doesn't depend on a card that only Vera has seen" {
   var app = App.new(25)
   type_keys(edit app, "1h")

@@ -12,6 +12,11 @@ pub type Estimates = [Int; 3]
 pub type Tell = honest | bluff | unrelated
 
 pub fn tell(card: Card, trade: Trade) -> Tell {
+  // A bluff is buying on your own bad news, or selling on your own good news.
+  claim if card.change != 0 {
+    (result == :bluff) == (trade.company == card.company and trade.side.sign * card.change < 0)
+  }
+
   if trade.company != card.company { return :unrelated }
   if (trade.side == :buy) == (card.change > 0) { :honest } else { :bluff }
 }
