@@ -14,6 +14,7 @@ None.
 6. The game always reaches the closing bell, and nobody is ranked until the tape has run out.
 7. The closing chart tells the truth about who knew what when.
 8. The page of past news gives away no face-down card, and reading it changes nothing in the game.
+9. Vera never earns a BLUFF mark.
 
 ## Other rules
 - One broker is a person, who opens each round against three computers.
@@ -34,7 +35,8 @@ None.
 - A broker's score is their cash plus their shares at the closing prices. Equal scores share a place.
 - "You know" is the sum of the face-down cards about a company that you planted or peeked at.
 - BLUFF marks any trade against the card planted on the same turn, whatever the reason for it.
-  So Vera, who never means to bluff, sometimes gets one.
+- Vera values her cards as the others do, but never then trades against the one that she planted.
+  She takes the best of her other trades, or peeks or holds, by her usual standards.
 - A rival's peek changes how far they trust that broker's trades. A bluff lowers it a lot, and a
   trade in another company a little. An honest trade raises it, and two more than make up for a
   first bluff.

@@ -6,6 +6,8 @@ import ./market { Broker, Lot, Side, Trade }
 import ./news { Card, Company }
 import ./seat { Seat }
 
+// A broker whose `bluff_percent` is 0 plays it straight, and won't go against their own card even
+// when that's their best trade.
 data Temperament {
   bluff_percent: Int,  // how often they bluff when they have a bad card to do it with
   least_gain: Int,     // cents that a trade has to promise, or they'd rather peek
@@ -32,6 +34,9 @@ pub fn choose_move(seat: Seat, luck: Roll) -> Move uses nothing {
 
   claim never panics
   claim seat.allows(result)
+  claim if seat.evidence.broker == :vera and result is :trade(trade) {
+    not is_against_own_card(seat, trade)
+  }
 
   // A generator would give away the seed, and so the deal, or carry a secret to the next rival.
   claim never uses random.new
@@ -50,7 +55,8 @@ pub fn choose_move(seat: Seat, luck: Roll) -> Move uses nothing {
     if bluff(seat) is some(trade) and luck < character.bluff_percent { return :trade(trade) }
 
     least_gain = if is_last_round(seat) { 1 } else { character.least_gain }
-    if best_plan(seat, estimates) is some(plan) and plan.gain >= least_gain {
+    is_straight = character.bluff_percent == 0
+    if best_plan(seat, estimates, is_straight) is some(plan) and plan.gain >= least_gain {
       return :trade(plan.trade)
     }
   }
@@ -69,19 +75,28 @@ spec fn can_settle(seat: Seat, trade: Trade) -> Bool {
   seat.market.allows(seat.evidence.broker, trade, seat.evidence.prices[Int(trade.company)])
 }
 
-fn best_plan(seat: Seat, estimates: Estimates) -> Plan? {
+// Whether a trade would be a bluff on the card that the broker has just planted.
+fn is_against_own_card(seat: Seat, trade: Trade) -> Bool {
+  seat.evidence.cards.last() is some(some(card)) and estimate.tell(card, trade) == :bluff
+}
+
+// With `is_straight`, it's the best of the trades that aren't against the card just planted.
+fn best_plan(seat: Seat, estimates: Estimates, is_straight: Bool = false) -> Plan? {
   proved require seat.is_in_range() and estimate.are_at_most(estimates, 126_500)
 
   claim if result is some(plan) { plan.gain <= 2_000_000 }
   claim if result is some(plan) { can_settle(seat, plan.trade) }
+  claim if is_straight and result is some(plan) { not is_against_own_card(seat, plan.trade) }
 
   var plans = List<Plan>()
   for company in Company.all {
     for side in Side.all {
       shares = Lot.of(seat.most(side, company)) else continue
+      trade = Trade { side, company, shares }
+      if is_straight and is_against_own_card(seat, trade) { continue }
       edge = side.sign * (estimates[Int(company)] - seat.evidence.price(company) * 100)
       gain = (edge - side.sign * cash_premium(seat)) * shares
-      plans.push(Plan { trade: Trade { side, company, shares }, gain })
+      plans.push(Plan { trade, gain })
     }
   }
 

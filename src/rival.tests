@@ -84,6 +84,50 @@ test "Finn bluffs the most, and Otto peeks the most" {
   expect peeks.find_max_by(count => count) == Int(Broker.otto)
 }
 
+// Every legal trade of any size for the broker who's dealing, with the cents that it should make.
+fn all_plans(seat: Seat) -> List<Plan> {
+  estimates = estimate.estimate(seat.evidence)
+  var plans = List<Plan>()
+  for company in Company.all {
+    price = seat.evidence.price(company)
+    for side in Side.all {
+      for shares in 1..=9 {
+        trade = Trade { side, company, shares }
+        if seat.market.shortage(seat.evidence.broker, trade, price) is not none { continue }
+        edge = estimates[Int(company)] - price * 100 - cash_premium(seat)
+        plans.push(Plan { trade, gain: side.sign * edge * shares })
+      }
+    }
+  }
+
+  plans
+}
+
+test "short of a bluff that's meant, a rival makes their best trade, and Vera her best straight one" {
+  seed = each(1..=30)
+  var state = Game.new(seed), rng = random.stream(seed, 1)
+  while state.to_move() is some(broker) {
+    seat = Seat.of(state, broker)
+    if state.phase == :dealing and not seat.has_peeked() {
+      card = state.tape.cards[state.turns.size - 1]
+      plans = all_plans(seat).filter(
+        plan => broker != :vera
+          or plan.trade.company != card.company
+          or plan.trade.side.sign * card.change > 0
+      )
+      least_gain = if state.turns.size > 36 { 1 } else { temperament(broker).least_gain }
+      move = choose_move(seat, 99)
+      if plans.max_by(plan => plan.gain) is some(best) and best.gain >= least_gain {
+        expect plans.any(plan => plan.gain == best.gain and move == :trade(plan.trade))
+      } else {
+        expect move == if worth_a_peek(seat) is some(at) { Move.peek(at) } else { Move.end_turn }
+      }
+    }
+
+    computer_move(edit state, edit rng)
+  }
+}
+
 test "a rival with no news of her own follows the player's trade" {
   var state = Game.new(1), rng = random.new(1)
   side = each(Side.all)
