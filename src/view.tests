@@ -293,3 +293,18 @@ test "in game 6 Vera plants ZEP +3 in round 5, doesn't sell ZEP, and has no BLUF
     _ = player.press("\x1b[B")
   }
 }
+
+// The ticker's prices for ZEP, PKL and RAD, each with its arrow if it has one.
+fn prices_on(screen: Str) -> Text {
+  screen.lines()[2..5].map(line => "{line.words().get(3) else panic("it has no price")}").join(" ")
+}
+
+test "in game 7 the arrows show how prices have moved since the player's last turn" {
+  expect prices_on(holding_until(3, seed: 7).screen()) == "$50 $50 $53▲"
+  expect prices_on(holding_until(4, seed: 7).screen()) == "$47▼ $40▼ $61▲"
+  expect prices_on(holding_until(8, seed: 7).screen()) == "$45▲ $53▲ $50▲"
+  expect prices_on(holding_until(9, seed: 7).screen()) == "$55▲ $53 $37▼"
+
+  screen = holding_until(10, seed: 7).press("1h\r\r")
+  expect screen.contains("The prices are final.") and prices_on(screen) == "$11▼ $73▲ $30▼"
+}
