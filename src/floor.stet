@@ -2,11 +2,12 @@
 // and their hand.
 import extra/tui { Frame, Style }
 import ./estimate
-import ./game { Turn }
+import ./game { Game, Turn }
 import ./look { bold, dollars, faint, plain, put_card, put_right, put_rule, signed }
 import ./market { Broker }
 import ./news { Card, Company }
 import ./seat { Evidence, Seat }
+import ./tape
 
 const board_row = 1
 const tape_row = 7
@@ -30,9 +31,8 @@ fn draw_prices(edit frame: Frame, seat: Seat) {
     frame.put(1, row, company.symbol, look.company_style(company))
     frame.append(" {company.title}", plain)
     put_right(edit frame, 28, row, dollars(seat.evidence.price(company)), bold)
-    if seat.printed_news.last_where(card => card.company == company) is some(latest) {
-      frame.append(if latest.change > 0 { "▲" } else { "▼" }, look.change_style(latest.change))
-    }
+    change = seat.price_change(company)
+    frame.append(arrow(change), look.change_style(change))
 
     inside = seat.evidence.inside_news(company)
     put_right(
@@ -47,6 +47,25 @@ fn draw_prices(edit frame: Frame, seat: Seat) {
 
   put_right(edit frame, 48, board_row + 4, "Cash", faint)
   put_right(edit frame, 48, board_row + 5, "Worth at the ticker", faint)
+}
+
+fn arrow(change: Int) -> Str {
+  if change > 0 { "▲" } else if change < 0 { "▼" } else { "" }
+}
+
+// **True arrows.** An arrow compares the price with what it was during the player's last finished
+// turn, and there's none until they've finished one.
+pub proof fn arrows_follow_the_prices(state: Game, company: Company) {
+  spec shown = arrow(Seat.of(state, :you).price_change(company))
+  spec now = state.tape.prices[Int(company)]
+
+  claim if state.finished_turns() == 0 { shown == "" }
+  claim every number, turn in state.turns {
+    if state.is_last_finished_turn(:you, number) {
+      then = tape.price_after(state.tape.cards[..turn.printed_before], company)
+      shown == if now > then { "▲" } else if now < then { "▼" } else { "" }
+    }
+  }
 }
 
 fn draw_account(edit frame: Frame, seat: Seat, broker: Broker) {

@@ -1,5 +1,5 @@
 import random
-import ./game { Game, Move }
+import ./game { Move }
 import ./market { Side, Trade }
 import ./rival { computer_move }
 import ./scripted { attempt, hold_for, take_turn }

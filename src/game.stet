@@ -213,6 +213,14 @@ pub spec fn Game.half_turns_left(self) -> Int {
   2 * (40 - @turns.size) + if @phase == :dealing { 1 } else { 0 }
 }
 
+pub spec fn Game.finished_turns(self) -> Int {
+  @turns.size - if @phase == :dealing { 1 } else { 0 }
+}
+
+pub spec fn Game.is_last_finished_turn(self, broker: Broker, number: Int) -> Bool {
+  number % 4 == Int(broker) and @finished_turns() - 4 <= number < @finished_turns()
+}
+
 pub spec fn Game.is_hidden_from(self, broker: Broker, position: Size) -> Bool {
   @tape.printed <= position < @turns.size and not played_or_peeked(@turns, broker, position)
 }

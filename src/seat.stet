@@ -154,6 +154,11 @@ pub fn Seat.most(self, side: market.Side, company: Company) -> Size {
   @market.most(@evidence.broker, side, company, @evidence.price(company))
 }
 
+pub fn Seat.price_change(self, company: Company) -> Int {
+  latest = @printed_news.last_where(card => card.company == company) else return 0
+  latest.change
+}
+
 // Whether there has been a peek on the newest turn.
 pub fn Seat.has_peeked(self) -> Bool {
   @evidence.turns.last() is some(turn) and not turn.peeks.is_empty()

@@ -1,4 +1,5 @@
 import ./market
+import ./tape
 
 // A Session runs the view with no terminal.
 type Player { state: App, session: ui.Session }
@@ -307,4 +308,37 @@ test "in game 7 the arrows show how prices have moved since the player's last tu
 
   screen = holding_until(10, seed: 7).press("1h\r\r")
   expect screen.contains("The prices are final.") and prices_on(screen) == "$11▼ $73▲ $30▼"
+}
+
+test "at every key and move, an arrow says how the price has moved since the player's last turn" (
+  seed: Int,
+  choices: [u8; 10],
+) {
+  set_time_limit(120s)
+  var player = Player.new(seed: seed)
+  var on_last_turn = player.state.game.tape.prices
+  for choice in choices {
+    on_this_turn = player.state.game.tape.prices
+    for key in whole_turns[choice % whole_turns.size].chars {
+      _ = player.press("{key}")
+      if player.state.prompt is :rival(_) { on_last_turn = on_this_turn }
+      if player.state.pause != :rules { expect_arrows(edit player, on_last_turn) }
+    }
+
+    while player.state.prompt is :rival(_) | :bell {
+      player.state.advance()
+      expect_arrows(edit player, on_last_turn)
+    }
+  }
+
+  expect player.state.prompt == :over
+}
+
+fn expect_arrows(edit player: Player, before: [tape.Price]) {
+  expected = [0, 1, 2].map(at => {
+    now = player.state.game.tape.prices[at]
+    "${now}{["▼", "", "▲"][(now - before[at]).sign() + 1]}"
+  })
+
+  expect prices_on(player.screen()) == expected.join(" ")
 }
