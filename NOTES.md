@@ -15,6 +15,7 @@ None.
 7. The closing chart tells the truth about who knew what when.
 8. The page of past news gives away no face-down card, and reading it changes nothing in the game.
 9. Vera never earns a BLUFF mark.
+10. An arrow always agrees with how the price has moved since my last finished turn.
 
 ## Other rules
 - One broker is a person, who opens each round against three computers.
@@ -33,6 +34,9 @@ None.
 - Cards print at the end of a turn. When the delay grows the tape stalls, and when it shrinks several
   cards print at once.
 - A broker's score is their cash plus their shares at the closing prices. Equal scores share a place.
+- The arrow by a price compares it with what it was during your last finished turn: ▲ if higher, ▼ if
+  lower, and none if it's equal or you haven't finished a turn. That goes for rivals' turns and the
+  bell too.
 - "You know" is the sum of the face-down cards about a company that you planted or peeked at.
 - BLUFF marks any trade against the card planted on the same turn, whatever the reason for it.
 - Vera values her cards as the others do, but never then trades against the one that she planted.

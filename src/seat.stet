@@ -3,7 +3,7 @@
 import ./game { Game, Hand, Move, Phase, Turn, played_or_peeked }
 import ./market { Broker, Market }
 import ./news { Card, Company }
-import ./tape { Prices }
+import ./tape { Prices, Tape }
 
 // All that a price may be estimated from.
 pub data Evidence {
@@ -154,9 +154,21 @@ pub fn Seat.most(self, side: market.Side, company: Company) -> Size {
   @market.most(@evidence.broker, side, company, @evidence.price(company))
 }
 
+// How many cards had printed during this broker's last finished turn. Any that follow are new to
+// them. Nothing prints until everyone has finished a turn.
+pub fn Seat.printed_by_last_turn(self) -> Size {
+  for number, turn in reverse @evidence.turns {
+    is_finished = @current_turn != number
+    if is_finished and game.broker_for(number) == @evidence.broker { return turn.printed_before }
+  }
+
+  0
+}
+
+// How far a price has moved since this broker's last finished turn.
 pub fn Seat.price_change(self, company: Company) -> Int {
-  latest = @printed_news.last_where(card => card.company == company) else return 0
-  latest.change
+  then = Tape.after(@printed_news[..@printed_by_last_turn()])
+  @evidence.price(company) - then.price(company)
 }
 
 // Whether there has been a peek on the newest turn.

@@ -34,6 +34,15 @@ pub spec fn price_after(cards: [Card], company: Company) -> Int {
 
 pub fn Tape.new() -> Tape { Tape {} }
 
+// The tape once just these cards have printed.
+pub fn Tape.after(cards: [Card]) -> Tape {
+  claim result.cards == cards and result.printed == cards.size
+
+  var tape = Tape { cards: copy cards }
+  tape.catch_up(0)
+  tape
+}
+
 pub fn Tape.price(self, company: Company) -> Price { @prices[Int(company)] }
 
 pub fn Tape.face_down(self) -> Size { @cards.size - @printed }
