@@ -21,7 +21,7 @@ pub type Prompt =
   | chart(Company, selected: Size)
 
 // What the player has stopped the game for.
-pub type Pause = rules | quitting
+pub type Pause = rules | quitting | news
 
 pub type App {
   pub readonly seed: Int,

@@ -7,6 +7,7 @@ import ./floor
 import ./look { append_key, bold, page_columns, page_rows }
 import ./market { Broker }
 import ./news { Company }
+import ./past_news
 import ./rules_page
 import ./seat { Seat }
 import ./game
@@ -41,6 +42,7 @@ fn draw_page(state: App, rows: Size) -> Frame {
   claim before floor.draw(_, shown, _) { shown == Seat.of(state.game, :you) }
 
   if state.pause == :rules { return draw_rules() }
+  if state.pause == :news { return draw_past_news(state.seat()) }
   if state.prompt is :chart(company, selected) and state.game.phase == :closed {
     var page = Frame.new((page_columns, min(rows, tallest_chart)))
     draw_chart(edit page, state, company, selected)
@@ -74,6 +76,16 @@ fn draw_rules() -> Frame {
   page
 }
 
+fn draw_past_news(seat: Seat) -> Frame {
+  var page = Frame.new((page_columns, page_rows))
+  look.put_title(edit page, "THE TAPE RUNS LATE", "Past news, newest first")
+  past_news.draw(edit page, seat.printed_news, seat.evidence.turns, seat.printed_by_last_turn())
+  begin_keys(edit page)
+  append_key(edit page, "Esc", "back")
+  append_key(edit page, "q", "quit")
+  page
+}
+
 fn draw_chart(edit frame: Frame, state: App, company: Company, selected: Size) {
   proved require state.game.phase == :closed
 
@@ -97,6 +109,11 @@ fn handle_key(edit state: App, key: tui.Key, mods: tui.Mods) -> Bool {
     return false
   }
 
+  if state.pause == :news {
+    handle_news_key(edit state, key)
+    return true
+  }
+
   if state.pause is some(pause) {
     state.pause = none
     if key is :char('q' | 'Q') {
@@ -109,6 +126,7 @@ fn handle_key(edit state: App, key: tui.Key, mods: tui.Mods) -> Bool {
   match key {
     :char('q' | 'Q') => ask_to_quit(edit state)
     :char('?') => state.pause = :rules
+    :char('t' | 'T') => if state.prompt is not :chart(_, _) { state.pause = :news }
     :enter | :char(' ') => state.confirm()
     :escape | :backspace => state.go_back()
     :left => state.turn_chart(-1)
@@ -120,6 +138,14 @@ fn handle_key(edit state: App, key: tui.Key, mods: tui.Mods) -> Bool {
   }
 
   true
+}
+
+fn handle_news_key(edit state: App, key: tui.Key) {
+  match key {
+    :char('t' | 'T' | ' ') | :escape | :backspace | :enter => state.pause = none
+    :char('q' | 'Q') => ask_to_quit(edit state)
+    else => {}
+  }
 }
 
 // A game isn't saved, so one stray key shouldn't end it.
@@ -138,7 +164,7 @@ fn draw_floor(edit frame: Frame, seat: Seat, prompt: Prompt, notice: Str, pause:
     none => "Closing bell"
   }
 
-  look.put_title(edit frame, "THE TAPE RUNS LATE", "{time}   ? rules   q quit")
+  look.put_title(edit frame, "THE TAPE RUNS LATE", "{time}   t past news   ? rules   q quit")
   floor.draw(edit frame, seat, is_peeking: prompt == :peek)
   if pause == :quitting {
     frame.put(1, status_row, "Leave this game unfinished?", bold)

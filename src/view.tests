@@ -172,7 +172,7 @@ test "the chart's title has the verdict, and a number that deals the same game a
   }
 }
 
-// The keys that lead to each prompt, and to both pauses.
+// The keys that lead to each prompt, and to each pause.
 const ways_in: List<Text> = [
   "",
   "1",
@@ -182,6 +182,7 @@ const ways_in: List<Text> = [
   "1h\r1p",
   "1?",
   "1q",
+  "1h\r".repeat(9) + "t",
   "1h\r".repeat(10),
   "1h\r".repeat(10) + "\r",
   "1h\r".repeat(10) + "\r\r",
@@ -217,8 +218,8 @@ test "a key does the same on every screen, however a terminal sends it" {
 
 // Whole turns are among the choices, so that a run can reach the bell.
 const some_keys: List<Text> = [
-  "1", "2", "3", "9", "0", "b", "s", "p", "h", "n", "?", "q.", "\r", "\x1b[A", "\x1b[B", "\x1b[C",
-  "\x7f", "1b1\r\r", "2s2\r\r", "3p123456789\r\r", "1h\r1h\r1h\r1h\r",
+  "1", "2", "3", "9", "0", "b", "s", "p", "h", "n", "?", "t", "q.", "\r", "\x1b[A", "\x1b[B",
+  "\x1b[C", "\x7f", "1b1\r\r", "2s2\r\r", "3p123456789\r\r", "1h\r1h\r1h\r1h\r",
 ]
 
 test "any keys leave a screen that says what to press next" (choices: List<u8>) {
@@ -235,8 +236,8 @@ fn Player.twin(self, size: (Int, Int)) -> Player {
   Player { state: app.with_other_secrets(@state, :you), session: ui.Session.new(size) }
 }
 
-// Between them, they reach every prompt, both pauses and some refusals. Each ends the turn.
-const whole_turns: List<Text> = ["1?.q.h", "2b19\x7f\x7fh", "3s294\x7f\x7fh", "2p1139\x7fh"]
+// Between them, they reach every prompt, each pause and some refusals. Each ends the turn.
+const whole_turns: List<Text> = ["1?.q.tth", "2b19\x7f\x7fh", "3s294\x7f\x7fh", "2p1139\x7fh"]
 
 test "no screen before the close depends on a card that the player hasn't seen" {
   seed = each(1..=4)
@@ -322,7 +323,7 @@ test "at every key and move, an arrow says how the price has moved since the pla
     for key in whole_turns[choice % whole_turns.size].chars {
       _ = player.press("{key}")
       if player.state.prompt is :rival(_) { on_last_turn = on_this_turn }
-      if player.state.pause != :rules { expect_arrows(edit player, on_last_turn) }
+      if player.state.pause is none | some(:quitting) { expect_arrows(edit player, on_last_turn) }
     }
 
     while player.state.prompt is :rival(_) | :bell {
@@ -341,4 +342,104 @@ fn expect_arrows(edit player: Player, before: [tape.Price]) {
   })
 
   expect prices_on(player.screen()) == expected.join(" ")
+}
+
+// The lines of the page of past news that show a card, with one space between words.
+fn cards_on(screen: Str) -> List<Text> {
+  screen.lines()[2..22]
+    .filter(line => not line.is_blank())
+    .map(line => line.words().list().join(" "))
+}
+
+test "in round 4 of game 7, t lists five printed cards, and not the player's face-down one" {
+  expected = """
+     THE TAPE RUNS LATE                                     Past news, newest first
+      Round News                                             Planted by
+     NEW  2 RAD  -4 Orchestra walks out in mid-waltz         You held
+     NEW  1 PKL -10 Blight flattens the cucumber belt        Finn sold 5 PKL
+     NEW  1 ZEP  -3 Ballast dropped on a garden party        Otto bought 9 RAD
+     NEW  1 RAD +12 Detroit to put a radio in every car      Vera bought 9 RAD
+          1 RAD  +3 Portable set weighs just forty pounds    You held
+    """
+  var player = holding_until(4, seed: 7)
+  expect player.state.seat().evidence.inside_news(:zeppelin) == -7
+  screen = player.press("t")
+  expect screen.lines()[..7].join("\n") == expected and cards_on(screen).size == 5
+
+  // Reading the page doesn't clear the marks.
+  expect player.press("tt") == screen
+}
+
+test "with nothing printed the page says so, and Enter goes back without making the trade" {
+  var player = Player.new(seed: 7)
+  page = player.press("1b2t")
+  expect page.contains("Past news") and page.contains("Nothing yet.")
+  expect player.press("5") == page
+  expect player.press("\r").contains("How many PKL do you want to buy")
+  expect player.state.game.market.cash(:you) == 500
+}
+
+test "no rival moves while past news is open, and play goes on after it" {
+  var player = Player.new(seed: 7)
+  _ = player.press("1ht")
+  before = player.state.game
+  _ = player.wait(8)  // just over five seconds
+  expect player.press("\x1b").contains("Vera is choosing a card") and player.state.game == before
+  expect player.wait(1).contains("Vera plants a card")
+}
+
+// The keys that lead to each prompt on the floor, and to a refusal.
+const ways_to_the_floor: List<Text> = [
+  "",
+  "1",
+  "1b",
+  "1b1",
+  "1s16",
+  "1h",
+  "1h\r1p",
+  "1h\r1p1",
+  "1h\r".repeat(10),
+  "1h\r".repeat(10) + "\r",
+]
+
+test "the floor names t at each prompt, and each way back from past news does nothing else" {
+  var player = Player.new()
+  before = player.press(each(ways_to_the_floor))
+  state = player.state.game
+  expect before.contains("t past news") and player.press("t").contains("Past news")
+  _ = player.wait(3)
+  expect player.press(each("t", "\x1b", "\x7f", "\r", " ")) == before
+  expect player.state.game == state
+}
+
+test "q quits from past news as it does on the floor" {
+  way_in = each(ways_to_the_floor)
+  keys = each("q", "qq", "q.")
+  (screen, has_quit) = outcome(way_in + "t", (80, 24), keys)
+  expect has_quit == outcome(way_in, (80, 24), keys).1
+  if not has_quit { expect screen == outcome(way_in, (80, 24), keys).0 }
+}
+
+test "other keys do nothing to past news" (key: tui.Key, mods: tui.Mods) {
+  if mods == :plain and key is :char('t' | 'T' | ' ' | 'q' | 'Q') | :escape | :backspace | :enter {
+    return
+  }
+
+  if mods == :ctrl and key is :char('c' | 'h') { return }
+  var player = holding_until(4, seed: 7)
+  page = player.press("1t")
+  player.session.send_event(:key(key, mods))
+  expect player.screen() == page and not player.session.has_quit()
+}
+
+test "nor do the keys that mean something on the floor" {
+  var player = holding_until(4, seed: 7)
+  page = player.press("1t")
+  expect player.press(each("?", "1", "b", "s", "p", "h", "n", "\t", "\x1b[C", "\x1b[D")) == page
+  expect player.press("t").contains("Now buy, sell or peek")
+}
+
+test "t does nothing on the chart, and is just another key on the rules and before quitting" {
+  way_in = each("1?", "1q", "1h\r".repeat(10) + "\r\r\x1b[B")
+  expect outcome(way_in, (80, 24), "t") == outcome(way_in, (80, 24), ".")
 }
