@@ -20,8 +20,9 @@ pub type Prompt =
   | over
   | chart(Company, selected: Size)
 
-// What the player has stopped the game for.
-pub type Pause = rules | quitting | news
+// What the player has stopped the game for. `skipped` counts the cards of past news that they've
+// scrolled past.
+pub type Pause = rules | quitting | news(skipped: Size)
 
 pub type App {
   pub readonly seed: Int,

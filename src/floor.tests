@@ -128,7 +128,7 @@ pub fn deed_on(state: Game, number: Size) -> Text {
   "{if is_buying { "bought" } else { "sold" }} {trade.shares} {trade.company.symbol}{mark}"
 }
 
-fn with_sign(n: Int) -> Text { "{if n > 0 { "+" } else { "" }}{n}" }
+pub fn with_sign(n: Int) -> Text { "{if n > 0 { "+" } else { "" }}{n}" }
 
 // The six rows of the nth card on the tape and of the deed below it, without their borders.
 fn card_rows(lines: [Str], nth: Int) -> List<Text> {

@@ -13,8 +13,13 @@ const card_column = 8
 const headline_column = 16
 const planter_column = 57
 
+// How many cards are above the top of the list after it moves by this many, stopping at either end.
+pub fn scroll(skipped: Size, step: Int, card_count: Size) -> Size {
+  (skipped + step).clamp(0, max(card_count - list_rows, 0))
+}
+
 // `printed` is in the tape's order, and those from the position `first_new` on are marked as new.
-pub fn draw(edit frame: Frame, printed: [Card], turns: [Turn], first_new: Size) {
+pub fn draw(edit frame: Frame, printed: [Card], turns: [Turn], first_new: Size, skipped: Size) {
   if printed.is_empty() {
     return frame.put(card_column, first_row, "Nothing yet.", faint)
   }
@@ -22,8 +27,9 @@ pub fn draw(edit frame: Frame, printed: [Card], turns: [Turn], first_new: Size) 
   put_right(edit frame, card_column - 1, first_row - 1, "Round", faint)
   frame.put(card_column, first_row - 1, "News", faint)
   frame.put(planter_column, first_row - 1, "Planted by", faint)
-  for age in 0..min(list_rows, printed.size) {
-    row = first_row + age
+  end = min(skipped + list_rows, printed.size)
+  for age in skipped..end {
+    row = first_row + age - skipped
     position = printed.size - 1 - age
     card = printed[position]
     if position >= first_new { frame.put(1, row, "NEW", bold) }
@@ -31,5 +37,11 @@ pub fn draw(edit frame: Frame, printed: [Card], turns: [Turn], first_new: Size) 
     look.put_card(edit frame, card_column, row, card)
     frame.put(headline_column, row, card.headline(), plain)
     floor.draw_planter(edit frame, planter_column, row, position, card, turns[position])
+  }
+
+  more_row = first_row + list_rows
+  if skipped > 0 { frame.put(card_column, more_row, "↑ {skipped} newer", bold) }
+  if end < printed.size {
+    frame.put(card_column + 13, more_row, "↓ {printed.size - end} older", bold)
   }
 }

@@ -42,7 +42,7 @@ fn draw_page(state: App, rows: Size) -> Frame {
   claim before floor.draw(_, shown, _) { shown == Seat.of(state.game, :you) }
 
   if state.pause == :rules { return draw_rules() }
-  if state.pause == :news { return draw_past_news(state.seat()) }
+  if state.pause is :news(skipped) { return draw_past_news(state.seat(), skipped) }
   if state.prompt is :chart(company, selected) and state.game.phase == :closed {
     var page = Frame.new((page_columns, min(rows, tallest_chart)))
     draw_chart(edit page, state, company, selected)
@@ -76,11 +76,13 @@ fn draw_rules() -> Frame {
   page
 }
 
-fn draw_past_news(seat: Seat) -> Frame {
+fn draw_past_news(seat: Seat, skipped: Size) -> Frame {
   var page = Frame.new((page_columns, page_rows))
   look.put_title(edit page, "THE TAPE RUNS LATE", "Past news, newest first")
-  past_news.draw(edit page, seat.printed_news, seat.evidence.turns, seat.printed_by_last_turn())
+  first_new = seat.printed_by_last_turn()
+  past_news.draw(edit page, seat.printed_news, seat.evidence.turns, first_new, skipped)
   begin_keys(edit page)
+  append_key(edit page, "↑ ↓", "scroll")
   append_key(edit page, "Esc", "back")
   append_key(edit page, "q", "quit")
   page
@@ -109,8 +111,8 @@ fn handle_key(edit state: App, key: tui.Key, mods: tui.Mods) -> Bool {
     return false
   }
 
-  if state.pause == :news {
-    handle_news_key(edit state, key)
+  if state.pause is :news(skipped) {
+    handle_news_key(edit state, key, skipped)
     return true
   }
 
@@ -126,7 +128,7 @@ fn handle_key(edit state: App, key: tui.Key, mods: tui.Mods) -> Bool {
   match key {
     :char('q' | 'Q') => ask_to_quit(edit state)
     :char('?') => state.pause = :rules
-    :char('t' | 'T') => if state.prompt is not :chart(_, _) { state.pause = :news }
+    :char('t' | 'T') => if state.prompt is not :chart(_, _) { state.pause = :news(0) }
     :enter | :char(' ') => state.confirm()
     :escape | :backspace => state.go_back()
     :left => state.turn_chart(-1)
@@ -140,8 +142,10 @@ fn handle_key(edit state: App, key: tui.Key, mods: tui.Mods) -> Bool {
   true
 }
 
-fn handle_news_key(edit state: App, key: tui.Key) {
+fn handle_news_key(edit state: App, key: tui.Key, skipped: Size) {
   match key {
+    :up => state.pause = :news(past_news.scroll(skipped, -1, state.game.tape.printed))
+    :down => state.pause = :news(past_news.scroll(skipped, 1, state.game.tape.printed))
     :char('t' | 'T' | ' ') | :escape | :backspace | :enter => state.pause = none
     :char('q' | 'Q') => ask_to_quit(edit state)
     else => {}

@@ -1,3 +1,4 @@
+import ./floor { deed_on, names, with_sign }
 import ./market
 import ./tape
 
@@ -442,4 +443,73 @@ test "nor do the keys that mean something on the floor" {
 test "t does nothing on the chart, and is just another key on the rules and before quitting" {
   way_in = each("1?", "1q", "1h\r".repeat(10) + "\r\r\x1b[B")
   expect outcome(way_in, (80, 24), "t") == outcome(way_in, (80, 24), ".")
+}
+
+const up = "\x1b[A"
+const down = "\x1b[B"
+
+test "in round 10 of game 7 there are 29 cards, and Down stops at the oldest" {
+  var player = holding_until(10, seed: 7)
+  top = player.press("t")
+  cards = cards_on(top)
+  expect cards.size == 20 and top.lines()[22].trim() == "↓ 9 older"
+  expect cards.count(card => card.starts_with("NEW")) == 5
+  expect cards[2] == "NEW 7 RAD -6 Chairman forgets the microphone is on Otto bought 4 RAD BLUFF"
+  expect player.press(up) == top
+
+  bottom = player.press(down.repeat(9))
+  expect cards_on(bottom)[19] == "1 RAD +3 Portable set weighs just forty pounds You held"
+  expect bottom.lines()[22].trim() == "↑ 9 newer"
+  expect player.press(down.repeat(5)) == bottom
+  expect player.press(up).lines()[22].trim() == "↑ 8 newer    ↓ 1 older"
+
+  // It always opens at the newest card.
+  expect player.press("tt") == top
+}
+
+// Opens past news, scrolls to its end and closes it. Returns every card that it listed.
+fn Player.read_past_news(edit self) -> List<Text> {
+  var screen = @press("t")
+  var cards = cards_on(screen).filter(line => line != "Nothing yet.")
+  while screen.lines()[22].contains("↓") {
+    screen = @press(down)
+    cards.push(cards_on(screen)[19])
+  }
+
+  _ = @press("t")
+  cards
+}
+
+fn expect_past_news(edit player: Player, first_new: Size) {
+  state = player.state.game
+  var expected = List<Text>()
+  for position, card in reverse state.tape.cards[..state.tape.printed] {
+    mark = if position >= first_new { "NEW " } else { "" }
+    news = "{card.company.symbol} {with_sign(card.change)} {card.headline()}"
+    deed = "{names[position % 4]} {deed_on(state, position)}"
+    expected.push("{mark}{position / 4 + 1} {news} {deed}")
+  }
+
+  expect player.read_past_news() == expected
+}
+
+test "all game, past news has just the printed cards, and marks those since the player's last turn" {
+  set_time_limit(120s)
+  seed = each(1..=4)
+  var player = Player.new(seed: seed), first_new: Size = 0
+  for round in 0..10 {
+    printed_on_this_turn = player.state.game.tape.printed
+    for key in whole_turns[(seed + round) % 4].chars {
+      _ = player.press("{key}")
+      if player.state.prompt is :rival(_) { first_new = printed_on_this_turn }
+      if player.state.pause is none { expect_past_news(edit player, first_new) }
+    }
+
+    while player.state.prompt is :rival(_) | :bell {
+      player.state.advance()
+      expect_past_news(edit player, first_new)
+    }
+  }
+
+  expect player.state.prompt == :over and player.read_past_news().size == 40
 }
