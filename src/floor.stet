@@ -14,6 +14,7 @@ const tape_row = 7
 const news_row = 14
 const hand_row = 18
 const card_columns = 6
+const news_shown = 3
 
 // While the broker is peeking, each card that they could pay to see shows its key.
 pub fn draw(edit frame: Frame, seat: Seat, is_peeking: Bool) {
@@ -154,8 +155,13 @@ fn draw_deed(edit frame: Frame, column: Int, turn: Turn, is_undecided: Bool) {
 
 fn draw_news(edit frame: Frame, seat: Seat) {
   put_rule(edit frame, news_row, "Just printed", "newest first")
+  left_out = seat.printed_news.size - seat.printed_by_last_turn() - news_shown
+  if left_out > 0 {
+    frame.append("· leaves out {left_out.with_noun("new card", "new cards")}: press t ", bold)
+  }
+
   if seat.printed_news.is_empty() { frame.put(5, news_row + 1, "Nothing yet.", faint) }
-  for age, card in seat.printed_news.last_items(3).reversed() {
+  for age, card in seat.printed_news.last_items(news_shown).reversed() {
     row = news_row + 1 + age
     position = seat.printed_news.size - 1 - age
     draw_headline(edit frame, row, card, Style { bold: age == 0 })

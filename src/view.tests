@@ -467,6 +467,18 @@ test "in round 10 of game 7 there are 29 cards, and Down stops at the oldest" {
   expect player.press("tt") == top
 }
 
+const usual_heading = "Just printed · newest first"
+
+fn news_heading(screen: Str) -> Text { "{screen.lines()[14].replace("─", "").trim()}" }
+
+test "in game 7 the floor says how many new cards it leaves out" {
+  headings = [4, 5, 7].map(round => news_heading(holding_until(round, seed: 7).screen()))
+  expect headings[0] == "{usual_heading} · leaves out 1 new card: press t"
+  expect headings[1] == usual_heading
+  expect headings[2] == "{usual_heading} · leaves out 2 new cards: press t"
+  expect holding_until(5, seed: 7).read_past_news().count(card => card.starts_with("NEW")) == 3
+}
+
 // Opens past news, scrolls to its end and closes it. Returns every card that it listed.
 fn Player.read_past_news(edit self) -> List<Text> {
   var screen = @press("t")
@@ -491,6 +503,14 @@ fn expect_past_news(edit player: Player, first_new: Size) {
   }
 
   expect player.read_past_news() == expected
+
+  left_out = expected.count(card => card.starts_with("NEW")) - 3
+  heading = news_heading(player.screen())
+  expect if left_out > 0 {
+    heading.contains("leaves out {left_out} new")
+  } else {
+    heading == usual_heading
+  }
 }
 
 test "all game, past news has just the printed cards, and marks those since the player's last turn" {
