@@ -75,6 +75,10 @@ pub spec fn differ_only_in_secrets(a: App, b: App) -> Bool {
     and a.pause == b.pause
 }
 
+pub spec fn differ_only_in_pause(a: App, b: App) -> Bool {
+  identical(a, App { ..b, pause: a.pause })
+}
+
 // Whether the game goes on by itself, through `advance`.
 pub fn App.is_waiting(self) -> Bool { @pause is none and @prompt is :rival(_) | :bell | :over }
 

@@ -127,6 +127,16 @@ pub proof fn hidden_cards_leave_no_trace(a: Game, b: Game, broker: Broker) {
   claim Seat.of(a, broker) == Seat.of(b, broker)
 }
 
+// **What's new** starts with the first card that was still face down during the broker's last
+// finished turn.
+pub proof fn new_cards_follow_the_last_turn(state: Game, broker: Broker) {
+  claim every number, turn in state.turns {
+    if state.is_last_finished_turn(broker, number) {
+      Seat.of(state, broker).printed_by_last_turn() == turn.printed_before
+    }
+  }
+}
+
 pub fn Evidence.price(self, company: Company) -> tape.Price { @prices[Int(company)] }
 
 // The positions of rivals' face-down cards, newest first.

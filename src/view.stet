@@ -66,6 +66,18 @@ pub proof fn hidden_cards_never_show(a: App, b: App, rows: Size) {
   seat.hidden_cards_leave_no_trace(a.game, b.game, :you)
 }
 
+// **Past news keeps secrets.** Its page depends on no face-down card, whoever has seen it, and on
+// no hand.
+pub proof fn past_news_shows_only_printed_cards(a: App, b: App, rows: Size) {
+  require a.pause is :news(_) and a.pause == b.pause
+  require a.game.turns == b.game.turns and a.game.phase == b.game.phase
+  require a.game.tape.cards[..a.game.tape.printed] == b.game.tape.cards[..b.game.tape.printed]
+
+  claim if draw_page(a, rows) returns first and draw_page(b, rows) returns second {
+    identical(first, second)
+  }
+}
+
 fn draw_rules() -> Frame {
   var page = Frame.new((page_columns, page_rows))
   look.put_title(edit page, "THE TAPE RUNS LATE", "How to play")
@@ -101,6 +113,11 @@ fn draw_chart(edit frame: Frame, state: App, company: Company, selected: Size) {
 }
 
 fn handle_key(edit state: App, key: tui.Key, mods: tui.Mods) -> Bool {
+  // **Reading is free.** A key that opens past news, or is pressed there, changes only the pause.
+  claim if old state.pause is :news(_) or state.pause is :news(_) {
+    app.differ_only_in_pause(state, old state)
+  }
+
   // Some terminals send Backspace as Ctrl-H.
   if key == :char('h') and mods == :ctrl { return handle_key(edit state, :backspace, :plain) }
 
