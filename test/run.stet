@@ -31,7 +31,11 @@ fn main() {
 
   // The rivals take this round at their own pace, and are hurried through the rest.
   wait_for(terminal, edit screen, "Round 2 of 10")
-  terminal.add("1h\r".repeat(9).bytes)
+  terminal.add("{"1h\r".repeat(8)}t".bytes)
+  wait_for(terminal, edit screen, " older")
+  terminal.add("\x1b[B".repeat(20).bytes)
+  wait_for(terminal, edit screen, " newer")
+  terminal.add("t1h\r".bytes)
   wait_for(terminal, edit screen, "The closing bell!")
   terminal.add("\r".bytes)
   wait_for(terminal, edit screen, "Who knew what when")
