@@ -18,6 +18,7 @@ screen lists the keys that you need next.
 | `b` `s` `p` `h` | Buy, sell, peek or hold. So `2` `b` `1` `9` plants your second card and buys 9 ZEP |
 | Enter or Space | Trades the most that you can, ends your peeking, or skips the wait for rivals |
 | Esc or Backspace | Steps back from a trade that you haven't made yet |
+| `t` | Opens or closes the page of past news, which Up and Down scroll. NEW marks what has printed since your last turn |
 | Arrows, `n` | On the closing chart, choose a company or a card, or deal a new game |
 | `?` `q` | Rules, and quit |
 
@@ -61,6 +62,18 @@ The numbers are those of the rules in NOTES.md.
    of a tape that was on time. The standings list all four brokers from richest to poorest, by cash
    plus shares at the closing prices, and equal scores share a place.
    - Only tested: drawing all that, with its sentences, BLUFF marks and verdict.
+8. **Past news.** The page is the same whatever is on any face-down card, even your own, or in any
+   hand. A key that opens it, or is pressed there, leaves the game, the prompt and the rivals' dice
+   as they were. New cards start with the first that was face down during your last finished turn.
+   - Only tested: that rivals and the tape wait while it's open, which keys do what there, its lines
+     and NEW marks, and the floor's count of the new cards that it leaves out.
+9. **Vera** never buys a company on the turn that she plants bad news about it, or sells it on the
+   turn that she plants good news.
+   - Only tested: that the screens mark just such trades as BLUFF, and that she takes the best of
+     her other trades.
+10. **Arrows.** The arrow that's chosen for a price is ▲ if it's higher than during your last
+    finished turn, ▼ if it's lower, and none if it's equal or you haven't finished a turn.
+    - Only tested: that the floor draws that arrow by that price.
 
 A letter or a digit makes at most one move, and only the one that it stands for at that prompt.
 
@@ -68,9 +81,9 @@ A letter or a digit makes at most one move, and only the one that it stands for 
 - That Enter trades the most that you can, and that a peek's number is the one shown on its card.
 - That the floor shows a seat's cards, numbers and delay correctly, and that drawing never panics.
 - Reading keys from the terminal, moving about the chart, resizing and signals. test/run.stet plays
-  a whole game in the built program.
+  a whole game in the built program, and scrolls its past news.
 
 ## Where things are
 In src/, the rules are in `news`, `tape`, `market` and `game`, and `seat` hides what a broker may not
 know. `estimate` and `rival` are the computer brokers. `app` turns keys into moves, and `view` shows
-the pages that `floor`, `chart` (from `history`) and `rules_page` draw.
+the pages that `floor`, `past_news`, `chart` (from `history`) and `rules_page` draw.
