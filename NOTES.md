@@ -5,17 +5,21 @@ None.
 
 ## Rules that must always hold
 1. News takes effect exactly once, in the order it joined the tape.
-2. A trade never creates or destroys a share, and nobody spends money or sells shares they lack.
+2. A trade never creates or destroys a share: those held, for sale and set aside make 40 of each
+   company, none of them is below zero, and exactly as many are set aside as are owed. Cash is never
+   below zero.
 3. Computer brokers don't cheat: they estimate prices from the ticker, the cards they played or
    peeked at, and trades made in the open.
 4. My screen never gives away a face-down card that I didn't play or peek at.
 5. Heavier trading never shortens the delay, and I always get another turn before my card prints,
    unless the bell rings first.
-6. The game always reaches the closing bell, and nobody is ranked until the tape has run out.
+6. The game always reaches the closing bell, since even a squeezed broker can finish a turn, and
+   nobody is ranked until the tape has run out.
 7. The closing chart tells the truth about who knew what when.
 8. The page of past news gives away no face-down card, and reading it changes nothing in the game.
 9. Vera never earns a BLUFF mark.
 10. An arrow always agrees with how the price has moved since my last finished turn.
+11. Only news can squeeze a broker or deepen a squeeze.
 
 ## Other rules
 - One broker is a person, who opens each round against three computers.
@@ -29,16 +33,18 @@ None.
 - The deck has 60 cards: for each company, a rise and a fall of $2, 3, 4, 5, 6, 7, 8, 10, 12 and 15.
 - No price falls below $1. The rest of such a fall is lost, so later good news counts in full.
 - A trade is 1 to 9 shares of one company, with the exchange, for no commission. The exchange can
-  run out of shares but not of money. There's no borrowing or selling short.
+  run out of shares but not of money. There's no borrowing money.
 - A peek costs $3 a card, for as many cards as you like. Everyone sees who peeked at which card.
 - Cards print at the end of a turn. When the delay grows the tape stalls, and when it shrinks several
   cards print at once.
-- A broker's score is their cash plus their shares at the closing prices. Equal scores share a place.
+- A broker's score is their cash, plus the shares they hold and less those they owe, at the closing
+  prices. It may be below zero. Equal scores share a place.
 - The arrow by a price compares it with what it was during your last finished turn: ▲ if higher, ▼ if
   lower, and none if it's equal or you haven't finished a turn. That goes for rivals' turns and the
   bell too.
 - "You know" is the sum of the face-down cards about a company that you planted or peeked at.
 - BLUFF marks any trade against the card planted on the same turn, whatever the reason for it.
+  That includes shorting on good news, and buying back on bad news.
 - Vera values her cards as the others do, but never then trades against the one that she planted.
   She takes the best of her other trades, or peeks or holds, by her usual standards.
 - A rival's peek changes how far they trust that broker's trades. A bluff lowers it a lot, and a
@@ -51,6 +57,33 @@ None.
 - Games aren't saved, so quitting one that's under way takes a second q. Ctrl-C quits at once.
 - The game pauses while the rules are shown, and while the terminal is too small. There q quits at
   once.
+- The rules have two pages, and open at the first. Left and Right turn to the other, q quits as on
+  the floor, and any other key returns to the game.
+
+### Selling short
+- A sale takes the shares that you hold first, and you owe the rest, which makes it a short sale. A
+  purchase first buys back what you owe. The whole trade is paid for, and counts toward the delay.
+- The exchange sets aside one share for each that's owed, until it's bought back. Those aren't for
+  sale, and a trade is refused if it would leave fewer than none for sale.
+- Spare cash is cash, less twice the ticker value of all that you owe. A short sale, a peek, or a
+  purchase that leaves you holding that company is refused if spare cash would then be below zero.
+  Buying back takes only the cash to pay for it. You may always sell what you hold, plant and hold.
+- A broker whose spare cash is below zero is squeezed. Nothing is ever traded for them, and nothing
+  is bought back at the bell.
+- A refusal names the first thing that's lacking: shares at the exchange, cash, or spare cash.
+- The prompts offer every number that's allowed. The line of keys under "How many" says which would
+  sell short, so that a refusal doesn't hide it.
+- Enter stops at zero when you sell a company that you hold, or buy one that you owe. Otherwise it
+  trades the most that's allowed.
+- The floor shows owed shares as negative holdings, and your spare cash whenever you owe any. It
+  puts ! after the name of each squeezed broker, and says what that means.
+- The tape says "short 9 RAD", and the other screens "shorted 9 RAD", with the trade's whole size.
+  Buying back is shown as any other purchase.
+- Rivals short and buy back when that's their best trade, and count owed shares, theirs and others',
+  when choosing a card. They read a short sale as a sale, and buying back as a purchase.
+- A rival is low on money when their spare cash is under $250. Until the last round, they then lean
+  toward what raises it (selling what they hold, buying back) and away from what lowers it (buying
+  more, shorting). So their best trade may stop at zero.
 
 ### Past news
 - A printed card is new if it printed since your last finished turn, or as that turn ended. Reading
