@@ -198,7 +198,8 @@ pub fn App.select_card(edit self, step: Int) {
   }
 }
 
-// Enter trades as many shares as it can, finishes peeking, or hurries the others along.
+// Enter trades as many shares as it can without passing zero, finishes peeking, or hurries the
+// others along.
 pub fn App.confirm(edit self) {
   claim never panics
   claim terminates
@@ -221,7 +222,7 @@ pub fn App.confirm(edit self) {
 
   @notice.clear()
   match @prompt {
-    :shares(side, company) => @press_digit(@seat().most(side, company))
+    :shares(side, company) => @press_digit(@seat().most_stopping_at_zero(side, company))
     :peek => if @seat().has_peeked() { @play(:end_turn) } else { @prompt = :action }
     :rival(_) => while @prompt is :rival(_) {
       decreases (@game.half_turns_left(), @game.market.cash(@game.to_move() else :you))
@@ -264,7 +265,7 @@ fn App.choose(edit self, side: Side, company: Company) {
   proved require @prompt is :company(_)
 
   one_share = Trade { side, company, shares: 1 }
-  match @game.market.shortage(:you, one_share, @game.tape.price(company)) {
+  match @game.market.shortage(:you, one_share, @game.tape.prices) {
     some(shortage) => @notice = shortage.message
     none => @prompt = :shares(side, company)
   }

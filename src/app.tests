@@ -41,9 +41,9 @@ test "Esc steps back, but not past a planted card" {
 }
 
 test "a refusal is explained, and the turn goes on" {
-  app = after_keys("1s16")
-  expect app.notice == "You don't hold that many." and app.prompt == :shares(:sell, :zeppelin)
-  expect after_keys("1s15\n1s1").prompt == :company(:sell)
+  app = after_keys("1b19\n1b22")
+  expect app.notice == "You don't have the cash for that." and app.prompt == :shares(:buy, :pickle)
+  expect after_keys("1b19\n1b21\n1b2").prompt == :company(:buy)
   expect after_keys("1p").notice == "No rival has a card on the tape yet."
 }
 

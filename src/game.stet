@@ -231,9 +231,10 @@ pub spec fn Game.allows(self, move: Move) -> Bool {
   if @phase == :planting { return move is :plant(_) }
   match move {
     :plant(_) => false
-    :trade(trade) => @turns[@turns.size - 1].peeks.is_empty()
-      and @market.allows(broker, trade, @tape.prices[Int(trade.company)])
-    :peek(position) => @is_hidden_from(broker, position) and @market.cash(broker) >= 3
+    :trade(trade) =>
+      @turns[@turns.size - 1].peeks.is_empty() and @market.allows(broker, trade, @tape.prices)
+    :peek(position) =>
+      @is_hidden_from(broker, position) and @market.accounts[Int(broker)].spare(@tape.prices) >= 3
     :end_turn => true
   }
 }
@@ -245,10 +246,11 @@ spec fn Game.reason_against(self, move: Move) -> Refusal {
   match move {
     :plant(_) | :end_turn => :wrong_phase
     :trade(_) if not @turns[@turns.size - 1].peeks.is_empty() => :trade_after_peek
-    :trade(trade) if trade.side == :sell => :short_of(:shares_held)
-    :trade(trade) if trade.shares > @market.available(trade.company) => :short_of(:shares_for_sale)
+    :trade(trade) if @market.for_sale_after(broker, trade) < 0 =>
+      :short_of(if trade.side == :buy { :shares_for_sale } else { :shares_to_set_aside })
     :peek(position) if not @is_hidden_from(broker, position) => :nothing_to_learn
-    :trade(_) | :peek(_) => :short_of(:cash)
+    :trade(_) | :peek(_) if cost_of(move, @tape) > @market.cash(broker) => :short_of(:cash)
+    :trade(_) | :peek(_) => :short_of(:spare_cash)
   }
 }
 
@@ -344,7 +346,7 @@ fn Game.trade(edit self, trade: Trade) {
 
   number = @turns.size - 1
   if not @turns[number].peeks.is_empty() { fail Refusal.trade_after_peek }
-  @market.settle(broker_for(number), trade, @tape.price(trade.company)) catch shortage {
+  @market.settle(broker_for(number), trade, @tape.prices) catch shortage {
     fail Refusal.short_of(shortage)
   }
 
@@ -359,7 +361,7 @@ fn Game.peek(edit self, position: Size) {
   broker = broker_for(number)
   is_face_down = @tape.printed <= position < @tape.cards.size
   if not is_face_down or @has_seen(broker, position) { fail Refusal.nothing_to_learn }
-  @market.charge(broker, peek_fee) catch shortage { fail Refusal.short_of(shortage) }
+  @market.charge(broker, peek_fee, @tape.prices) catch shortage { fail Refusal.short_of(shortage) }
   @turns[number].peeks.push(position)
 }
 

@@ -59,10 +59,16 @@ test "a turn is a card and then a trade, and the card is replaced" {
   game.play(:plant(1))
   expect game.tape.cards == [hand[1]] and not game.hands[0].has(hand[1])
   expect game.play(:plant(0)) fails :wrong_phase
-  expect game.play(order(:sell, :radio, 6)) fails :short_of(:shares_held)
 
   game.play(order(:buy, :radio, 2))
   expect game.market.cash(:you) == 400 and game.to_move() == :vera
+}
+
+test "a trade that the market refuses leaves the turn open" {
+  var game = Game.new(1)
+  for _ in 0..2 { take_turn(edit game, [order(:buy, :radio, 9)]) }
+  expect take_turn(edit game, [order(:buy, :radio, 3)]) fails :short_of(:shares_for_sale)
+  expect game.to_move() == :otto and game.phase == :dealing
 }
 
 test "in a quiet market the tape runs five turns late" {

@@ -1,7 +1,7 @@
-// Who owns what. Brokers trade with the exchange, which has a limited stock of shares to sell and
-// always has the money to buy.
+// Who owns and owes what. Brokers trade with the exchange, which has a limited stock of shares to
+// sell and always has the money to buy.
 import ./news { Company }
-import ./tape { Price }
+import ./tape { Price, Prices }
 
 // In the order that they take turns.
 pub table Broker | title: Str | initial: Str {
@@ -22,10 +22,11 @@ pub type Lot = Int where 1 <= it <= largest_lot
 
 pub data Trade { side: Side, company: Company, shares: Lot }
 
-pub table Shortage | message: Str {
-  cash             | "You don't have the cash for that."
-  shares_held      | "You don't hold that many."
-  shares_for_sale  | "The exchange doesn't have that many for sale."
+pub table Shortage    | message: Str {
+  cash                | "You don't have the cash for that."
+  spare_cash          | "You don't have the spare cash for that."
+  shares_for_sale     | "The exchange doesn't have that many for sale."
+  shares_to_set_aside | "The exchange doesn't have enough shares to set aside for that short sale."
 }
 
 const shares_issued = 40
@@ -37,17 +38,33 @@ pub type Cash = Int where it >= 0
 // A number of shares in each company, in the order of `Company.all`.
 pub type Shares = [Size; 3]
 
-pub data Account { cash: Cash, shares: Shares }
+// The shares that a broker holds of each company. A negative number is shares that they owe.
+pub type Holdings = [Int; 3]
 
-pub type Market { pub readonly accounts: [Account; 4], pub readonly for_sale: Shares }
-  // **No new shares.** The brokers and the exchange always hold 40 of each company between them.
+pub data Account { cash: Cash, shares: Holdings }
+
+pub type Market {
+  pub readonly accounts: [Account; 4],
+  pub readonly for_sale: Shares,
+  pub readonly set_aside: Shares = [0; 3],
+}
+  // **No new shares.** Those held, for sale and set aside always make 40 of each company.
   claim every c in 0..3 {
     @for_sale[c]
-        + @accounts[0].shares[c]
-        + @accounts[1].shares[c]
-        + @accounts[2].shares[c]
-        + @accounts[3].shares[c]
+        + @set_aside[c]
+        + max(@accounts[0].shares[c], 0)
+        + max(@accounts[1].shares[c], 0)
+        + max(@accounts[2].shares[c], 0)
+        + max(@accounts[3].shares[c], 0)
       == 40
+  }
+  // Exactly as many are set aside as are owed.
+  claim every c in 0..3 {
+    @set_aside[c]
+      == max(-@accounts[0].shares[c], 0)
+        + max(-@accounts[1].shares[c], 0)
+        + max(-@accounts[2].shares[c], 0)
+        + max(-@accounts[3].shares[c], 0)
   }
 
 pub fn Market.new() -> Market {
@@ -57,55 +74,112 @@ pub fn Market.new() -> Market {
 
 pub fn Market.cash(self, broker: Broker) -> Cash { @accounts[Int(broker)].cash }
 
-pub fn Market.held(self, broker: Broker, company: Company) -> Size {
+// It's negative if the broker owes shares.
+pub fn Market.held(self, broker: Broker, company: Company) -> Int {
   @accounts[Int(broker)].shares[Int(company)]
+}
+
+pub fn Market.owed(self, broker: Broker, company: Company) -> Size {
+  max(-@held(broker, company), 0)
 }
 
 pub fn Market.available(self, company: Company) -> Size { @for_sale[Int(company)] }
 
-// A broker's cash, plus their shares at these prices.
-pub fn Market.worth(self, broker: Broker, prices: tape.Prices) -> Int {
+// A broker's cash, plus what they hold and less what they owe at these prices.
+pub fn Market.worth(self, broker: Broker, prices: Prices) -> Int {
   @cash(broker) + Company.all.sum(company => @held(broker, company) * prices[Int(company)])
 }
 
-pub fn Market.shortage(self, broker: Broker, trade: Trade, price: Price) -> Shortage? {
-  match trade.side {
-    :buy if trade.shares > @available(trade.company) => :shares_for_sale
-    :buy if trade.shares * price > @cash(broker) => :cash
-    :sell if trade.shares > @held(broker, trade.company) => :shares_held
-    :buy | :sell => none
+// A broker's cash, less twice the value of what they owe. They're squeezed if it's below zero.
+pub fn Market.spare_cash(self, broker: Broker, prices: Prices) -> Int {
+  claim result == @accounts[Int(broker)].spare(prices)
+
+  @cash(broker) - 2 * Company.all.sum(company => @owed(broker, company) * prices[Int(company)])
+}
+
+pub spec fn Account.spare(self, prices: Prices) -> Int {
+  @cash - cover(@shares[0], prices[0]) - cover(@shares[1], prices[1]) - cover(@shares[2], prices[2])
+}
+
+// The cash that a holding keeps from being spare.
+spec fn cover(held: Int, price: Int) -> Int {
+  if held < 0 { 2 * -held * price } else { 0 }
+}
+
+// How many shares a broker has to buy back or sell before a trade on this side passes zero.
+pub fn Market.to_zero(self, broker: Broker, side: Side, company: Company) -> Size {
+  match side {
+    :buy => @owed(broker, company)
+    :sell => max(@held(broker, company), 0)
   }
+}
+
+// How much further from zero a trade takes a holding, which is negative if it ends up nearer. Each
+// share further, whether held or owed, takes one share off sale and its price out of spare cash.
+pub fn Market.growth(self, broker: Broker, trade: Trade) -> Int {
+  trade.shares - 2 * min(trade.shares, @to_zero(broker, trade.side, trade.company))
+}
+
+pub fn Market.shortage(self, broker: Broker, trade: Trade, prices: Prices) -> Shortage? {
+  price = prices[Int(trade.company)]
+  growth = @growth(broker, trade)
+  if growth > @available(trade.company) {
+    return if trade.side == :buy { :shares_for_sale } else { :shares_to_set_aside }
+  }
+
+  if trade.side == :buy and trade.shares * price > @cash(broker) { return :cash }
+  passes_zero = trade.shares > @to_zero(broker, trade.side, trade.company)
+  if passes_zero and growth * price > @spare_cash(broker, prices) { :spare_cash } else { none }
 }
 
 // The most shares that a broker could buy or sell in one trade, which may be 0.
-pub fn Market.most(self, broker: Broker, side: Side, company: Company, price: Price) -> Size {
+pub fn Market.most(self, broker: Broker, side: Side, company: Company, prices: Prices) -> Size {
   claim result <= 9
   claim every shares: Lot {
-    @allows(broker, Trade { side, company, shares }, price) == (shares <= result)
+    @allows(broker, Trade { side, company, shares }, prices) == (shares <= result)
   }
 
-  limit = match side {
-    :buy => min(@available(company), @cash(broker) / price)
-    :sell => @held(broker, company)
-  }
-
-  min(limit, largest_lot)
+  price = prices[Int(company)]
+  to_zero = @to_zero(broker, side, company)
+  most_growth = min(@available(company), @spare_cash(broker, prices).floor_div(price))
+  past_zero = max(to_zero + most_growth, 0)
+  limit = min(to_zero + past_zero, largest_lot)
+  if side == :buy { min(limit, @cash(broker) / price) } else { limit }
 }
 
-// A trade goes through exactly when it leaves nobody with less than nothing.
-pub spec fn Market.allows(self, broker: Broker, trade: Trade, price: Price) -> Bool {
-  bought = if trade.side == :buy { Int(trade.shares) } else { -trade.shares }
-  @cash(broker) >= bought * price
-    and @held(broker, trade.company) + bought >= 0
-    and @available(trade.company) >= bought
+// It's negative for a sale.
+spec fn Trade.bought(self) -> Int {
+  if @side == :buy { @shares } else { -@shares }
 }
 
-pub fn Market.settle(edit self, broker: Broker, trade: Trade, price: Price) {
-  spec bought = if trade.side == :buy { Int(trade.shares) } else { -trade.shares }
+// The exchange has every share that isn't held, and sets one aside for each that's owed.
+pub spec fn Market.for_sale_after(self, broker: Broker, trade: Trade) -> Int {
+  before = @held(broker, trade.company)
+  @available(trade.company) + before.abs() - (before + trade.bought()).abs()
+}
 
-  claim succeeds == (old self).allows(broker, trade, price)
+// A trade goes through exactly when it leaves no less than nothing for sale or in cash. A short
+// sale, or a purchase that leaves shares held, also has to leave no less than nothing in spare
+// cash.
+pub spec fn Market.allows(self, broker: Broker, trade: Trade, prices: Prices) -> Bool {
+  price = prices[Int(trade.company)]
+  cost = trade.bought() * price
+  before = @held(broker, trade.company)
+  after = before + trade.bought()
+  needs_spare = if trade.side == :buy { after > 0 } else { after < 0 }
+  spare = @accounts[Int(broker)].spare(prices) - cost + cover(before, price) - cover(after, price)
+  @for_sale_after(broker, trade) >= 0 and @cash(broker) >= cost and (spare >= 0 or not needs_spare)
+}
+
+pub fn Market.settle(edit self, broker: Broker, trade: Trade, prices: Prices) {
+  spec bought = trade.bought()
+
+  claim succeeds == (old self).allows(broker, trade, prices)
   claim if fails { self == old self }
-  claim if succeeds { @cash(broker) == (old self).cash(broker) - bought * price }
+  claim if succeeds {
+    @cash(broker) == (old self).cash(broker) - bought * prices[Int(trade.company)]
+  }
+
   claim if succeeds {
     every company: Company {
       @held(broker, company)
@@ -117,19 +191,24 @@ pub fn Market.settle(edit self, broker: Broker, trade: Trade, price: Price) {
     other == broker or @accounts[Int(other)] == (old @accounts)[Int(other)]
   }
 
-  if @shortage(broker, trade, price) is some(shortage) { fail shortage }
+  if @shortage(broker, trade, prices) is some(shortage) { fail shortage }
+  at = Int(trade.company)
   change = trade.side.sign * trade.shares
+  growth = @growth(broker, trade)
+  owed_before = @owed(broker, trade.company)
   edit account = @accounts[Int(broker)]
-  account.cash -= change * price
-  account.shares[Int(trade.company)] += change
-  @for_sale[Int(trade.company)] -= change
+  account.cash -= change * prices[at]
+  account.shares[at] += change
+  @set_aside[at] += max(-account.shares[at], 0) - owed_before
+  @for_sale[at] -= growth
 }
 
-pub fn Market.charge(edit self, broker: Broker, fee: Cash) {
-  claim succeeds == ((old self).cash(broker) >= fee)
+pub fn Market.charge(edit self, broker: Broker, fee: Cash, prices: Prices) {
+  claim succeeds == ((old @accounts)[Int(broker)].spare(prices) >= fee)
   claim if fails { self == old self }
   claim if succeeds { @cash(broker) == (old self).cash(broker) - fee }
 
   if fee > @cash(broker) { fail Shortage.cash }
+  if fee > @spare_cash(broker, prices) { fail Shortage.spare_cash }
   @accounts[Int(broker)].cash -= fee
 }

@@ -72,7 +72,7 @@ pub fn choose_move(seat: Seat, luck: Roll) -> Move uses nothing {
 data Plan { trade: Trade, gain: Int }
 
 spec fn can_settle(seat: Seat, trade: Trade) -> Bool {
-  seat.market.allows(seat.evidence.broker, trade, seat.evidence.prices[Int(trade.company)])
+  seat.market.allows(seat.evidence.broker, trade, seat.evidence.prices)
 }
 
 // Whether a trade would be a bluff on the card that the broker has just planted.
@@ -91,7 +91,9 @@ fn best_plan(seat: Seat, estimates: Estimates, is_straight: Bool = false) -> Pla
   var plans = List<Plan>()
   for company in Company.all {
     for side in Side.all {
-      shares = Lot.of(seat.most(side, company)) else continue
+      held = seat.market.held(seat.evidence.broker, company)
+      most = seat.most(side, company)
+      shares = Lot.of(if side == :sell { min(most, held) } else { most }) else continue
       trade = Trade { side, company, shares }
       if is_straight and is_against_own_card(seat, trade) { continue }
       edge = side.sign * (estimates[Int(company)] - seat.evidence.price(company) * 100)
@@ -153,7 +155,7 @@ fn bluff(seat: Seat) -> Trade? {
 // The newest unseen card, if it's likely to be face down still on this broker's next turn.
 fn worth_a_peek(seat: Seat) -> Size? {
   evidence = seat.evidence
-  if is_last_round(seat) or seat.market.cash(evidence.broker) < game.peek_fee { return none }
+  if is_last_round(seat) or seat.spare_cash() < game.peek_fee { return none }
   oldest_useful = evidence.turns.size + 3 - game.delay_after(evidence.turns)
   position = try evidence.rival_positions().first_where(at => evidence.cards[at] is none)
   if position >= oldest_useful { position } else { none }

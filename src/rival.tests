@@ -93,7 +93,12 @@ fn all_plans(seat: Seat) -> List<Plan> {
     for side in Side.all {
       for shares in 1..=9 {
         trade = Trade { side, company, shares }
-        if seat.market.shortage(seat.evidence.broker, trade, price) is not none { continue }
+        if seat.market.shortage(seat.evidence.broker, trade, seat.evidence.prices) is not none {
+          continue
+        }
+
+        // Rivals don't sell short yet.
+        if side == :sell and shares > seat.market.held(seat.evidence.broker, company) { continue }
         edge = estimates[Int(company)] - price * 100 - cash_premium(seat)
         plans.push(Plan { trade, gain: side.sign * edge * shares })
       }

@@ -69,10 +69,10 @@ pub spec fn Seat.allows(self, move: Move) -> Bool {
     :plant(_) => false
     :trade(trade) => @evidence.turns.last() is some(turn)
       and turn.peeks.is_empty()
-      and @market.allows(@evidence.broker, trade, @evidence.prices[Int(trade.company)])
+      and @market.allows(@evidence.broker, trade, @evidence.prices)
     :peek(position) => @evidence.printed <= position < @evidence.cards.size
       and @evidence.cards[position] is none
-      and @market.cash(@evidence.broker) >= 3
+      and @market.accounts[Int(@evidence.broker)].spare(@evidence.prices) >= 3
     :end_turn => true
   }
 }
@@ -161,8 +161,17 @@ pub fn Evidence.inside_news(self, company: Company) -> Int {
 }
 
 pub fn Seat.most(self, side: market.Side, company: Company) -> Size {
-  @market.most(@evidence.broker, side, company, @evidence.price(company))
+  @market.most(@evidence.broker, side, company, @evidence.prices)
 }
+
+// The most that this broker can trade without going from holding a company to owing it, or back.
+pub fn Seat.most_stopping_at_zero(self, side: market.Side, company: Company) -> Size {
+  most = @most(side, company)
+  to_zero = @market.to_zero(@evidence.broker, side, company)
+  if to_zero > 0 { min(most, to_zero) } else { most }
+}
+
+pub fn Seat.spare_cash(self) -> Int { @market.spare_cash(@evidence.broker, @evidence.prices) }
 
 // How many cards had printed during this broker's last finished turn. Any that follow are new to
 // them. Nothing prints until everyone has finished a turn.

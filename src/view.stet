@@ -247,11 +247,12 @@ fn draw_keys(edit frame: Frame, prompt: Prompt, seat: Seat) {
     }
     :shares(side, company) => {
       most = seat.most(side, company)
+      usual = seat.most_stopping_at_zero(side, company)
       append_key(edit frame, if most == 1 { "1" } else { "1-{most}" }, "shares")
       append_key(
         edit frame,
         "Enter",
-        "{side} {most} for {look.dollars(most * seat.evidence.price(company))}",
+        "{side} {usual} for {look.dollars(usual * seat.evidence.price(company))}",
       )
       append_key(edit frame, "Esc", "back")
     }

@@ -35,10 +35,10 @@ test "each step of a turn says what its keys are" {
   var player = Player.new()
   expect player.screen().contains("Which card goes on the tape?")
   expect player.press("1").contains(" b  buy   s  sell   p  peek at $3 a card   h  hold")
-  expect player.press("s").contains(" 3  RAD (up to 5)")
+  expect player.press("s").contains(" 3  RAD (up to 9)")
   expect player.press("3").contains("Enter  sell 5 for $250")
-  expect player.press("6").contains("You don't hold that many.")
   expect player.press("\x1b").contains("Which company do you want to sell?")
+  expect player.press("\x7fb19\r1b22").contains("You don't have the cash for that.")
 }
 
 test "Backspace steps back on a terminal that sends it as Ctrl-H" {
@@ -46,11 +46,11 @@ test "Backspace steps back on a terminal that sends it as Ctrl-H" {
   expect player.press("1b\x08").contains("Now buy, sell or peek")
 }
 
-test "a trade costs what its prompts said, and Enter trades the most that they offered" {
+test "a trade costs what its prompts said, and Enter buys the most offered or sells what's held" {
   var player = Player.new(seed: each(1..=3))
   (side, company) = (each(market.Side.all), each(Company.all))
   _ = player.press("1h\r".repeat(4) + "1")
-  before = player.state.game.market
+  (before, prices) = (player.state.game.market, player.state.game.tape.prices)
   offer = player.press(side.name.first_bytes(1))
   asked = player.press("{Int(company) + 1}")
   _ = player.press("\r")
@@ -58,7 +58,9 @@ test "a trade costs what its prompts said, and Enter trades the most that they o
   after = player.state.game.market
   shares = side.sign * (after.held(:you, company) - before.held(:you, company))
   cost = side.sign * (before.cash(:you) - after.cash(:you))
-  expect offer.contains("{company.symbol} (up to {shares})")
+  most = before.most(:you, side, company, prices)
+  expect offer.contains("{company.symbol} (up to {most})")
+  expect shares == if side == :buy { most } else { 5 }
   if shares == 0 {
     expect before.available(company) == 0 and asked.contains("doesn't have that many for sale")
     return
@@ -395,7 +397,7 @@ const ways_to_the_floor: List<Text> = [
   "1",
   "1b",
   "1b1",
-  "1s16",
+  "1b19\r1b22",
   "1h",
   "1h\r1p",
   "1h\r1p1",
