@@ -144,7 +144,8 @@ fn peeker_initials(evidence: Evidence, position: Size) -> Text {
 
 fn draw_deed(edit frame: Frame, column: Int, turn: Turn, is_undecided: Bool) {
   if turn.trade is some(trade) {
-    frame.put(column + 1, tape_row + 5, trade.side.name, look.change_style(trade.side.sign))
+    verb = if turn.is_short { "short" } else { trade.side.name }
+    frame.put(column + 1, tape_row + 5, verb, look.change_style(trade.side.sign))
     frame.put(column + 1, tape_row + 6, "{trade.shares} ", plain)
     frame.append(trade.company.symbol, Style { color: look.company_color(trade.company) })
   } else {
@@ -180,7 +181,7 @@ pub fn draw_planter(
 ) {
   frame.put(column, row, "{game.broker_for(position).title} ", plain)
   if turn.trade is some(trade) {
-    frame.append(look.trade_text(trade), faint)
+    frame.append(look.trade_text(trade, turn.is_short), faint)
     if estimate.tell(card, trade) == :bluff {
       frame.append(" BLUFF", Style { color: :red, bold: true })
     }

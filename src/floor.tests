@@ -119,13 +119,33 @@ fn positions_of(seed: Int) -> List<Game> {
 
 pub const names: List<Text> = ["You", "Vera", "Otto", "Finn"]
 
+// Works this out from the trades alone, so that it can't share a mistake with the record's mark.
+fn is_short_sale(state: Game, number: Size) -> Bool {
+  sale = state.turns[number].trade else return false
+  var held = 5
+  for earlier in number % 4..=number by 4 {
+    trade = state.turns[earlier].trade else continue
+    if trade.company == sale.company { held += trade.side.sign * trade.shares }
+  }
+
+  sale.side == :sell and held < 0
+}
+
 pub fn deed_on(state: Game, number: Size) -> Text {
   (turn, card) = (state.turns[number], state.tape.cards[number])
   trade = turn.trade else return if turn.peeks.is_empty() { "held" } else { "peeked" }
   is_buying = trade.side == :buy
   is_against = if is_buying { card.change < 0 } else { card.change > 0 }
   mark = if trade.company == card.company and is_against { " BLUFF" } else { "" }
-  "{if is_buying { "bought" } else { "sold" }} {trade.shares} {trade.company.symbol}{mark}"
+  verb = if is_buying {
+    "bought"
+  } else if is_short_sale(state, number) {
+    "shorted"
+  } else {
+    "sold"
+  }
+
+  "{verb} {trade.shares} {trade.company.symbol}{mark}"
 }
 
 pub fn with_sign(n: Int) -> Text { "{if n > 0 { "+" } else { "" }}{n}" }
@@ -158,7 +178,8 @@ test "each card on the tape shows its planter, its peekers, its turn's deed and 
       }
 
       if turn.trade is some(trade) {
-        expect deed == trade.side.name and lot == "{trade.shares} {trade.company.symbol}"
+        expect deed == if is_short_sale(state, position) { "short" } else { trade.side.name }
+        expect lot == "{trade.shares} {trade.company.symbol}"
       } else if not turn.peeks.is_empty() {
         expect deed == "peek" and lot == ""
       } else {

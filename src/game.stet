@@ -17,6 +17,7 @@ pub type Hand = [Card; 3]
 pub data Turn {
   printed_before: Size,  // how many cards had printed when the turn began
   trade: Trade? = none,
+  is_short: Bool = false,  // whether the trade was a sale that left shares owed
   peeks: List<Size> = [],  // positions on the tape
 }
 
@@ -302,6 +303,16 @@ pub fn Game.play(edit self, move: Move) {
   // The open record gains just this move, so nobody has a peek that they didn't pay for.
   claim if succeeds { is_recorded(move, old @turns, @turns, @tape.printed) }
 
+  // A trade is recorded as short just when it sells more than the broker held.
+  claim if succeeds and (old self).to_move() is some(broker) {
+    @turns[@turns.size - 1].is_short == match move {
+      :trade(trade) =>
+        trade.side == :sell and trade.shares > (old @market).held(broker, trade.company)
+      :plant(_) => false
+      :peek(_) | :end_turn => (old @turns)[@turns.size - 1].is_short
+    }
+  }
+
   // Only the broker to move pays or is paid: the ticker's price for a trade, or the fee for a peek.
   claim every broker: Broker {
     @market.cash(broker)
@@ -346,11 +357,11 @@ fn Game.trade(edit self, trade: Trade) {
 
   number = @turns.size - 1
   if not @turns[number].peeks.is_empty() { fail Refusal.trade_after_peek }
-  @market.settle(broker_for(number), trade, @tape.prices) catch shortage {
-    fail Refusal.short_of(shortage)
-  }
+  broker = broker_for(number)
+  @market.settle(broker, trade, @tape.prices) catch shortage { fail Refusal.short_of(shortage) }
 
   @turns[number].trade = trade
+  @turns[number].is_short = trade.side == :sell and @market.owed(broker, trade.company) > 0
   @phase = end_turn(edit @tape, @turns)
 }
 

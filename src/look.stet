@@ -36,8 +36,9 @@ pub fn signed(change: Int) -> Text {
 
 pub fn dollars(amount: Int) -> Text { "${amount.with_commas()}" }
 
-pub fn trade_text(trade: Trade) -> Text {
-  "{trade.side.past_tense} {trade.shares} {trade.company.symbol}"
+pub fn trade_text(trade: Trade, is_short: Bool) -> Text {
+  verb = if is_short { "shorted" } else { trade.side.past_tense }
+  "{verb} {trade.shares} {trade.company.symbol}"
 }
 
 // Writes text that ends just before this column.

@@ -9,9 +9,9 @@ const first_row = 2
 const list_rows = 20
 
 // The longest headline and the longest deed just fit, with a space between them.
-const card_column = 8
-const headline_column = 16
-const planter_column = 57
+const card_column = 7
+const headline_column = 15
+const planter_column = 56
 
 // How many cards are above the top of the list after it moves by this many, stopping at either end.
 pub fn scroll(skipped: Size, step: Int, card_count: Size) -> Size {
@@ -32,7 +32,7 @@ pub fn draw(edit frame: Frame, printed: [Card], turns: [Turn], first_new: Size, 
     row = first_row + age - skipped
     position = printed.size - 1 - age
     card = printed[position]
-    if position >= first_new { frame.put(1, row, "NEW", bold) }
+    if position >= first_new { frame.put(0, row, "NEW", bold) }
     put_right(edit frame, card_column - 1, row, "{game.round_of(position)}", plain)
     look.put_card(edit frame, card_column, row, card)
     frame.put(headline_column, row, card.headline(), plain)

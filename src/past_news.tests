@@ -11,12 +11,15 @@ test "no card's line is cut off, even with the longest deed in the last round" {
     shares: 9,
   }
 
+  is_short = trade.side == :sell and each(false, true)
+  verb = if is_short { "shorted" } else { trade.side.past_tense }
+  turn = Turn { printed_before: 0, trade, is_short }
   var frame = Frame.new((80, 24))
-  draw(edit frame, List.filled(40, card), List.filled(40, Turn { printed_before: 0, trade }), 0, 0)
+  draw(edit frame, List.filled(40, card), List.filled(40, turn), 0, 0)
 
   text = frame.text()
   line = text.lines()[first_row]
-  expect line.starts_with(" NEW 10 {card.company.symbol} ")
+  expect line.starts_with("NEW 10 {card.company.symbol} ")
   expect line.contains("{card.change} {card.headline()} ")
-  expect line.ends_with(" Finn {trade.side.past_tense} 9 {card.company.symbol} BLUFF")
+  expect line.ends_with(" Finn {verb} 9 {card.company.symbol} BLUFF")
 }

@@ -357,12 +357,12 @@ fn cards_on(screen: Str) -> List<Text> {
 test "in round 4 of game 7, t lists five printed cards, and not the player's face-down one" {
   expected = """
      THE TAPE RUNS LATE                                     Past news, newest first
-      Round News                                             Planted by
-     NEW  2 RAD  -4 Orchestra walks out in mid-waltz         You held
-     NEW  1 PKL -10 Blight flattens the cucumber belt        Finn sold 5 PKL
-     NEW  1 ZEP  -3 Ballast dropped on a garden party        Otto bought 9 RAD
-     NEW  1 RAD +12 Detroit to put a radio in every car      Vera bought 9 RAD
-          1 RAD  +3 Portable set weighs just forty pounds    You held
+     Round News                                             Planted by
+    NEW  2 RAD  -4 Orchestra walks out in mid-waltz         You held
+    NEW  1 PKL -10 Blight flattens the cucumber belt        Finn sold 5 PKL
+    NEW  1 ZEP  -3 Ballast dropped on a garden party        Otto bought 9 RAD
+    NEW  1 RAD +12 Detroit to put a radio in every car      Vera bought 9 RAD
+         1 RAD  +3 Portable set weighs just forty pounds    You held
     """
   var player = holding_until(4, seed: 7)
   expect player.state.seat().evidence.inside_news(:zeppelin) == -7
@@ -534,4 +534,22 @@ test "all game, past news has just the printed cards, and marks those since the 
   }
 
   expect player.state.prompt == :over and player.read_past_news().size == 40
+}
+
+test "in game 7, selling 9 RAD on RAD +3 is short on the tape, and a BLUFF once it has printed" {
+  var player = Player.new(seed: 7)
+  screen = player.press("1s39")
+  expect screen.contains("The tape runs 6 turns late")
+  expect screen.lines()[12].trim() == "short" and screen.lines()[13].trim() == "9 RAD"
+
+  while player.state.game.tape.printed == 0 {
+    if player.state.prompt == :card { _ = player.press("1h") } else { player.state.advance() }
+  }
+
+  deed = "You shorted 9 RAD BLUFF"
+  expect player.screen().contains(deed)
+  expect player.read_past_news().has("NEW 1 RAD +3 Portable set weighs just forty pounds {deed}")
+
+  while player.state.prompt is not :chart(_, _) { _ = player.press("1h\r") }
+  expect player.press("3").contains(deed)
 }
