@@ -6,6 +6,10 @@ pub fn with_other_secrets(app: App, broker: Broker) -> App {
   App { ..app, seed: app.seed ^ 1, game: game.with_other_secrets(app.game, broker) }
 }
 
+pub fn app_playing(state: Game) -> App {
+  App { ..App.new(1), game: state, prompt: next_prompt(state) }
+}
+
 // A newline stands for Enter, and < for Esc.
 fn type_keys(edit app: App, keys: Str) {
   for key in keys.chars {

@@ -50,6 +50,20 @@ pub fn with_newest_card(state: Game, newest: Card) -> Game {
   Game { ..state, tape: ticker }
 }
 
+// The start of round 4 with this market, once this news has printed. Every other card is blank, so
+// the prices are final.
+pub fn staged_game(market: Market, printed: [Card] = []) -> Game {
+  var state = Game.new(1)
+  hold_for(edit state, 12)
+  expect printed.size <= state.tape.printed
+
+  blank = Card { company: :pickle, change: 0 }
+  var ticker = Tape.after(printed)
+  while ticker.cards.size < state.turns.size { ticker.add(blank) }
+  ticker.catch_up(state.tape.face_down())
+  Game { ..state, tape: ticker, market, hands: [[blank; 3]; 4], deck: state.deck.map(_ => blank) }
+}
+
 test "a turn is a card and then a trade, and the card is replaced" {
   var game = Game.new(1)
   hand = game.hands[0]

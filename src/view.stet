@@ -5,7 +5,7 @@ import ./app { App, Pause, Prompt }
 import ./chart
 import ./floor
 import ./look { append_key, bold, page_columns, page_rows }
-import ./market { Broker }
+import ./market { Broker, Side }
 import ./news { Company }
 import ./past_news
 import ./rules_page
@@ -245,17 +245,7 @@ fn draw_keys(edit frame: Frame, prompt: Prompt, seat: Seat) {
 
       append_key(edit frame, "Esc", "back")
     }
-    :shares(side, company) => {
-      most = seat.most(side, company)
-      usual = seat.most_stopping_at_zero(side, company)
-      append_key(edit frame, if most == 1 { "1" } else { "1-{most}" }, "shares")
-      append_key(
-        edit frame,
-        "Enter",
-        "{side} {usual} for {look.dollars(usual * seat.evidence.price(company))}",
-      )
-      append_key(edit frame, "Esc", "back")
-    }
+    :shares(side, company) => draw_share_keys(edit frame, seat, side, company)
     :peek => {
       append_key(edit frame, "1-9", "peek at the card with that number")
       append_key(edit frame, "Enter", if seat.has_peeked() { "end your turn" } else { "back" })
@@ -268,4 +258,31 @@ fn draw_keys(edit frame: Frame, prompt: Prompt, seat: Seat) {
       append_key(edit frame, "q", "quit")
     }
   }
+}
+
+fn draw_share_keys(edit frame: Frame, seat: Seat, side: Side, company: Company) {
+  most = seat.most(side, company)
+  held = seat.market.held(seat.evidence.broker, company)
+  meaning: Text = if side == :buy or most <= held {
+    "shares"
+  } else if held > 0 {
+    "shares (more than {held} sells short)"
+  } else {
+    "shares (any number sells short)"
+  }
+
+  append_key(edit frame, if most == 1 { "1" } else { "1-{most}" }, meaning)
+
+  usual = seat.most_stopping_at_zero(side, company)
+  verb = match side {
+    :buy => if held < 0 { "buy back" } else { "buy" }
+    :sell => if held > 0 { "sell" } else { "short" }
+  }
+
+  append_key(
+    edit frame,
+    "Enter",
+    "{verb} {usual} for {look.dollars(usual * seat.evidence.price(company))}",
+  )
+  append_key(edit frame, "Esc", "back")
 }

@@ -1,5 +1,6 @@
 import ./floor { deed_on, names, with_sign }
-import ./market
+import ./market { Market, market_with }
+import ./news { Card }
 import ./tape
 
 // A Session runs the view with no terminal.
@@ -552,4 +553,76 @@ test "in game 7, selling 9 RAD on RAD +3 is short on the tape, and a BLUFF once 
 
   while player.state.prompt is not :chart(_, _) { _ = player.press("1h\r") }
   expect player.press("3").contains(deed)
+}
+
+fn staged_player(market: Market, printed: [Card] = []) -> Player {
+  var player = Player.new()
+  player.state = app.app_playing(game.staged_game(market, printed))
+  player
+}
+
+fn news_of(company: Company, changes: [news.Change]) -> List<Card> {
+  changes.map(change => Card { company, change })
+}
+
+// A row of the screen, with one space between words.
+fn words_on(screen: Str, row: Int) -> Text { screen.lines()[row].words().list().join(" ") }
+
+test "in game 7 the prompt says that more than 5 RAD sells short, and Enter sells just 5" {
+  var player = Player.new(seed: 7)
+  expect words_on(player.press("1s3"), 23)
+    == "1-9 shares (more than 5 sells short) Enter sell 5 for $250 Esc back"
+  expect words_on(player.press("\r"), 12) == "sell"
+
+  after = player.state.game.market
+  expect after.cash(:you) == 750 and after.held(:you, :radio) == 0 and after.available(:radio) == 25
+}
+
+test "the prompts offer what's allowed, and say which numbers sell short" {
+  (cash, held, most, keys) = each(
+    (100, 0, 2, "1-2 shares (any number sells short) Enter short 2 for $100"),
+    (150, -1, 1, "1 shares (any number sells short) Enter short 1 for $50"),
+    (0, 2, 4, "1-4 shares (more than 2 sells short) Enter sell 2 for $100"),
+    (0, 9, 9, "1-9 shares Enter sell 9 for $450"),
+  )
+
+  var player = staged_player(market_with(cash, [held, 0, 0]))
+  expect player.press("1s").contains("ZEP (up to {most})")
+  expect words_on(player.press("1"), 23) == "{keys} Esc back"
+  _ = player.press("\r")
+  expect player.state.game.market.held(:you, :zeppelin) == if held > 0 { 0 } else { held - most }
+}
+
+test "the longest lines of keys fit, at the highest price that the deck can make" {
+  boom = news_of(:zeppelin, [15, 15, 15, 15, 12])
+  var player = staged_player(market_with(2000, [each(0, 8), 0, 0]), boom)
+  screen = player.press("1s1")
+  expect screen.contains("at $122?") and screen.contains("sells short")
+  expect words_on(screen, 23).ends_with("Esc back")
+}
+
+test "a refused short sale says what's lacking, and the warning stays" {
+  var player = staged_player(market_with(100, for_sale: [3, 20, 20]))
+  keys = words_on(player.press("1s1"), 23)
+  before = player.state.game
+  (key, notice) = each(
+    ("3", "You don't have the spare cash for that."),
+    ("4", "The exchange doesn't have enough shares to set aside for that short sale."),
+  )
+
+  screen = player.press(key)
+  expect words_on(screen, 22) == notice and words_on(screen, 23) == keys
+  expect player.state.game == before
+}
+
+test "Enter buys back what's owed and no more, or as much of it as the cash pays for" {
+  (cash, bought) = each((950, 4), (100, 2))
+  owing = market_with(cash, [0, 0, -4], for_sale: [20, 20, 0])
+  var player = staged_player(owing, news_of(:radio, [-10]))
+  expect player.press("1b3").contains("Enter  buy back {bought} for ${40 * bought}")
+  _ = player.press("\r")
+
+  after = player.state.game.market
+  expect after.cash(:you) == cash - 40 * bought and after.available(:radio) == bought
+  expect after.held(:you, :radio) == bought - 4
 }
