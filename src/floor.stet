@@ -15,11 +15,13 @@ const news_row = 14
 const hand_row = 18
 const card_columns = 6
 const news_shown = 3
+const squeeze_mark = "!"
 
 // While the broker is peeking, each card that they could pay to see shows its key.
 pub fn draw(edit frame: Frame, seat: Seat, is_peeking: Bool) {
   draw_prices(edit frame, seat)
   for broker in Broker.all { draw_account(edit frame, seat, broker) }
+  draw_account_notes(edit frame, seat)
   draw_tape(edit frame, seat, is_peeking)
   draw_news(edit frame, seat)
   draw_hand(edit frame, seat)
@@ -73,6 +75,7 @@ fn draw_account(edit frame: Frame, seat: Seat, broker: Broker) {
   end = 55 + 8 * Int(broker)
   style = Style { bold: broker == seat.evidence.broker }
   put_right(edit frame, end, board_row, broker.title, Style { ..style, underline: true })
+  if is_squeezed(seat, broker) { frame.append(squeeze_mark, look.warning) }
   for index, company in Company.all {
     put_right(edit frame, end, board_row + 1 + index, "{seat.market.held(broker, company)}", style)
   }
@@ -80,6 +83,21 @@ fn draw_account(edit frame: Frame, seat: Seat, broker: Broker) {
   put_right(edit frame, end, board_row + 4, dollars(seat.market.cash(broker)), style)
   worth = seat.market.worth(broker, seat.evidence.prices)
   put_right(edit frame, end, board_row + 5, dollars(worth), style)
+}
+
+fn is_squeezed(seat: Seat, broker: Broker) -> Bool {
+  seat.market.spare_cash(broker, seat.evidence.prices) < 0
+}
+
+fn draw_account_notes(edit frame: Frame, seat: Seat) {
+  if Company.all.any(company => seat.market.owed(seat.evidence.broker, company) > 0) {
+    frame.put(1, board_row + 4, "Your spare cash ", faint)
+    frame.append(dollars(seat.spare_cash()), bold)
+  }
+
+  if Broker.all.any(broker => is_squeezed(seat, broker)) {
+    frame.put(1, board_row + 5, "{squeeze_mark} means squeezed", look.warning)
+  }
 }
 
 fn draw_tape(edit frame: Frame, seat: Seat, is_peeking: Bool) {
@@ -182,9 +200,7 @@ pub fn draw_planter(
   frame.put(column, row, "{game.broker_for(position).title} ", plain)
   if turn.trade is some(trade) {
     frame.append(look.trade_text(trade, turn.is_short), faint)
-    if estimate.tell(card, trade) == :bluff {
-      frame.append(" BLUFF", Style { color: :red, bold: true })
-    }
+    if estimate.tell(card, trade) == :bluff { frame.append(" BLUFF", look.warning) }
   } else {
     frame.append(if turn.peeks.is_empty() { "held" } else { "peeked" }, faint)
   }

@@ -11,6 +11,7 @@ pub const plain = Style {}
 pub const bold = Style { bold: true }
 pub const faint = Style { dim: true }
 pub const key = Style { bold: true, reverse: true }
+pub const warning = Style { color: :red, bold: true }
 
 pub table company_color(company: Company) -> Color {
   :zeppelin => :cyan
@@ -34,7 +35,10 @@ pub fn signed(change: Int) -> Text {
   if change > 0 { "+{change}" } else { "{change}" }
 }
 
-pub fn dollars(amount: Int) -> Text { "${amount.with_commas()}" }
+pub fn dollars(amount: Int) -> Text {
+  sign = if amount < 0 { "-" } else { "" }
+  "{sign}${amount.abs().with_commas()}"
+}
 
 pub fn trade_text(trade: Trade, is_short: Bool) -> Text {
   verb = if is_short { "shorted" } else { trade.side.past_tense }

@@ -1,6 +1,6 @@
 // Puts the pages on the screen, passes keys to the app, and paces the rivals.
 import extra/term_ui as ui
-import extra/tui { Frame, Style }
+import extra/tui { Frame }
 import ./app { App, Pause, Prompt }
 import ./chart
 import ./floor
@@ -197,7 +197,7 @@ fn draw_floor(edit frame: Frame, seat: Seat, prompt: Prompt, notice: Str, pause:
   if notice.is_empty() {
     frame.put(1, status_row, question(prompt, seat), bold)
   } else {
-    frame.put(1, status_row, notice, Style { color: :red, bold: true })
+    frame.put(1, status_row, notice, look.warning)
   }
 
   draw_keys(edit frame, prompt, seat)

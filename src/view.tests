@@ -626,3 +626,56 @@ test "Enter buys back what's owed and no more, or as much of it as the cash pays
   expect after.cash(:you) == cash - 40 * bought and after.available(:radio) == bought
   expect after.held(:you, :radio) == bought - 4
 }
+
+test "in game 7, after selling 9 RAD the floor shows 4 owed and $550 spare" {
+  expected = """
+                          Ticker  You know  For sale    You    Vera    Otto    Finn
+     ZEP Zenith Zeppelin     $50         ·        20      5       5       5       5
+     PKL Peerless Pickle     $50         ·        20      5       5       5       5
+     RAD Rialto Radio        $50        +3        21     -4       5       5       5
+     Your spare cash $550                       Cash   $950    $500    $500    $500
+                                 Worth at the ticker $1,250  $1,250  $1,250  $1,250
+    """
+  var player = Player.new(seed: 7)
+  expect player.press("1s39").lines()[1..7].join("\n") == expected
+}
+
+test "with $0 spare the player isn't squeezed, but can't peek on their next turn" {
+  var player = staged_player(market_with(100))
+  screen = player.press("1s12")
+  expect screen.contains("Your spare cash $0 ") and not screen.contains("!")
+  expect player.press("\r1p1").contains("You don't have the spare cash for that.")
+  expect player.state.game.market.cash(:you) == 200
+}
+
+test "the floor marks just the squeezed broker, and shows only the player's spare cash" {
+  broker = each(Broker.all)
+  var player = staged_player(market_with(950, [-9, 5, 0], broker: broker), news_of(:zeppelin, [10]))
+  screen = player.screen()
+  expect words_on(screen, 1).contains("{broker.title}!") and words_on(screen, 1).count("!") == 1
+  expect screen.contains("! means squeezed")
+  expect words_on(screen, 5)
+    .starts_with(if broker == :you { "Your spare cash -$130 " } else { "Cash" })
+}
+
+test "a squeezed player can hold to the bell, where what they owe counts against their score" {
+  (account, rise, purchase, lacking, score) = each(
+    (market_with(950, [-9, 5, 0]), news_of(:zeppelin, [10]), "b2", "spare cash", "$660"),
+    (
+      market_with(18, [-9, 0, 0]),
+      news_of(:zeppelin, [-15, -15, -15, -4, 15, 12]),
+      "b1",
+      "cash",
+      "-$234",
+    ),
+  )
+
+  var player = staged_player(account, rise)
+  expect player.screen().contains("You!")
+  expect words_on(player.screen(), 6).contains("Worth at the ticker {score} ")
+  expect player.press("1{purchase}").contains("You don't have the {lacking} for that.")
+
+  closing = player.press("\x7fh\r" + "1h\r".repeat(6) + "\r\r")
+  expect closing.contains("CLOSING BELL") and closing.contains(". You {score}")
+  expect player.state.game.market.accounts[0] == account.accounts[0]
+}
