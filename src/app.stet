@@ -22,7 +22,16 @@ pub type Prompt =
 
 // What the player has stopped the game for. `skipped` counts the cards of past news that they've
 // scrolled past.
-pub type Pause = rules | quitting | news(skipped: Size)
+pub type Pause = rules(RulesPage) | quitting | news(skipped: Size)
+
+pub table RulesPage | topic: Str {
+  basics            | "the basics"
+  short_selling     | "selling short and past news"
+}
+
+pub fn RulesPage.other(self) -> RulesPage {
+  if self == :basics { :short_selling } else { :basics }
+}
 
 pub type App {
   pub readonly seed: Int,

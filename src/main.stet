@@ -42,7 +42,7 @@ fn run_on_screen(edit state: App) -> ui.Ending {
 fn main() -> u8 {
   options = cli.read<Options>("tape") catch e { return cli.report(e) }
   var state = App.new(options.seed else Random.below(app.seed_count))
-  state.pause = :rules
+  state.pause = :rules(:basics)
   ending = run_on_screen(edit state) catch e {
     return io.report(1, "tape: can't use the terminal: {e}")
   }

@@ -1,5 +1,6 @@
-// Draws the page that explains the game.
+// Draws the pages that explain the game.
 import extra/tui { Frame, Run }
+import ./app { RulesPage }
 import ./game
 import ./look { bold, dollars, plain }
 import ./market
@@ -7,7 +8,7 @@ import ./tape
 
 const text_column = 12
 
-fn sections() -> List<(Text, Text)> {
+fn basics() -> List<(Text, Text)> {
   [
     (
       "Aim",
@@ -32,9 +33,39 @@ fn sections() -> List<(Text, Text)> {
   ]
 }
 
-pub fn draw(edit frame: Frame) {
+fn short_selling() -> List<(Text, Text)> {
+  [
+    (
+      "Short",
+      "Sell more than you hold, and you owe the rest, which shows as a negative holding. A purchase first buys back what you owe. Until then, the exchange sets aside as many of its shares for sale.",
+    ),
+    (
+      "Spare",
+      "Spare cash is your cash, less twice the ticker value of all that you owe. You can't sell short, peek, or buy shares to hold if spare cash would then be below zero.",
+    ),
+    (
+      "Squeeze",
+      "News can push spare cash below zero. That broker is squeezed, and marked with !. Nothing is traded for them. They can still plant, hold, sell what they hold, and buy back what they can pay for.",
+    ),
+    (
+      "Bell",
+      "Nothing is bought back at the bell. What you owe counts against you at the closing prices, so a score can be below zero.",
+    ),
+    (
+      "News",
+      "Press t on the floor to read every card that has printed, who planted it and what they did. The game waits while you read.",
+    ),
+  ]
+}
+
+pub fn draw(edit frame: Frame, page: RulesPage) {
+  sections = match page {
+    :basics => basics()
+    :short_selling => short_selling()
+  }
+
   var row = 2
-  for (heading, text) in sections() {
+  for (heading, text) in sections {
     frame.put(3, row, heading, bold)
     for line in tui.wrap([Run { text, style: plain }], look.page_columns - text_column - 3) {
       frame.put_row(text_column, row, line)

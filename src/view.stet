@@ -1,7 +1,7 @@
 // Puts the pages on the screen, passes keys to the app, and paces the rivals.
 import extra/term_ui as ui
 import extra/tui { Frame }
-import ./app { App, Pause, Prompt }
+import ./app { App, Pause, Prompt, RulesPage }
 import ./chart
 import ./floor
 import ./look { append_key, bold, page_columns, page_rows }
@@ -41,7 +41,7 @@ fn draw_page(state: App, rows: Size) -> Frame {
   // The floor is drawn from the player's seat, whoever's turn it is.
   claim before floor.draw(_, shown, _) { shown == Seat.of(state.game, :you) }
 
-  if state.pause == :rules { return draw_rules() }
+  if state.pause is :rules(shown) { return draw_rules(shown) }
   if state.pause is :news(skipped) { return draw_past_news(state.seat(), skipped) }
   if state.prompt is :chart(company, selected) and state.game.phase == :closed {
     var page = Frame.new((page_columns, min(rows, tallest_chart)))
@@ -78,12 +78,17 @@ pub proof fn past_news_shows_only_printed_cards(a: App, b: App, rows: Size) {
   }
 }
 
-fn draw_rules() -> Frame {
+fn draw_rules(shown: RulesPage) -> Frame {
   var page = Frame.new((page_columns, page_rows))
-  look.put_title(edit page, "THE TAPE RUNS LATE", "How to play")
-  rules_page.draw(edit page)
+  look.put_title(
+    edit page,
+    "THE TAPE RUNS LATE",
+    "How to play, page {Int(shown) + 1} of {RulesPage.all.size}",
+  )
+  rules_page.draw(edit page, shown)
   begin_keys(edit page)
   append_key(edit page, "Enter", "play")
+  append_key(edit page, "← →", shown.other().topic)
   append_key(edit page, "q", "quit")
   page
 }
@@ -133,6 +138,11 @@ fn handle_key(edit state: App, key: tui.Key, mods: tui.Mods) -> Bool {
     return true
   }
 
+  if state.pause is :rules(shown) and key is :left | :right {
+    state.pause = :rules(shown.other())
+    return true
+  }
+
   if state.pause is some(pause) {
     state.pause = none
     if key is :char('q' | 'Q') {
@@ -144,7 +154,7 @@ fn handle_key(edit state: App, key: tui.Key, mods: tui.Mods) -> Bool {
 
   match key {
     :char('q' | 'Q') => ask_to_quit(edit state)
-    :char('?') => state.pause = :rules
+    :char('?') => state.pause = :rules(:basics)
     :char('t' | 'T') => if state.prompt is not :chart(_, _) { state.pause = :news(0) }
     :enter | :char(' ') => state.confirm()
     :escape | :backspace => state.go_back()

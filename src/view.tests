@@ -132,6 +132,23 @@ test "the rules fit on their page, and the game waits while they're read" {
   expect player.press("\r").contains("Vera is choosing a card")
 }
 
+test "Left and Right turn to the rules on shorting, spare cash and t, which fit their page too" {
+  var player = Player.new()
+  first = player.press("1h?")
+  expect first.contains("page 1 of 2") and first.contains("← →  selling short and past news")
+
+  arrow = each("\x1b[C", "\x1b[D")
+  second = player.press(arrow)
+  expect ["page 2 of 2", "you owe the rest", "Spare cash is", "Press t"].all(
+    text => second.contains(text)
+  )
+  expect second.lines()[..22].any(line => line.ends_with("you read.")) and second.lines()[22] == ""
+  expect player.wait(5) == second and player.press(arrow) == first
+
+  expect player.press("{arrow}\r").contains("Vera is choosing a card")
+  expect player.press("?") == first
+}
+
 test "quitting a game that's under way takes a second q" {
   var player = Player.new()
   expect player.press("1q").contains("Leave this game unfinished?")
@@ -185,6 +202,7 @@ const ways_in: List<Text> = [
   "1h",
   "1h\r1p",
   "1?",
+  "1?\x1b[C",
   "1q",
   "1h\r".repeat(9) + "t",
   "1h\r".repeat(10),
@@ -444,7 +462,7 @@ test "nor do the keys that mean something on the floor" {
 }
 
 test "t does nothing on the chart, and is just another key on the rules and before quitting" {
-  way_in = each("1?", "1q", "1h\r".repeat(10) + "\r\r\x1b[B")
+  way_in = each("1?", "1?\x1b[C", "1q", "1h\r".repeat(10) + "\r\r\x1b[B")
   expect outcome(way_in, (80, 24), "t") == outcome(way_in, (80, 24), ".")
 }
 
