@@ -95,7 +95,18 @@ test "the board and the delay are right before every move of a game" {
     }
 
     cash = state.market.accounts.map(account => "${account.cash.with_commas()}").join(" ")
-    expect lines[board_row + 4].words().list().join(" ") == "Cash {cash}"
+    spare = state.market.accounts.map(account => {
+      account.cash + 2 * [0, 1, 2].sum(at => min(account.shares[at], 0) * state.tape.prices[at])
+    })
+
+    owes = state.market.accounts[0].shares.any(held => held < 0)
+    note: Text = if owes { "Your spare cash {dollars(spare[0])} " } else { "" }
+    expect lines[board_row + 4].words().list().join(" ") == "{note}Cash {cash}"
+    for at, name in names {
+      expect lines[board_row].contains("{name}!") == (spare[at] < 0)
+    }
+
+    expect text.contains("! means squeezed") == spare.any(amount => amount < 0)
     computer_move(edit state, edit rng)
   }
 }

@@ -91,24 +91,27 @@ fn best_plan(seat: Seat, estimates: Estimates, is_straight: Bool = false) -> Pla
   var plans = List<Plan>()
   for company in Company.all {
     for side in Side.all {
-      held = seat.market.held(seat.evidence.broker, company)
-      most = seat.most(side, company)
-      shares = Lot.of(if side == :sell { min(most, held) } else { most }) else continue
-      trade = Trade { side, company, shares }
-      if is_straight and is_against_own_card(seat, trade) { continue }
       edge = side.sign * (estimates[Int(company)] - seat.evidence.price(company) * 100)
-      gain = (edge - side.sign * cash_premium(seat)) * shares
-      plans.push(Plan { trade, gain })
+
+      // Shares raise spare cash as far as zero and then use it up, so the best trade may stop
+      // there.
+      for size in [seat.most_stopping_at_zero(side, company), seat.most(side, company)] {
+        shares = Lot.of(size) else continue
+        trade = Trade { side, company, shares }
+        if is_straight and is_against_own_card(seat, trade) { continue }
+        growth = seat.market.growth(seat.evidence.broker, trade)
+        plans.push(Plan { trade, gain: edge * shares - cash_premium(seat) * growth })
+      }
     }
   }
 
   plans.max_by(plan => plan.gain)
 }
 
-// Cents a share that a broker gives up to have cash ready for the next tip.
+// Cents a share that a broker gives up to have spare cash ready for the next tip.
 fn cash_premium(seat: Seat) -> Int {
-  is_short = seat.market.cash(seat.evidence.broker) < 250
-  if is_short and not is_last_round(seat) { 150 } else { 0 }
+  is_low = seat.spare_cash() < 250
+  if is_low and not is_last_round(seat) { 150 } else { 0 }
 }
 
 // Whether the broker has no later turn. It's asked both before and after they plant.

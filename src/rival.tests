@@ -1,4 +1,6 @@
 import random
+import ./market { Market, market_with }
+import ./news { Change }
 import ./scripted { attempt, take_turn }
 
 pub fn computer_move(edit state: Game, edit rng: Rng) {
@@ -97,10 +99,11 @@ fn all_plans(seat: Seat) -> List<Plan> {
           continue
         }
 
-        // Rivals don't sell short yet.
-        if side == :sell and shares > seat.market.held(seat.evidence.broker, company) { continue }
-        edge = estimates[Int(company)] - price * 100 - cash_premium(seat)
-        plans.push(Plan { trade, gain: side.sign * edge * shares })
+        var after = copy seat.market
+        after.settle(seat.evidence.broker, trade, seat.evidence.prices)
+        raised = after.spare_cash(seat.evidence.broker, seat.evidence.prices) - seat.spare_cash()
+        profit = side.sign * (estimates[Int(company)] - price * 100) * shares
+        plans.push(Plan { trade, gain: profit + cash_premium(seat) * raised / price })
       }
     }
   }
@@ -144,4 +147,51 @@ test "a rival with no news of her own follows the player's trade" {
   expect choose_move(seat, roll(edit rng)) is :trade(trade)
     and trade.side == side
     and trade.company == :pickle
+}
+
+// Vera is to plant, with this account. Every price is $50, and nobody has traded or has any news.
+fn veras_turn(cash: market.Cash, shares: market.Holdings) -> Game {
+  var state = game.staged_game(market_with(cash, shares, broker: :vera))
+  scripted.hold_for(edit state, 1)
+  state
+}
+
+fn move_after_planting(take state: Game, change: Change) -> Move {
+  state.play(:plant(0))
+  choose_move(Seat.of(game.with_newest_card(state, Card { company: :zeppelin, change }), :vera), 0)
+}
+
+fn move_with_no_news(take state: Game) -> Move {
+  state.play(:plant(0))
+  choose_move(Seat.of(state, :vera), 0)
+}
+
+fn zeppelin(side: Side, shares: Lot) -> Move { :trade(Trade { side, company: :zeppelin, shares }) }
+
+test "Vera shorts 9 on her own bad news, and buys back 9 on her good news" {
+  expect move_after_planting(veras_turn(500, [0, 0, 0]), -12) == zeppelin(:sell, 9)
+  expect move_after_planting(veras_turn(950, [-9, 0, 0]), 12) == zeppelin(:buy, 9)
+}
+
+test "a rival who's low on spare cash buys back or sells down to zero, and doesn't short for cash" {
+  expect move_with_no_news(veras_turn(700, [-6, 0, 0])) == zeppelin(:buy, 6)
+  expect move_with_no_news(veras_turn(200, [6, 0, 0])) == zeppelin(:sell, 6)
+  expect move_with_no_news(veras_turn(249, [0, 0, 0])) is not :trade(_)
+  expect move_with_no_news(veras_turn(850, [-6, 0, 0])) is not :trade(_)
+}
+
+test "a squeezed rival who can't buy back holds, and doesn't try to peek" {
+  expect move_after_planting(veras_turn(18, [-9, 0, 0]), each(-12, 12)) == :end_turn
+}
+
+test "what a rival owes counts toward planting bad news about that company" {
+  owed = each(0, 1, 2)
+  var shares: market.Holdings = [0; 3], for_sale: market.Shares = [20; 3]
+  (shares[owed], for_sale[owed]) = (-5, 15)  // So the others hold 20 of each company.
+
+  var state = game.staged_game(market_with(2000, shares, for_sale, :vera))
+  scripted.hold_for(edit state, 1)
+  var seat = Seat.of(state, :vera)
+  for slot, company in Company.all { seat.hand[slot] = Card { company, change: -8 } }
+  expect choose_move(seat, 0) == :plant(owed)
 }

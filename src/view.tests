@@ -324,13 +324,16 @@ fn prices_on(screen: Str) -> Text {
 }
 
 test "in game 7 the arrows show how prices have moved since the player's last turn" {
-  expect prices_on(holding_until(3, seed: 7).screen()) == "$50 $50 $53▲"
+  expect prices_on(holding_until(3, seed: 7).screen()) == "$50 $50 $50"
   expect prices_on(holding_until(4, seed: 7).screen()) == "$47▼ $40▼ $61▲"
-  expect prices_on(holding_until(8, seed: 7).screen()) == "$45▲ $53▲ $50▲"
-  expect prices_on(holding_until(9, seed: 7).screen()) == "$55▲ $53 $37▼"
+  expect prices_on(holding_until(8, seed: 7).screen()) == "$14▼ $53▲ $37▼"
+  expect prices_on(holding_until(9, seed: 7).screen()) == "$27▲ $53 $39▲"
+
+  // RAD has risen overall, though its newest card is a fall.
+  expect prices_on(holding_until(10, seed: 7).screen()) == "$31▲ $50▼ $40▲"
 
   screen = holding_until(10, seed: 7).press("1h\r\r")
-  expect screen.contains("The prices are final.") and prices_on(screen) == "$11▼ $73▲ $30▼"
+  expect screen.contains("The prices are final.") and prices_on(screen) == "$26▼ $70▲ $15▼"
 }
 
 test "at every key and move, an arrow says how the price has moved since the player's last turn" (
@@ -378,10 +381,10 @@ test "in round 4 of game 7, t lists five printed cards, and not the player's fac
      THE TAPE RUNS LATE                                     Past news, newest first
      Round News                                             Planted by
     NEW  2 RAD  -4 Orchestra walks out in mid-waltz         You held
-    NEW  1 PKL -10 Blight flattens the cucumber belt        Finn sold 5 PKL
+    NEW  1 PKL -10 Blight flattens the cucumber belt        Finn shorted 9 PKL
     NEW  1 ZEP  -3 Ballast dropped on a garden party        Otto bought 9 RAD
     NEW  1 RAD +12 Detroit to put a radio in every car      Vera bought 9 RAD
-         1 RAD  +3 Portable set weighs just forty pounds    You held
+    NEW  1 RAD  +3 Portable set weighs just forty pounds    You held
     """
   var player = holding_until(4, seed: 7)
   expect player.state.seat().evidence.inside_news(:zeppelin) == -7
@@ -469,20 +472,20 @@ test "t does nothing on the chart, and is just another key on the rules and befo
 const up = "\x1b[A"
 const down = "\x1b[B"
 
-test "in round 10 of game 7 there are 29 cards, and Down stops at the oldest" {
+test "in round 10 of game 7 there are 27 cards, and Down stops at the oldest" {
   var player = holding_until(10, seed: 7)
   top = player.press("t")
   cards = cards_on(top)
-  expect cards.size == 20 and top.lines()[22].trim() == "↓ 9 older"
-  expect cards.count(card => card.starts_with("NEW")) == 5
-  expect cards[2] == "NEW 7 RAD -6 Chairman forgets the microphone is on Otto bought 4 RAD BLUFF"
+  expect cards.size == 20 and top.lines()[22].trim() == "↓ 7 older"
+  expect cards.count(card => card.starts_with("NEW")) == 4
+  expect cards[0] == "NEW 7 RAD -7 Sunspots drown out the World Series Otto shorted 9 RAD"
   expect player.press(up) == top
 
-  bottom = player.press(down.repeat(9))
+  bottom = player.press(down.repeat(7))
   expect cards_on(bottom)[19] == "1 RAD +3 Portable set weighs just forty pounds You held"
-  expect bottom.lines()[22].trim() == "↑ 9 newer"
+  expect bottom.lines()[22].trim() == "↑ 7 newer"
   expect player.press(down.repeat(5)) == bottom
-  expect player.press(up).lines()[22].trim() == "↑ 8 newer    ↓ 1 older"
+  expect player.press(up).lines()[22].trim() == "↑ 6 newer    ↓ 1 older"
 
   // It always opens at the newest card.
   expect player.press("tt") == top
@@ -493,11 +496,11 @@ const usual_heading = "Just printed · newest first"
 fn news_heading(screen: Str) -> Text { "{screen.lines()[14].replace("─", "").trim()}" }
 
 test "in game 7 the floor says how many new cards it leaves out" {
-  headings = [4, 5, 7].map(round => news_heading(holding_until(round, seed: 7).screen()))
+  headings = [6, 9, 4].map(round => news_heading(holding_until(round, seed: 7).screen()))
   expect headings[0] == "{usual_heading} · leaves out 1 new card: press t"
   expect headings[1] == usual_heading
   expect headings[2] == "{usual_heading} · leaves out 2 new cards: press t"
-  expect holding_until(5, seed: 7).read_past_news().count(card => card.starts_with("NEW")) == 3
+  expect holding_until(9, seed: 7).read_past_news().count(card => card.starts_with("NEW")) == 3
 }
 
 // Opens past news, scrolls to its end and closes it. Returns every card that it listed.
