@@ -172,7 +172,7 @@ pub fn App.press(edit self, key: Char) {
   }
 }
 
-fn App.press_digit(edit self, digit: Int) {
+fn App.press_digit(edit self, digit: Size) {
   match @prompt {
     :card => if HandSlot.of(digit - 1) is some(slot) { @play(:plant(slot)) }
     :company(side) => if Company.all.get(digit - 1) is some(company) { @choose(side, company) }

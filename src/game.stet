@@ -257,6 +257,7 @@ spec fn Game.reason_against(self, move: Move) -> Refusal {
 
 // Makes a move for the broker whose turn it is.
 pub fn Game.play(edit self, move: Move) {
+  claim never panics
   claim succeeds == (old self).allows(move)
   claim if fails refusal { refusal == (old self).reason_against(move) }
   claim if fails { self == old self }

@@ -38,8 +38,9 @@ pub type Cash = Int where it >= 0
 // A number of shares in each company, in the order of `Company.all`.
 pub type Shares = [Size; 3]
 
-// The shares that a broker holds of each company. A negative number is shares that they owe.
-pub type Holdings = [Int; 3]
+// The shares that a broker holds of one company. A negative number is shares that they owe.
+pub type Holding = Int where -shares_issued <= it <= shares_issued
+pub type Holdings = [Holding; 3]
 
 pub data Account { cash: Cash, shares: Holdings }
 
@@ -74,8 +75,7 @@ pub fn Market.new() -> Market {
 
 pub fn Market.cash(self, broker: Broker) -> Cash { @accounts[Int(broker)].cash }
 
-// It's negative if the broker owes shares.
-pub fn Market.held(self, broker: Broker, company: Company) -> Int {
+pub fn Market.held(self, broker: Broker, company: Company) -> Holding {
   @accounts[Int(broker)].shares[Int(company)]
 }
 
@@ -117,7 +117,16 @@ pub fn Market.to_zero(self, broker: Broker, side: Side, company: Company) -> Siz
 // How much further from zero a trade takes a holding, which is negative if it ends up nearer. Each
 // share further, whether held or owed, takes one share off sale and its price out of spare cash.
 pub fn Market.growth(self, broker: Broker, trade: Trade) -> Int {
+  claim -9 <= result <= 9
+
   trade.shares - 2 * min(trade.shares, @to_zero(broker, trade.side, trade.company))
+}
+
+proof fn growth_uses_spare_cash(market: Market, broker: Broker, trade: Trade, price: Price) {
+  spec held = market.held(broker, trade.company)
+
+  claim trade.bought() * price + cover(held + trade.bought(), price) - cover(held, price)
+    == market.growth(broker, trade) * price
 }
 
 pub fn Market.shortage(self, broker: Broker, trade: Trade, prices: Prices) -> Shortage? {
@@ -137,6 +146,8 @@ pub fn Market.most(self, broker: Broker, side: Side, company: Company, prices: P
   claim result <= 9
   claim every shares: Lot {
     @allows(broker, Trade { side, company, shares }, prices) == (shares <= result)
+  } by {
+    growth_uses_spare_cash(self, broker, Trade { side, company, shares }, prices[Int(company)])
   }
 
   price = prices[Int(company)]

@@ -84,32 +84,57 @@ fn is_against_own_card(seat: Seat, trade: Trade) -> Bool {
 fn best_plan(seat: Seat, estimates: Estimates, is_straight: Bool = false) -> Plan? {
   proved require seat.is_in_range() and estimate.are_at_most(estimates, 126_500)
 
-  claim if result is some(plan) { plan.gain <= 2_000_000 }
+  claim never panics
+  claim if result is some(plan) { -2_000_000 <= plan.gain <= 2_000_000 }
   claim if result is some(plan) { can_settle(seat, plan.trade) }
   claim if is_straight and result is some(plan) { not is_against_own_card(seat, plan.trade) }
 
   var plans = List<Plan>()
-  for company in Company.all {
-    for side in Side.all {
-      edge = side.sign * (estimates[Int(company)] - seat.evidence.price(company) * 100)
-
-      // Shares raise spare cash as far as zero and then use it up, so the best trade may stop
-      // there.
-      for size in [seat.most_stopping_at_zero(side, company), seat.most(side, company)] {
-        shares = Lot.of(size) else continue
-        trade = Trade { side, company, shares }
-        if is_straight and is_against_own_card(seat, trade) { continue }
-        growth = seat.market.growth(seat.evidence.broker, trade)
-        plans.push(Plan { trade, gain: edge * shares - cash_premium(seat) * growth })
-      }
+  for trade in trades_to_weigh(seat) {
+    invariant every plan in plans {
+      -2_000_000 <= plan.gain <= 2_000_000 and can_settle(seat, plan.trade)
     }
+
+    if is_straight and is_against_own_card(seat, trade) { continue }
+    rise = estimates[Int(trade.company)] - seat.evidence.price(trade.company) * 100
+    premium = cash_premium(seat) * seat.market.growth(seat.evidence.broker, trade)
+    plans.push(Plan { trade, gain: trade.side.sign * rise * trade.shares - premium })
   }
 
   plans.max_by(plan => plan.gain)
 }
 
+// The largest trades, and those that stop at zero. One of those may be better, since a trade raises
+// spare cash as far as zero and then uses it up.
+fn trades_to_weigh(seat: Seat) -> List<Trade> {
+  proved require seat.is_in_range()
+
+  claim never panics
+  claim every trade in result { can_settle(seat, trade) }
+
+  var trades = List<Trade>()
+  for company in Company.all {
+    for side in Side.all {
+      if Lot.of(seat.most_stopping_at_zero(side, company)) is some(shares) {
+        trades.push(Trade { side, company, shares })
+      }
+
+      if Lot.of(seat.most(side, company)) is some(shares) {
+        trades.push(Trade { side, company, shares })
+      }
+    }
+  }
+
+  trades
+}
+
 // Cents a share that a broker gives up to have spare cash ready for the next tip.
 fn cash_premium(seat: Seat) -> Int {
+  proved require seat.is_in_range()
+
+  claim never panics
+  claim 0 <= result <= 150
+
   is_low = seat.spare_cash() < 250
   if is_low and not is_last_round(seat) { 150 } else { 0 }
 }
@@ -148,6 +173,8 @@ fn card_value(seat: Seat, estimates: Estimates, card: Card) -> Int {
 // Buys a few shares on top of their own bad news, to draw rivals in. The card is still face down
 // on their next turn, so they can sell them all again at the old price.
 fn bluff(seat: Seat) -> Trade? {
+  proved require seat.is_in_range()
+
   card = try try seat.evidence.cards.last()
   if card.change > -5 or is_last_round(seat) { return none }
   room_to_sell = market.largest_lot - seat.market.held(seat.evidence.broker, card.company)
@@ -157,6 +184,8 @@ fn bluff(seat: Seat) -> Trade? {
 
 // The newest unseen card, if it's likely to be face down still on this broker's next turn.
 fn worth_a_peek(seat: Seat) -> Size? {
+  proved require seat.is_in_range()
+
   evidence = seat.evidence
   if is_last_round(seat) or seat.spare_cash() < game.peek_fee { return none }
   oldest_useful = evidence.turns.size + 3 - game.delay_after(evidence.turns)

@@ -1,7 +1,7 @@
 // The game as one broker sees it. Computer brokers and the trading screen are given a Seat and
 // never the Game, so they have no way to read a hidden card.
 import ./game { Game, Hand, Move, Phase, Turn, played_or_peeked }
-import ./market { Broker, Market }
+import ./market { Broker, Lot, Market, Trade }
 import ./news { Card, Company }
 import ./tape { Prices, Tape }
 
@@ -166,6 +166,15 @@ pub fn Seat.most(self, side: market.Side, company: Company) -> Size {
 
 // The most that this broker can trade without going from holding a company to owing it, or back.
 pub fn Seat.most_stopping_at_zero(self, side: market.Side, company: Company) -> Size {
+  spec held = @market.held(@evidence.broker, company)
+
+  claim result <= 9
+  claim every shares: Lot {
+    passes_zero = if side == :sell { 0 < held < shares } else { 0 < -held < shares }
+    is_allowed = @market.allows(@evidence.broker, Trade { side, company, shares }, @evidence.prices)
+    (shares <= result) == (is_allowed and not passes_zero)
+  }
+
   most = @most(side, company)
   to_zero = @market.to_zero(@evidence.broker, side, company)
   if to_zero > 0 { min(most, to_zero) } else { most }
