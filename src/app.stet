@@ -229,6 +229,14 @@ pub fn App.confirm(edit self) {
     @prompt == if has_peeked(old @game) { :rival(:vera) } else { :action }
   }
 
+  // **Enter stops at zero,** so it never turns shares held into shares owed, or the other way
+  // round.
+  claim if old @prompt is :shares(side, company) {
+    @game.market.held(:you, company)
+      == (old @game).market.held(:you, company)
+        + side.sign * (old self).seat().most_stopping_at_zero(side, company)
+  }
+
   @notice.clear()
   match @prompt {
     :shares(side, company) => @press_digit(@seat().most_stopping_at_zero(side, company))

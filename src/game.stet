@@ -335,6 +335,13 @@ pub fn Game.play(edit self, move: Move) {
     }
   }
 
+  // **Only news squeezes.** At the prices that it was made at, no move takes anyone's spare cash
+  // below zero, or further below it.
+  claim every broker in 0..4 {
+    @market.accounts[broker].spare(old @tape.prices)
+      >= min((old @market.accounts)[broker].spare(old @tape.prices), 0)
+  }
+
   match (@phase, move) {
     (:planting, :plant(slot)) => @plant(slot)
     (:dealing, :trade(trade)) => @trade(trade)

@@ -202,6 +202,16 @@ pub fn Market.settle(edit self, broker: Broker, trade: Trade, prices: Prices) {
     other == broker or @accounts[Int(other)] == (old @accounts)[Int(other)]
   }
 
+  claim @accounts[Int(broker)].spare(prices) >= min((old @accounts)[Int(broker)].spare(prices), 0)
+
+  // **A way out.** However squeezed they are, and whatever is for sale, a broker can sell what they
+  // hold and buy back what they can pay for.
+  spec held = (old self).held(broker, trade.company)
+  claim if trade.side == :sell and trade.shares <= held { succeeds }
+  claim if trade.side == :buy and trade.shares <= -held {
+    succeeds == ((old self).cash(broker) >= trade.shares * prices[Int(trade.company)])
+  }
+
   if @shortage(broker, trade, prices) is some(shortage) { fail shortage }
   at = Int(trade.company)
   change = trade.side.sign * trade.shares

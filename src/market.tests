@@ -1,3 +1,5 @@
+import random
+
 fn radio(side: Side, shares: Lot) -> Trade { Trade { side, company: :radio, shares } }
 
 fn zeppelin(side: Side, shares: Lot) -> Trade { Trade { side, company: :zeppelin, shares } }
@@ -112,4 +114,63 @@ test "a refusal names shares at the exchange first, then cash, then spare cash" 
   expect market.shortage(:you, radio(:buy, 2), at_50) == :cash
   expect market.shortage(:you, radio(:buy, 1), at_50) == :spare_cash
   expect market.charge(:you, 61, at_50) fails :cash
+}
+
+// A slow model of the market, which moves one share at a time and only then asks what's lacking.
+data Books {
+  cash: [Int; 4] = [500; 4],
+  held: [[Int; 3]; 4] = [[5; 3]; 4],
+  owed: [[Int; 3]; 4] = [[0; 3]; 4],
+  for_sale: [Int; 3] = [20; 3],
+  set_aside: [Int; 3] = [0; 3],
+}
+
+fn Books.trade(edit self, broker: Broker, trade: Trade, prices: Prices) -> Shortage? {
+  (who, at) = (Int(broker), Int(trade.company))
+  for _ in 0..trade.shares {
+    @cash[who] += if trade.side == :sell { prices[at] } else { -prices[at] }
+    (more_held, more_owed) = match trade.side {
+      :sell => if @held[who][at] > 0 { (-1, 0) } else { (0, 1) }
+      :buy => if @owed[who][at] > 0 { (0, -1) } else { (1, 0) }
+    }
+
+    @held[who][at] += more_held
+    @owed[who][at] += more_owed
+    @set_aside[at] += more_owed
+    @for_sale[at] -= more_held + more_owed
+  }
+
+  if @for_sale[at] < 0 {
+    return if trade.side == :buy { :shares_for_sale } else { :shares_to_set_aside }
+  }
+
+  if @cash[who] < 0 { return :cash }
+  spare = @cash[who] - 2 * [0, 1, 2].sum(company => @owed[who][company] * prices[company])
+  left_with = if trade.side == :buy { @held[who][at] } else { @owed[who][at] }
+  if left_with > 0 and spare < 0 { :spare_cash } else { none }
+}
+
+test "trades and refusals match a model that moves one share at a time" (seed: Int) {
+  var market = Market.new(), books = Books {}, prices = at_50, rng = random.new(seed)
+  for _ in 0..200 {
+    prices[rng.below(3)] = 1 + rng.below(122)
+    broker = Broker.all[rng.below(4)]
+    trade = Trade {
+      side: Side.all[rng.below(2)],
+      company: Company.all[rng.below(3)],
+      shares: 1 + rng.below(9),
+    }
+
+    var tried = books
+    lacking = tried.trade(broker, trade, prices)
+    expect market.shortage(broker, trade, prices) == lacking
+    if lacking is not none { continue }
+
+    books = tried
+    market.settle(broker, trade, prices)
+    (who, at) = (Int(broker), Int(trade.company))
+    expect market.cash(broker) == books.cash[who]
+    expect market.held(broker, trade.company) == books.held[who][at] - books.owed[who][at]
+    expect market.for_sale[at] == books.for_sale[at] and market.set_aside[at] == books.set_aside[at]
+  }
 }
