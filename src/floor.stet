@@ -48,8 +48,8 @@ fn draw_prices(edit frame: Frame, seat: Seat) {
     put_right(edit frame, 48, row, "{seat.market.available(company)}", plain)
   }
 
-  put_right(edit frame, 48, board_row + 4, "Cash", faint)
-  put_right(edit frame, 48, board_row + 5, "Worth at the ticker", faint)
+  put_right(edit frame, 47, board_row + 4, "Cash", faint)
+  put_right(edit frame, 47, board_row + 5, "Worth at the ticker", faint)
 }
 
 fn arrow(change: Int) -> Str {

@@ -27,8 +27,8 @@ test "the floor shows the board, the tape, the news and the hand" {
      ZEP Zenith Zeppelin     $47▼        ·        20      5       5       5       5
      PKL Peerless Pickle     $53▲       -5        25      5       5       5       0
      RAD Rialto Radio        $53▲       -4        16      5       9       5       5
-                                                Cash   $497    $300    $497    $750
-                                 Worth at the ticker $1,262  $1,277  $1,262  $1,250
+                                               Cash    $497    $300    $497    $750
+                                Worth at the ticker  $1,262  $1,277  $1,262  $1,250
     ─ The tape runs 5 turns late · oldest first, above each turn's trade ───────────
        ╭Finn╮╭You─╮╭Vera╮╭Otto╮╭Finn╮╭You─╮
      ◀ │ 4  ││RAD ││ 3  ││PKL ││ 1  ││RAD │

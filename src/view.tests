@@ -654,8 +654,8 @@ test "in game 7, after selling 9 RAD the floor shows 4 owed and $550 spare" {
      ZEP Zenith Zeppelin     $50         ·        20      5       5       5       5
      PKL Peerless Pickle     $50         ·        20      5       5       5       5
      RAD Rialto Radio        $50        +3        21     -4       5       5       5
-     Your spare cash $550                       Cash   $950    $500    $500    $500
-                                 Worth at the ticker $1,250  $1,250  $1,250  $1,250
+     Your spare cash $550                      Cash    $950    $500    $500    $500
+                                Worth at the ticker  $1,250  $1,250  $1,250  $1,250
     """
   var player = Player.new(seed: 7)
   expect player.press("1s39").lines()[1..7].join("\n") == expected
@@ -699,4 +699,12 @@ test "a squeezed player can hold to the bell, where what they owe counts against
   closing = player.press("\x7fh\r" + "1h\r".repeat(6) + "\r\r")
   expect closing.contains("CLOSING BELL") and closing.contains(". You {score}")
   expect player.state.game.market.accounts[0] == account.accounts[0]
+}
+
+test "a broker who's thousands in debt still has room on the floor" {
+  ruined = market_with(0, [-40, 0, 0], for_sale: [0, 20, 20])
+  var player = staged_player(ruined, news_of(:zeppelin, [15, 15, 15, 15, 12]))
+  screen = player.screen()
+  expect words_on(screen, 5).starts_with("Your spare cash -$9,760 Cash $0 ")
+  expect words_on(screen, 6).starts_with("! means squeezed Worth at the ticker -$4,880 ")
 }
