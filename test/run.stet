@@ -27,7 +27,10 @@ fn main() {
   terminal = Exec.stream(child, :input) else panic("it has no terminal")
   var screen = tui.Pane.new(80, 24, 0)
   wait_for(terminal, edit screen, "How to play")
-  terminal.add("\r1b11".bytes)
+  terminal.add("\x1b[C".bytes)
+  wait_for(terminal, edit screen, "Spare cash is")
+  terminal.add("\r1s19".bytes)
+  wait_for(terminal, edit screen, "Your spare cash $550")
 
   // The rivals take this round at their own pace, and are hurried through the rest.
   wait_for(terminal, edit screen, "Round 2 of 10")
