@@ -1,7 +1,9 @@
 # Notes
 
 ## Open questions about the spec
-None.
+- A rival who was low on money used to lean toward any sale and away from any purchase. Money is now
+  judged by spare cash, which a short sale lowers and buying back raises. Should such a rival lean
+  toward buying back and away from shorting? For now they do.
 
 ## Rules that must always hold
 1. News takes effect exactly once, in the order it joined the tape.

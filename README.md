@@ -5,22 +5,26 @@ card face down on the ticker tape, and then buy, sell, pay to peek, or hold. Car
 turns later, depending on how heavy the trading is, and until then everyone trades at the old price.
 After ten rounds the tape runs out, the richest broker wins, and a chart shows who knew what when.
 
+Sell more than you hold, and you owe the rest. Twice the value of what you owe comes out of your
+spare cash, and if news pushes that below zero you're squeezed: you can't short, peek or buy shares
+to hold. What you still owe at the bell counts against your score.
+
     stet build
     tmp/main              # a fresh deal
     tmp/main --seed 7     # game 7, whose number is shown above the closing chart
 
-It needs a UTF-8 terminal of at least 80 by 24, and opens on a page of rules. The last line of the
-screen lists the keys that you need next.
+It needs a UTF-8 terminal of at least 80 by 24, and opens on the first of two pages of rules. The
+last line of the screen lists the keys that you need next.
 
 | Key | What it does |
 |-|-|
 | `1` to `9` | Chooses a card, a company or a number of shares |
-| `b` `s` `p` `h` | Buy, sell, peek or hold. So `2` `b` `1` `9` plants your second card and buys 9 ZEP |
-| Enter or Space | Trades the most that you can, ends your peeking, or skips the wait for rivals |
+| `b` `s` `p` `h` | Buy, sell, peek or hold. So `2` `b` `1` `9` plants your second card and buys 9 ZEP. `s` also sells short, and `b` buys back |
+| Enter or Space | Trades the most that you can, but stops at zero if you're selling what you hold or buying what you owe. Also ends your peeking, or skips the wait for rivals |
 | Esc or Backspace | Steps back from a trade that you haven't made yet |
 | `t` | Opens or closes the page of past news, which Up and Down scroll. NEW marks what has printed since your last turn |
 | Arrows, `n` | On the closing chart, choose a company or a card, or deal a new game |
-| `?` `q` | Rules, and quit |
+| `?` `q` | Rules, whose pages Left and Right turn, and quit |
 
 ## What's proved, and where each proof stops
 The numbers are those of the rules in NOTES.md.
@@ -30,10 +34,13 @@ The numbers are those of the rules in NOTES.md.
    replaces it from the deck. No move changes a card on the tape or turns it face down again, and
    the game closes only when all 40 have printed.
    - Only tested: that the deck's 60 cards all differ.
-2. **Shares and money.** The brokers and the exchange always hold 40 shares of each company between
-   them. A trade that would leave anyone with less than nothing is refused, and a refused move
-   changes nothing. Only the broker to move gains or loses shares or cash: just the shares in their
-   trade, at the ticker's price, or the fee for a peek. After the bell no account changes.
+2. **Shares and money.** The shares held, for sale and set aside always make 40 of each company, and
+   as many are set aside as are owed. A trade is refused for lack of shares or money just when it
+   would leave less than nothing for sale or in cash, or, if it's a short sale or leaves the buyer
+   holding that company, in spare cash. A peek needs $3 of spare cash. A refusal names shares first,
+   then cash, then spare cash, and changes nothing. Only the broker to move gains or loses shares or
+   cash: just the shares in their trade, at the ticker's price, or the fee for a peek. After the
+   bell no account changes.
 3. **Fair computers.** A broker's seat, which is their view of the game, is the same whatever is in
    the deck, in rivals' hands or on face-down cards that they haven't seen. The computer to move is
    given just its own seat and one roll from 0 to 99, and the move that's played is the one that it
@@ -56,11 +63,12 @@ The numbers are those of the rules in NOTES.md.
    the tape has run out.
    - Only tested: the timer that paces the rivals when you don't skip ahead, and the code in `view`
      that passes keys on or pauses the game.
-7. **The close.** The record has just the trades and peeks that were made. The chart's history has
-   each of a company's cards once, in order, with the turn that planted it, every peek at it, and
-   the first turn that began with it printed. Its prices are the ticker's on each turn, and those
-   of a tape that was on time. The standings list all four brokers from richest to poorest, by cash
-   plus shares at the closing prices, and equal scores share a place.
+7. **The close.** The record has just the trades and peeks that were made, and calls a sale short
+   just when it was of more than the broker held. The chart's history has each of a company's cards
+   once, in order, with the turn that planted it, every peek at it, and the first turn that began
+   with it printed. Its prices are the ticker's on each turn, and those of a tape that was on time.
+   The standings list all four brokers from richest to poorest, by cash plus shares held less shares
+   owed at the closing prices, and equal scores share a place.
    - Only tested: drawing all that, with its sentences, BLUFF marks and verdict.
 8. **Past news.** The page is the same whatever is on any face-down card, even your own, or in any
    hand. A key that opens it, or is pressed there, leaves the game, the prompt and the rivals' dice
@@ -74,14 +82,20 @@ The numbers are those of the rules in NOTES.md.
 10. **Arrows.** The arrow that's chosen for a price is ▲ if it's higher than during your last
     finished turn, ▼ if it's lower, and none if it's equal or you haven't finished a turn.
     - Only tested: that the floor draws that arrow by that price.
+11. **Squeezes.** At the prices that it's made at, no move takes anyone's spare cash below zero, or
+    further below it. However squeezed they are, a broker can plant, hold, sell what they hold, and
+    buy back what they have the cash for, even with none for sale.
+    - Only tested: that the floor marks just the squeezed brokers, and shows your spare cash.
 
 A letter or a digit makes at most one move, and only the one that it stands for at that prompt.
+Enter trades the most that's allowed without going from holding a company to owing it, or back.
 
 ## What else is only tested
-- That Enter trades the most that you can, and that a peek's number is the one shown on its card.
+- That the prompts offer the numbers that are allowed and say which sell short, and that a peek's
+  number is the one shown on its card.
 - That the floor shows a seat's cards, numbers and delay correctly, and that drawing never panics.
 - Reading keys from the terminal, moving about the chart, resizing and signals. test/run.stet plays
-  a whole game in the built program, and scrolls its past news.
+  a whole game in the built program, with a short sale, and scrolls its past news.
 
 ## Where things are
 In src/, the rules are in `news`, `tape`, `market` and `game`, and `seat` hides what a broker may not
