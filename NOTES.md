@@ -1,9 +1,9 @@
 # Notes
 
 ## Open questions about the spec
-- A rival who was low on money used to lean toward any sale and away from any purchase. Money is now
-  judged by spare cash, which a short sale lowers and buying back raises. Should such a rival lean
-  toward buying back and away from shorting? For now they do.
+- Should u still work once you've paid for a peek? The ticket says "from whichever prompt", so for
+  now it does, and the peek stands, since undoing it would break rules 4 and 7. That lets you choose
+  your card knowing what you peeked at, which rivals can't do.
 
 ## Rules that must always hold
 1. News takes effect exactly once, in the order it joined the tape.
@@ -22,6 +22,9 @@
 9. Vera never earns a BLUFF mark.
 10. An arrow always agrees with how the price has moved since my last finished turn.
 11. Only news can squeeze a broker or deepen a squeeze.
+12. After I take a card back, the game goes on exactly as if I had planted my final choice in the
+    first place.
+13. Once my turn has ended, its card stays on the tape.
 
 ## Other rules
 - One broker is a person, who opens each round against three computers.
@@ -61,6 +64,19 @@
   once.
 - The rules have two pages, and open at the first. Left and Right turn to the other, q quits as on
   the floor, and any other key returns to the game.
+
+### Taking a card back
+- Until your turn ends, u takes back the card that you've just planted, from any prompt. You have
+  the hand that you began the turn with, in its order. A half-chosen trade is dropped, any notice is
+  cleared, and you're asked for a card again, which may be the same one.
+- It's free, you may do it as often as you like, and it isn't a turn: nothing prints, no rival moves
+  and the delay stays as it was. Rivals never take a card back.
+- The card that you drew goes back on top of the deck, so you draw it again whichever you plant.
+- Peeks that you've paid for stay paid for, on the record and on your screen. Once you've planted
+  again you're back at the peek prompt, and still can't trade on that turn.
+- u does nothing before you've planted, on a rival's turn, at the bell, on the closing chart or in
+  past news. It's just another key on the rules pages and at the question before quitting.
+- With your first card taken back, the game is no longer under way, so q quits at once.
 
 ### Selling short
 - A sale takes the shares that you hold first, and you owe the rest, which makes it a short sale. A
