@@ -21,9 +21,10 @@ pub data Turn {
   peeks: List<Size> = [],  // positions on the tape
 }
 
-// Each turn is `planting` and then `dealing`. After the last one the bell rings, and the tape is
-// `running_out` until the game is `closed`.
-pub type Phase = planting | dealing | running_out | closed
+// Each turn is `planting` and then `dealing`. A player who takes their card back is `replanting`:
+// the turn stays on the record with its peeks, but has no card yet. After the last turn the bell
+// rings, and the tape is `running_out` until the game is `closed`.
+pub type Phase = planting | dealing | replanting | running_out | closed
 
 // A trade ends the turn by itself. `end_turn` is for holding, or for when a broker has peeked
 // enough.
@@ -47,26 +48,31 @@ pub type Game {
   pub readonly phase: Phase,
   pub readonly hands: [Hand; 4],
   deck: List<Card>,
+  planted_from: HandSlot = 0,  // where the last card to be planted was in its hand
 }
-  claim @turns.size == @tape.cards.size
+  claim @turns.size == @tape.cards.size + if @phase == :replanting { 1 } else { 0 }
   // There's a card to draw on every turn that's left.
-  claim @deck.size + @turns.size >= total_turns
+  claim @deck.size + @tape.cards.size >= total_turns
   claim match @phase {
     :planting => @turns.size < total_turns
-    :dealing => 0 < @turns.size <= total_turns
+    :dealing | :replanting => 0 < @turns.size <= total_turns
     :running_out => @turns.size == total_turns and @tape.printed < total_turns
     // **No news is lost.** The game closes only when every card has printed.
     :closed => @turns.size == total_turns and @tape.printed == total_turns
   }
   // **Time to act.** Until the bell, the five newest cards are face down, so a card outlasts its
   // planter's next turn.
-  claim if @phase is :planting | :dealing { @tape.printed <= max(@turns.size - 5, 0) }
+  claim if @phase is :planting | :dealing | :replanting {
+    @tape.printed <= max(@tape.cards.size - 5, 0)
+  }
   // **A true record.** It has the tape printing in order, and nothing prints during a turn.
   claim every later, turn in @turns {
     turn.printed_before <= min(@tape.printed, max(later - 5, 0))
       and every earlier in 0..later { @turns[earlier].printed_before <= turn.printed_before }
   }
-  claim if @phase == :dealing { @turns[@turns.size - 1].printed_before == @tape.printed }
+  claim if @phase is :dealing | :replanting {
+    @turns[@turns.size - 1].printed_before == @tape.printed
+  }
   // Each peek was at a rival's face-down card, which that broker hadn't peeked at on an earlier
   // turn.
   claim every number, turn in @turns {
@@ -78,14 +84,20 @@ pub type Game {
         }
     }
   }
-  // **No second printing.** Nothing takes a card off the tape, moves it or turns it face down
-  // again.
+  // **No second printing.** Nothing turns a card face down again, and nothing but `take_back` takes
+  // one off the tape or moves it.
+  claim every method { @tape.printed >= old @tape.printed }
+  claim every method except [take_back] { (old @tape.cards).is_prefix_of(@tape.cards) }
+  // **A finished turn is final.** It's never reopened, and its card stays on the tape.
   claim every method {
-    (old @tape.cards).is_prefix_of(@tape.cards) and @tape.printed >= old @tape.printed
+    @finished_turns() >= (old self).finished_turns()
+      and (old @tape.cards)[..(old self).finished_turns()].is_prefix_of(@tape.cards)
   }
+  // Rivals never take a card back.
+  claim if @phase == :replanting { @tape.cards.size % 4 == Int(Broker.you) }
   // Cash can't overflow, since a turn sells at most 9 shares, at no more than $650 each.
   claim every account in @market.accounts {
-    account.cash <= 500 + 9 * 650 * (@turns.size - if @phase == :dealing { 1 } else { 0 })
+    account.cash <= 500 + 9 * 650 * (@tape.cards.size - if @phase == :dealing { 1 } else { 0 })
   }
 
 pub fn Game.new(seed: Int) -> Game {
@@ -121,7 +133,7 @@ pub fn round_of(turn: Size) -> Int { turn / turns_per_round + 1 }
 pub fn Game.current_turn(self) -> Size? {
   match @phase {
     :planting => @turns.size
-    :dealing => @turns.size - 1
+    :dealing | :replanting => @turns.size - 1
     :running_out | :closed => none
   }
 }
@@ -130,7 +142,7 @@ pub fn Game.to_move(self) -> Broker? {
   // The brokers plant in order, and whoever planted the newest card deals.
   claim match @phase {
     :planting => result is some(broker) and Int(broker) == @turns.size % 4
-    :dealing => result is some(broker) and Int(broker) == (@turns.size - 1) % 4
+    :dealing | :replanting => result is some(broker) and Int(broker) == (@turns.size - 1) % 4
     :running_out | :closed => result is none
   }
 
@@ -180,7 +192,14 @@ spec fn volume_of(turn: Turn) -> Int {
   if turn.trade is some(trade) { trade.shares } else { 0 }
 }
 
-spec fn is_recorded(move: Move, before: [Turn], after: [Turn], printed: Size) -> Bool {
+spec fn is_recorded(
+  move: Move,
+  phase: Phase,
+  before: [Turn],
+  after: [Turn],
+  printed: Size,
+) -> Bool {
+  if phase == :replanting { return after == before }
   if move is :plant(_) { return after == before + [Turn { printed_before: printed }] }
   was = before.last() else return false
   now = after.last() else return false
@@ -211,11 +230,11 @@ spec fn cost_of(move: Move, ticker: Tape) -> Int {
 
 // Until the bell, each turn has two halves: planting and dealing.
 pub spec fn Game.half_turns_left(self) -> Int {
-  2 * (40 - @turns.size) + if @phase == :dealing { 1 } else { 0 }
+  2 * (40 - @tape.cards.size) + if @phase == :dealing { 1 } else { 0 }
 }
 
 pub spec fn Game.finished_turns(self) -> Int {
-  @turns.size - if @phase == :dealing { 1 } else { 0 }
+  @tape.cards.size - if @phase == :dealing { 1 } else { 0 }
 }
 
 pub spec fn Game.is_last_finished_turn(self, broker: Broker, number: Int) -> Bool {
@@ -223,13 +242,13 @@ pub spec fn Game.is_last_finished_turn(self, broker: Broker, number: Int) -> Boo
 }
 
 pub spec fn Game.is_hidden_from(self, broker: Broker, position: Size) -> Bool {
-  @tape.printed <= position < @turns.size and not played_or_peeked(@turns, broker, position)
+  @tape.printed <= position < @tape.cards.size and not played_or_peeked(@turns, broker, position)
 }
 
 // Whether the broker to move may make this move.
 pub spec fn Game.allows(self, move: Move) -> Bool {
   broker = @to_move() else return false
-  if @phase == :planting { return move is :plant(_) }
+  if @phase is :planting | :replanting { return move is :plant(_) }
   match move {
     :plant(_) => false
     :trade(trade) =>
@@ -243,7 +262,7 @@ pub spec fn Game.allows(self, move: Move) -> Bool {
 // The reason that's given for a move that isn't allowed. It reads no card, so it gives none away.
 spec fn Game.reason_against(self, move: Move) -> Refusal {
   broker = @to_move() else return :wrong_phase
-  if @phase == :planting { return :wrong_phase }
+  if @phase is :planting | :replanting { return :wrong_phase }
   match move {
     :plant(_) | :end_turn => :wrong_phase
     :trade(_) if not @turns[@turns.size - 1].peeks.is_empty() => :trade_after_peek
@@ -264,7 +283,7 @@ pub fn Game.play(edit self, move: Move) {
 
   // Only planting changes the cards on the tape, and it adds the chosen one at the end.
   claim if succeeds and move is :plant(slot) {
-    @tape.cards == old @tape.cards + [(old @hands)[(old @turns).size % 4][slot]]
+    @tape.cards == old @tape.cards + [(old @hands)[(old @tape.cards).size % 4][slot]]
   } else {
     @tape.cards == old @tape.cards
   }
@@ -272,7 +291,7 @@ pub fn Game.play(edit self, move: Move) {
   // A planted card leaves its hand, and its replacement leaves the deck, so neither is played
   // twice.
   claim if succeeds and move is :plant(slot) {
-    planter = (old @turns).size % 4
+    planter = (old @tape.cards).size % 4
     old @deck == @deck + [@hands[planter][slot]] and every broker in 0..4 {
       every at in 0..3 {
         (broker == planter and at == slot) or @hands[broker][at] == (old @hands)[broker][at]
@@ -291,7 +310,10 @@ pub fn Game.play(edit self, move: Move) {
     }
 
   // **Never stuck.** Planting and holding are always allowed, and each moves the game on.
-  claim if old @phase == :planting and move is :plant(_) { succeeds and @phase == :dealing }
+  claim if old @phase is :planting | :replanting and move is :plant(_) {
+    succeeds and @phase == :dealing
+  }
+
   claim if old @phase == :dealing and move == :end_turn {
     succeeds and @phase is :planting | :running_out
   }
@@ -302,7 +324,9 @@ pub fn Game.play(edit self, move: Move) {
   }
 
   // The open record gains just this move, so nobody has a peek that they didn't pay for.
-  claim if succeeds { is_recorded(move, old @turns, @turns, @tape.printed) }
+  claim if succeeds {
+    is_recorded(move, old @phase, old @turns, @turns, @tape.printed)
+  }
 
   // A trade is recorded as short just when it sells more than the broker held.
   claim if succeeds and (old self).to_move() is some(broker) {
@@ -343,7 +367,7 @@ pub fn Game.play(edit self, move: Move) {
   }
 
   match (@phase, move) {
-    (:planting, :plant(slot)) => @plant(slot)
+    (:planting | :replanting, :plant(slot)) => @plant(slot)
     (:dealing, :trade(trade)) => @trade(trade)
     (:dealing, :peek(position)) => @peek(position)
     (:dealing, :end_turn) => @phase = end_turn(edit @tape, @turns)
@@ -352,12 +376,22 @@ pub fn Game.play(edit self, move: Move) {
 }
 
 fn Game.plant(edit self, slot: HandSlot) {
-  require @phase == :planting
+  require @phase is :planting | :replanting
 
-  edit hand = @hands[Int(broker_for(@turns.size))]
+  edit hand = @hands[Int(broker_for(@tape.cards.size))]
   @tape.add(replace(edit hand[slot], draw(edit @deck)))
-  @turns.push(Turn { printed_before: @tape.printed })
+  @planted_from = slot
+  if @phase == :planting { @turns.push(Turn { printed_before: @tape.printed }) }
   @phase = :dealing
+}
+
+// Returns the player's card from the tape to their hand, and its replacement to the deck. Any peeks
+// stand, since what they showed can't be taken back.
+pub fn Game.take_back(edit self) {
+  proved require @phase == :dealing and @to_move() == :you
+
+  @deck.push(replace(edit @hands[Int(Broker.you)][@planted_from], @tape.take_newest()))
+  @phase = :replanting
 }
 
 fn Game.trade(edit self, trade: Trade) {

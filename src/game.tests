@@ -120,6 +120,39 @@ test "nobody pays to see a card that's printed, their own, seen already or not t
   expect game.market.cash(:finn) == 497
 }
 
+test "a card that's taken back returns to its place, and its replacement to the deck" {
+  var game = Game.new(1)
+  hold_for(edit game, each(0, 8, 36))
+  var direct = copy game
+  game.play(:plant(each(0..3)))
+  game.take_back()
+  expect game.tape == direct.tape and game.hands == direct.hands and game.deck == direct.deck
+  expect game.current_turn() == direct.current_turn()
+
+  final_choice: Move = :plant(each(0..3))
+  game.play(final_choice)
+  direct.play(final_choice)
+  expect game == direct
+}
+
+test "with the card taken back, the only move is to plant" {
+  var game = Game.new(1)
+  hold_for(edit game, 4)
+  game.play(:plant(0))
+  game.take_back()
+  expect game.play(each(order(:buy, :radio, 1), Move.peek(3), Move.end_turn)) fails :wrong_phase
+}
+
+test "a peek stays paid for and on the record when the card is taken back" {
+  var game = Game.new(1)
+  hold_for(edit game, 4)
+  take_turn(edit game, [:peek(3)])
+  game.take_back()
+  expect game.market.cash(:you) == 497 and game.peeked_on(:you, 3) == 4
+  expect take_turn(edit game, [order(:buy, :radio, 1)]) fails :trade_after_peek
+  expect game.play(:peek(3)) fails :nothing_to_learn
+}
+
 test "brokers who tie share a place" {
   var game = Game.new(1)
   hold_for(edit game, 1)

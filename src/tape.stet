@@ -54,6 +54,16 @@ pub fn Tape.add(edit self, card: Card) {
   @cards.push(card)
 }
 
+// Removes the newest card, which has to be face down still.
+pub fn Tape.take_newest(edit self) -> Card {
+  require @printed < @cards.size
+
+  claim old @cards == @cards + [result]
+  claim @printed == old @printed
+
+  @cards.remove(@cards.size - 1)
+}
+
 // Lets the oldest face-down card take effect.
 pub fn Tape.print_next(edit self) {
   require @printed < @cards.size
