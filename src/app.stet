@@ -43,7 +43,7 @@ pub type App {
 }
   // The prompt always asks for what the game is waiting for, from the broker whose turn it is.
   claim match @prompt {
-    :card => @game.to_move() == :you and @game.phase == :planting
+    :card => @game.to_move() == :you and @game.phase is :planting | :replanting
     :action | :company(_) | :shares(_, _) | :peek =>
       @game.to_move() == :you and @game.phase == :dealing
     :rival(broker) => @game.to_move() == broker and broker != :you
@@ -124,7 +124,8 @@ pub fn App.advance(edit self) {
 
 fn next_prompt(state: Game) -> Prompt {
   match state.to_move() {
-    some(:you) => if state.phase == :planting { :card } else { :action }
+    some(:you) if state.phase != :dealing => :card
+    some(:you) => if state.turns[state.turns.size - 1].peeks.is_empty() { :action } else { :peek }
     some(broker) => :rival(broker)
     none => if state.phase == :closed { :over } else { :bell }
   }
@@ -135,7 +136,11 @@ pub fn App.press(edit self, key: Char) {
   claim never panics
 
   // **The player can always finish a turn,** whatever they own.
-  claim if old @prompt == :card and key is '1'..='3' { @prompt == :action }
+  claim if old @prompt == :card and key is '1'..='3' {
+    @prompt
+      == if (old @game).phase == :replanting and has_peeked(old @game) { :peek } else { :action }
+  }
+
   claim if old @prompt == :action and key == 'h' { @prompt == :rival(:vera) }
 
   // **No move by mistake.** A key makes at most one move, and it's the one that the key stands for.
@@ -167,6 +172,7 @@ pub fn App.press(edit self, key: Char) {
     (:action, 's') => @prompt = :company(:sell)
     (:action, 'p') => @begin_peeking()
     (:action, 'h') => @play(:end_turn)
+    (:action | :company(_) | :shares(_, _) | :peek, 'u') => @take_back()
     (:chart(_, _), 'n') => self = App.new(@rivals_rng.below(seed_count))
     else => {}
   }
@@ -256,7 +262,7 @@ pub fn App.confirm(edit self) {
   }
 }
 
-// Takes back a choice that hasn't been acted on yet.
+// Steps back from a choice that hasn't been acted on yet.
 pub fn App.go_back(edit self) {
   claim never panics
 
@@ -276,6 +282,13 @@ pub fn App.go_back(edit self) {
     :peek => @confirm()
     :card | :action | :rival(_) | :bell | :over | :chart(_, _) => {}
   }
+}
+
+fn App.take_back(edit self) {
+  proved require @game.phase == :dealing and @game.to_move() == :you
+
+  @game.take_back()
+  @prompt = :card
 }
 
 fn App.choose(edit self, side: Side, company: Company) {

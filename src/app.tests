@@ -139,3 +139,20 @@ test "Finn's trade doesn't depend on a card that only Vera has seen" {
   expect twin.game.turns[..3] == app.game.turns[..3]
   expect twin.game.turns[3] == app.game.turns[3]
 }
+
+// Each plants a card, and stops short of ending the turn or paying for anything.
+const false_starts: List<Text> = ["1", "2b", "3s", "1b2", "2s3", "3p"]
+
+test "cards that are taken back leave no trace in the game or the dice" (
+  seed: Int,
+  choices: [(u8, u8); 10],
+) {
+  var app = App.new(seed), direct = App.new(seed)
+  for (slip, choice) in choices {
+    turn = whole_turns[choice % whole_turns.size]
+    type_keys(edit app, "{false_starts[slip % false_starts.size]}u{turn}\n")
+    type_keys(edit direct, "{turn}\n")
+    expect app.game == direct.game and app.prompt == direct.prompt
+    expect app.rivals_rng.stand_in() == direct.rivals_rng.stand_in()
+  }
+}

@@ -181,7 +181,7 @@ fn handle_news_key(edit state: App, key: tui.Key, skipped: Size) {
 
 // A game isn't saved, so one stray key shouldn't end it.
 fn ask_to_quit(edit state: App) {
-  if state.game.turns.is_empty() or state.game.phase == :closed {
+  if state.game.tape.cards.is_empty() or state.game.phase == :closed {
     ui.quit()
   } else {
     state.pause = :quitting

@@ -201,6 +201,7 @@ const ways_in: List<Text> = [
   "1b1",
   "1h",
   "1h\r1p",
+  "1h\r1p1u",
   "1?",
   "1?\x1b[C",
   "1q",
@@ -240,7 +241,7 @@ test "a key does the same on every screen, however a terminal sends it" {
 
 // Whole turns are among the choices, so that a run can reach the bell.
 const some_keys: List<Text> = [
-  "1", "2", "3", "9", "0", "b", "s", "p", "h", "n", "?", "t", "q.", "\r", "\x1b[A", "\x1b[B",
+  "1", "2", "3", "9", "0", "b", "s", "p", "h", "n", "?", "t", "u", "q.", "\r", "\x1b[A", "\x1b[B",
   "\x1b[C", "\x7f", "1b1\r\r", "2s2\r\r", "3p123456789\r\r", "1h\r1h\r1h\r1h\r",
 ]
 
@@ -259,7 +260,7 @@ fn Player.twin(self, size: (Int, Int)) -> Player {
 }
 
 // Between them, they reach every prompt, each pause and some refusals. Each ends the turn.
-const whole_turns: List<Text> = ["1?.q.tth", "2b19\x7f\x7fh", "3s294\x7f\x7fh", "2p1139\x7fh"]
+const whole_turns: List<Text> = ["3u1?.q.tth", "2b19\x7f\x7fh", "3s294\x7f\x7fh", "2p1139u2\x7fh"]
 
 test "no screen before the close depends on a card that the player hasn't seen" {
   seed = each(1..=4)
@@ -423,6 +424,8 @@ const ways_to_the_floor: List<Text> = [
   "1h",
   "1h\r1p",
   "1h\r1p1",
+  "1u",
+  "1h\r1p1u",
   "1h\r".repeat(10),
   "1h\r".repeat(10) + "\r",
 ]
@@ -460,7 +463,8 @@ test "other keys do nothing to past news" (key: tui.Key, mods: tui.Mods) {
 test "nor do the keys that mean something on the floor" {
   var player = holding_until(4, seed: 7)
   page = player.press("1t")
-  expect player.press(each("?", "1", "b", "s", "p", "h", "n", "\t", "\x1b[C", "\x1b[D")) == page
+  expect player.press(each("?", "1", "b", "s", "p", "h", "n", "u", "\t", "\x1b[C", "\x1b[D"))
+    == page
   expect player.press("t").contains("Now buy, sell or peek")
 }
 
@@ -707,4 +711,126 @@ test "a broker who's thousands in debt still has room on the floor" {
   screen = player.screen()
   expect words_on(screen, 5).starts_with("Your spare cash -$9,760 Cash $0 ")
   expect words_on(screen, 6).starts_with("! means squeezed Worth at the ticker -$4,880 ")
+}
+
+// The cards in the player's hand, as the floor shows them.
+fn hand_on(screen: Str) -> Text {
+  screen.lines()[19..22].map(line => line[5..12].words().list().join(" ")).join(", ")
+}
+
+// What the floor has under "You know" for ZEP, PKL and RAD.
+fn known_on(screen: Str) -> Text {
+  screen.lines()[2..5].map(line => "{line.words().get(4) else panic("it has no sum")}").join(" ")
+}
+
+test "in game 7, u mends a RAD +3 that was planted by mistake" {
+  var player = Player.new(seed: 7)
+  before = player.frame().runs()
+  expect known_on(player.press("b19")) == "· · +3"
+
+  screen = player.press("u")
+  expect player.frame().runs() == before
+  expect screen.contains("The tape runs 5 turns late") and screen.contains("Which card goes")
+  expect known_on(screen) == "· · ·" and hand_on(screen) == "RAD +3, ZEP +12, RAD +6"
+
+  mended = player.press("2b19")
+  state = player.state.game
+  expect state.tape.cards == [Card { company: :zeppelin, change: 12 }]
+  expect state.market.held(:you, :zeppelin) == 14 and state.market.cash(:you) == 50
+  expect mended.contains("The tape runs 6 turns late")
+  expect hand_on(mended) == "RAD +3, RAD -4, RAD +6"
+}
+
+test "in game 7, U drops a half-chosen sale, and a second u changes nothing" {
+  var player = Player.new(seed: 7)
+  before = player.screen()
+  expect player.press("1s3").contains("How many RAD do you want to sell")
+  expect player.press("U") == before
+  state = player.state.game
+  expect state.market.held(:you, :radio) == 5 and state.market.cash(:you) == 500
+  expect player.press("u") == before and player.state.game == state
+}
+
+test "u brings back the turn's first screen from any prompt or notice, and the game then waits" {
+  var player = Player.new()
+  before = player.press("1b19\r")
+  expect player.press(each("1", "2b", "3s1", "1p", "2b22")) != before
+  expect player.press("u") == before and player.wait(5) == before
+  expect player.press(each("\x1b", "\x7f", "\r", "h")) == before
+}
+
+test "in game 7, RAD +3 stays on the tape once its turn has ended" {
+  var player = Player.new(seed: 7)
+  _ = player.press(each("1hu", "1b11u", "1h\ru", "1h\r2uu"))
+  expect player.state.game.tape.cards.first() == Card { company: :radio, change: 3 }
+}
+
+test "u does nothing before planting, on a rival's turn, at the bell or on the chart" {
+  var player = Player.new(seed: 7)
+  loop {
+    (screen, state) = (player.screen(), player.state.game)
+    expect player.press("u") == screen and player.state.game == state
+    match player.state.prompt {
+      :card => _ = player.press("1h")
+      :chart(_, _) => return
+      else => player.state.advance()
+    }
+  }
+}
+
+test "in round 10 of game 7, u takes ZEP +12 out of what the player knows" {
+  var player = holding_until(10, seed: 7)
+  before = player.screen()
+  expect known_on(player.press("2")).starts_with("+6 ")
+
+  screen = player.press("u")
+  expect screen == before and known_on(screen).starts_with("-6 ")
+  expect screen.contains("Round 10 of 10") and player.state.game.tape.face_down() == 9
+  expect prices_on(screen) == "$31▲ $50▼ $40▲"
+}
+
+test "game 7 ends the same if two cards are taken back in every round" {
+  var player = Player.new(seed: 7), direct = Player.new(seed: 7)
+  expect player.press("2u3u1h\r".repeat(10) + "\r") == direct.press("1h\r".repeat(10) + "\r")
+  expect player.read_past_news() == direct.read_past_news()
+  for key in ["\r", "2", "3"] {
+    expect player.press(key) == direct.press(key)
+    for _ in 0..20 { expect player.press(down) == direct.press(down) }
+  }
+
+  screen = player.screen()
+  expect ["Vera $2,067", "Otto $2,039", "You $1,055", "Finn $980"].all(
+    score => screen.contains(score)
+  )
+}
+
+test "in game 7, u leaves past news open, and takes the card back once that's closed" {
+  var player = Player.new(seed: 7)
+  before = player.screen()
+  planted = player.press("1")
+  expect player.press("tu").contains("Past news")
+  expect player.press("t") == planted and player.press("u") == before
+}
+
+test "u only closes the rules, or calls off quitting" {
+  var player = Player.new(seed: 7)
+  planted = player.press("1")
+  expect player.press(each("?u", "?\x1b[Cu", "qu")) == planted
+}
+
+test "after u a paid peek still shows, and planting again goes back to peeking" {
+  var player = holding_until(2, seed: 7), direct = holding_until(2, seed: 7)
+  before = player.screen()
+  screen = player.press("1p1u")
+  expect screen.contains("Which card goes") and hand_on(screen) == hand_on(before)
+  expect known_on(screen) == "· -10 +3" and words_on(screen, 5).starts_with("Cash $497 ")
+
+  expect player.press("2") == direct.press("2p1")
+  expect player.press("b").contains("Which card do you want to see?")
+  expect player.press("2\r\r") == direct.press("2\r\r") and player.state.game == direct.state.game
+}
+
+test "q quits at once if the only card was taken back, as it does before planting" {
+  expect outcome("1u", (80, 24), "q").1
+  expect not outcome("1h\r1u", (80, 24), "q").1
 }
