@@ -22,6 +22,7 @@ last line of the screen lists the keys that you need next.
 | `b` `s` `p` `h` | Buy, sell, peek or hold. So `2` `b` `1` `9` plants your second card and buys 9 ZEP. `s` also sells short, and `b` buys back |
 | Enter or Space | Trades the most that you can, but stops at zero if you're selling what you hold or buying what you owe. Also ends your peeking, or skips the wait for rivals |
 | Esc or Backspace | Steps back from a trade that you haven't made yet |
+| `u` | Takes back the card that you've just planted, until your turn ends. Any peeks that you've paid for stand |
 | `t` | Opens or closes the page of past news, which Up and Down scroll. NEW marks what has printed since your last turn |
 | Arrows, `n` | On the closing chart, choose a company or a card, or deal a new game |
 | `?` `q` | Rules, whose pages Left and Right turn, and quit |
@@ -95,7 +96,7 @@ Enter trades the most that's allowed without going from holding a company to owi
   number is the one shown on its card.
 - That the floor shows a seat's cards, numbers and delay correctly, and that drawing never panics.
 - Reading keys from the terminal, moving about the chart, resizing and signals. test/run.stet plays
-  a whole game in the built program, with a short sale, and scrolls its past news.
+  a whole game in the built program, takes a card back, sells short and scrolls its past news.
 
 ## Where things are
 In src/, the rules are in `news`, `tape`, `market` and `game`, and `seat` hides what a broker may not

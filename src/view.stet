@@ -247,6 +247,7 @@ fn draw_keys(edit frame: Frame, prompt: Prompt, seat: Seat) {
       append_key(edit frame, "s", "sell")
       append_key(edit frame, "p", "peek at {look.dollars(game.peek_fee)} a card")
       append_key(edit frame, "h", "hold")
+      append_key(edit frame, "u", "take the card back")
     }
     :company(side) => {
       for index, company in Company.all {

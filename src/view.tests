@@ -35,7 +35,8 @@ fn Player.wait(edit self, beats: Int) -> Text {
 test "each step of a turn says what its keys are" {
   var player = Player.new()
   expect player.screen().contains("Which card goes on the tape?")
-  expect player.press("1").contains(" b  buy   s  sell   p  peek at $3 a card   h  hold")
+  expect player.press("1")
+    .contains(" b  buy   s  sell   p  peek at $3 a card   h  hold   u  take the card back")
   expect player.press("s").contains(" 3  RAD (up to 9)")
   expect player.press("3").contains("Enter  sell 5 for $250")
   expect player.press("\x1b").contains("Which company do you want to sell?")
@@ -127,6 +128,7 @@ test "the rules fit on their page, and the game waits while they're read" {
   var player = Player.new()
   lines = player.press("1h?").lines().map(line => "{line}")
   expect lines[..22].any(line => line.ends_with("prints.")) and lines[22] == ""
+  expect lines.any(line => line.contains("Press u"))
   _ = player.wait(5)
   expect player.state.game.turns.size == 1
   expect player.press("\r").contains("Vera is choosing a card")

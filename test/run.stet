@@ -29,7 +29,11 @@ fn main() {
   wait_for(terminal, edit screen, "How to play")
   terminal.add("\x1b[C".bytes)
   wait_for(terminal, edit screen, "Spare cash is")
-  terminal.add("\r1s19".bytes)
+  terminal.add("\r2b".bytes)
+  wait_for(terminal, edit screen, "Which company")
+  terminal.add("u".bytes)
+  wait_for(terminal, edit screen, "Which card goes on the tape?")
+  terminal.add("1s19".bytes)
   wait_for(terminal, edit screen, "Your spare cash $550")
 
   // The rivals take this round at their own pace, and are hurried through the rest.
