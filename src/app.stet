@@ -165,6 +165,16 @@ pub fn App.press(edit self, key: Char) {
     chosen == side and Int(company) == digit - 1
   }
 
+  // **Only u takes a card back,** and it does so from any prompt that follows planting.
+  spec takes_back =
+    key is 'u' | 'U' and (old @game).phase == :dealing and (old @game).to_move() == :you
+  claim Game.take_back.calls.size == if takes_back { 1 } else { 0 }
+  claim if takes_back {
+    @prompt == :card and @notice.is_empty() and identical(@rivals_rng, old @rivals_rng)
+  }
+
+  claim if key is 'u' | 'U' and not takes_back { @game == old @game and @prompt == old @prompt }
+
   @notice.clear()
   if key.to_digit(10) is some(digit) { return @press_digit(Int(digit)) }
   match (@prompt, key.lower_ascii()) {
@@ -339,4 +349,21 @@ pub fn keys_keep_secrets(take a: App, take b: App, key: Char) -> Bool {
   a.press(key)
   b.press(key)
   a.prompt == b.prompt and a.notice == b.notice
+}
+
+// **As if planted in the first place.** A card that's taken back leaves no trace in the game, the
+// prompt or the rivals' dice.
+pub fn taking_back_leaves_no_trace(start: App, slip: Char, choice: Char) -> ProofOnly<Bool> {
+  proved require start.prompt == :card and slip is '1'..='3' and choice is '1'..='3'
+
+  claim result
+
+  var mended = copy start
+  mended.press(slip)
+  mended.press('u')
+  mended.press(choice)
+
+  var direct = copy start
+  direct.press(choice)
+  proof_only(identical(mended, direct))
 }

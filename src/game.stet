@@ -73,6 +73,10 @@ pub type Game {
   claim if @phase is :dealing | :replanting {
     @turns[@turns.size - 1].printed_before == @tape.printed
   }
+  // A turn that's still open has no trade.
+  claim if @phase is :dealing | :replanting {
+    @turns.last() is some(turn) and turn.trade is none and not turn.is_short
+  }
   // Each peek was at a rival's face-down card, which that broker hadn't peeked at on an earlier
   // turn.
   claim every number, turn in @turns {
@@ -390,8 +394,44 @@ fn Game.plant(edit self, slot: HandSlot) {
 pub fn Game.take_back(edit self) {
   proved require @phase == :dealing and @to_move() == :you
 
+  // **It's free, and isn't a turn.** No account changes, nothing prints, and the record, which sets
+  // the delay, keeps every peek.
+  claim @market == old @market and @turns == old @turns
+  claim @tape.printed == old @tape.printed and @current_turn() == (old self).current_turn()
+
   @deck.push(replace(edit @hands[Int(Broker.you)][@planted_from], @tape.take_newest()))
   @phase = :replanting
+}
+
+// **Every card goes back.** The tape, the hands and the deck are as they were before planting.
+// Nothing calls this lemma or the next, which aren't `proof fn`s because those can't edit.
+pub fn taking_back_restores_the_cards(before: Game, slot: HandSlot) -> Bool {
+  proved require before.to_move() == :you and before.allows(:plant(slot))
+
+  claim succeeds and result
+
+  var after = copy before
+  after.play(:plant(slot))
+  after.take_back()
+  after.tape == before.tape and after.hands == before.hands and after.deck == before.deck
+}
+
+// **Peeks stand.** Changing the card after a peek gives the same game as changing it first.
+pub fn peeks_outlast_taking_back(state: Game, position: Size, slot: HandSlot) -> Bool {
+  proved require state.to_move() == :you and state.allows(:peek(position))
+
+  claim succeeds and result
+
+  var late = copy state
+  late.play(:peek(position))
+  late.take_back()
+  late.play(:plant(slot))
+
+  var early = copy state
+  early.take_back()
+  early.play(:plant(slot))
+  early.play(:peek(position))
+  late == early
 }
 
 fn Game.trade(edit self, trade: Trade) {

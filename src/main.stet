@@ -13,6 +13,9 @@ import ./view
 // Every move goes through one of these two, so their claims cover the whole program.
 claim never uses Game.play except [App.advance, App.play]
 
+// Only a key takes a card back.
+claim never uses Game.take_back except [App.press]
+
 // Plays The Tape Runs Late, a trading card game, against three computer brokers.
 data Options {
   seed: Int?,  // deal the game with this number, to play it again
