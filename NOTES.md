@@ -71,7 +71,8 @@
   cleared, and you're asked for a card again, which may be the same one.
 - It's free, you may do it as often as you like, and it isn't a turn: nothing prints, no rival moves
   and the delay stays as it was. Rivals never take a card back.
-- The card that you drew goes back on top of the deck, so you draw it again whichever you plant.
+- The card that you drew goes back on top of the deck, so you draw it again whichever you plant. That
+  means that you can see your next card before you make your final choice.
 - Peeks that you've paid for stay paid for, on the record and on your screen. Once you've planted
   again you're back at the peek prompt, and still can't trade on that turn.
 - u does nothing before you've planted, on a rival's turn, at the bell, on the closing chart or in

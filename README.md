@@ -32,8 +32,8 @@ The numbers are those of the rules in NOTES.md.
 
 1. **News.** Every ticker price is the result of the printed cards, each applied once, in the order
    that they were planted. Planting moves the chosen card from the hand to the end of the tape, and
-   replaces it from the deck. No move changes a card on the tape or turns it face down again, and
-   the game closes only when all 40 have printed.
+   replaces it from the deck. Nothing turns a card face down again, nothing but taking one back (12)
+   changes a card on the tape, and the game closes only when all 40 have printed.
    - Only tested: that the deck's 60 cards all differ.
 2. **Shares and money.** The shares held, for sale and set aside always make 40 of each company, and
    as many are set aside as are owed. A trade is refused for lack of shares or money just when it
@@ -61,7 +61,7 @@ The numbers are those of the rules in NOTES.md.
    card and then holding is never refused, and you can back out of a trade or a peek. Every move but
    a peek brings the bell nearer, and skipping ahead always gets to your next turn or the bell, and
    then to the chart. Acting on a letter, a digit, Enter or Esc never panics. Nobody is ranked until
-   the tape has run out.
+   the tape has run out. Taking a card back isn't a move, and just leaves you to plant again.
    - Only tested: the timer that paces the rivals when you don't skip ahead, and the code in `view`
      that passes keys on or pauses the game.
 7. **The close.** The record has just the trades and peeks that were made, and calls a sale short
@@ -87,6 +87,14 @@ The numbers are those of the rules in NOTES.md.
     further below it. However squeezed they are, a broker can plant, hold, sell what they hold, and
     buy back what they have the cash for, even with none for sale.
     - Only tested: that the floor marks just the squeezed brokers, and shows your spare cash.
+12. **Taking a card back.** Only `u` does it, just when you've planted and your turn hasn't ended, so
+    no rival does. The tape, the hands and the deck are then as they were before you planted, no
+    account changes, and you're asked for a card. Planting, `u` and planting again gives the same
+    game, prompt and dice as planting your final choice at once. Changing your card after a peek
+    gives the same game as changing it before that peek.
+    - Only tested: what the floor shows after `u`, that a half-chosen trade leaves no trace, and what
+      `u` does while the game is paused.
+13. **A finished turn** is never reopened, and its card stays in its place on the tape.
 
 A letter or a digit makes at most one move, and only the one that it stands for at that prompt.
 Enter trades the most that's allowed without going from holding a company to owing it, or back.
@@ -96,7 +104,7 @@ Enter trades the most that's allowed without going from holding a company to owi
   number is the one shown on its card.
 - That the floor shows a seat's cards, numbers and delay correctly, and that drawing never panics.
 - Reading keys from the terminal, moving about the chart, resizing and signals. test/run.stet plays
-  a whole game in the built program, takes a card back, sells short and scrolls its past news.
+  a whole game in the built program, where it takes a card back, sells short and scrolls past news.
 
 ## Where things are
 In src/, the rules are in `news`, `tape`, `market` and `game`, and `seat` hides what a broker may not
