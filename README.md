@@ -28,7 +28,8 @@ last line of the screen lists the keys that you need next.
 | `?` `q` | Rules, whose pages Left and Right turn, and quit |
 
 ## What's proved, and where each proof stops
-The numbers are those of the rules in NOTES.md.
+The numbers are those of the rules in NOTES.md. The proofs cover the rules of play, but only part of
+how your keys reach them, as "Keys" explains below.
 
 1. **News.** Every ticker price is the result of the printed cards, each applied once, in the order
    that they were planted. Planting moves the chosen card from the hand to the end of the tape, and
@@ -36,34 +37,31 @@ The numbers are those of the rules in NOTES.md.
    changes a card on the tape, and the game closes only when all 40 have printed.
    - Only tested: that the deck's 60 cards all differ.
 2. **Shares and money.** The shares held, for sale and set aside always make 40 of each company, and
-   as many are set aside as are owed. A trade is refused for lack of shares or money just when it
-   would leave less than nothing for sale or in cash, or, if it's a short sale or leaves the buyer
-   holding that company, in spare cash. A peek needs $3 of spare cash. A refusal names shares first,
-   then cash, then spare cash, and changes nothing. Only the broker to move gains or loses shares or
-   cash: just the shares in their trade, at the ticker's price, or the fee for a peek. After the
-   bell no account changes.
+   as many are set aside as are owed. A trade needs enough shares at the exchange and enough cash. A
+   short sale, a purchase that leaves you holding that company, or a $3 peek also needs enough spare
+   cash. No other shortage stops a move. A refusal names shares first, then cash, then spare cash,
+   and changes nothing. Only the broker to move gains or loses shares or cash: just the shares in
+   their trade, at the ticker's price, or the fee for a peek. After the bell no account changes.
 3. **Fair computers.** A broker's seat, which is their view of the game, is the same whatever is in
    the deck, in rivals' hands or on face-down cards that they haven't seen. The computer to move is
    given just its own seat and one roll from 0 to 99, and the move that's played is the one that it
    chose. That move depends only on the roll, its hand, the ticker, the open record of turns and
    holdings, and the cards that it played or peeked at. It can't use a generator or any input.
    - Only tested: that the dice are left the same whatever the cards, and that it plays sensibly.
-4. **Secrets.** The trading floor is always drawn from your seat. Until the tape has run out, two
-   games that differ only in cards hidden from you give the same page, at the same prompt, notice
-   and pause. On your turn, the prompt and the notice that follow a key, Enter or Esc depend on no
-   hidden card, and nor does whether the rules refuse a move.
+4. **Secrets.** The trading floor is always drawn from your seat. Until the tape has run out, nothing
+   on the page depends on a card that's hidden from you. Nor does what you're asked or told after a
+   key on your turn, or whether your move is refused.
    - Only tested: that the pauses give nothing away, and that nothing but the page is drawn. A test
      plays whole games beside a twin that has other hidden cards, on two sizes of terminal, and
      compares the screens at every key and move.
 5. **The delay** is five turns, plus one for every six shares traded in the last four. Until the
    bell, a card stays face down through its planter's next turn.
 6. **Reaching the bell.** A computer's move is always legal, and its turn never panics. Planting a
-   card and then holding is never refused, and you can back out of a trade or a peek. Every move but
-   a peek brings the bell nearer, and skipping ahead always gets to your next turn or the bell, and
-   then to the chart. Acting on a letter, a digit, Enter or Esc never panics. Nobody is ranked until
-   the tape has run out. Taking a card back isn't a move, and just leaves you to plant again.
-   - Only tested: the timer that paces the rivals when you don't skip ahead, and the code in `view`
-     that passes keys on or pauses the game.
+   card and then holding is never refused, and you can back out of a trade or a peek that you haven't
+   made yet. Every move but a peek brings the bell nearer, unless you take it back (12). Skipping
+   ahead always gets to your turn or the bell, and then to the chart. Nobody is ranked until the tape
+   has run out.
+   - Only tested: pausing, and the timer that paces the rivals when you don't skip ahead.
 7. **The close.** The record has just the trades and peeks that were made, and calls a sale short
    just when it was of more than the broker held. The chart's history has each of a company's cards
    once, in order, with the turn that planted it, every peek at it, and the first turn that began
@@ -83,21 +81,28 @@ The numbers are those of the rules in NOTES.md.
 10. **Arrows.** The arrow that's chosen for a price is ▲ if it's higher than during your last
     finished turn, ▼ if it's lower, and none if it's equal or you haven't finished a turn.
     - Only tested: that the floor draws that arrow by that price.
-11. **Squeezes.** At the prices that it's made at, no move takes anyone's spare cash below zero, or
-    further below it. However squeezed they are, a broker can plant, hold, sell what they hold, and
-    buy back what they have the cash for, even with none for sale.
+11. **Squeezes.** Only news can squeeze a broker or deepen a squeeze. However squeezed they are, the
+    rules let them plant, hold, sell what they hold, and buy back what they have the cash for, even
+    with none for sale.
     - Only tested: that the floor marks just the squeezed brokers, and shows your spare cash.
-12. **Taking a card back.** Only `u` does it, just when you've planted and your turn hasn't ended, so
-    no rival does. The tape, the hands and the deck are then as they were before you planted, no
-    account changes, and you're asked for a card. Planting, `u` and planting again gives the same
-    game, prompt and dice as planting your final choice at once. Changing your card after a peek
+12. **Taking a card back.** You can do it from when you plant until your turn ends, and rivals never
+    do. The tape, the hands and the deck are then as they were before you planted, no account
+    changes, and you're asked for a card. Planting, `u` and planting again gives the same game,
+    prompt and rivals' dice as planting your final choice at once. Changing your card after a peek
     gives the same game as changing it before that peek.
     - Only tested: what the floor shows after `u`, that a half-chosen trade leaves no trace, and what
       `u` does while the game is paused.
 13. **A finished turn** is never reopened, and its card stays in its place on the tape.
 
-A letter or a digit makes at most one move, and only the one that it stands for at that prompt.
-Enter trades the most that's allowed without going from holding a company to owing it, or back.
+**Keys.** Once a letter or a digit reaches a prompt, it makes at most one move, and only the one that
+it stands for there. Of those keys, only `u` takes a card back. Enter trades the most that's allowed
+without going from holding a company to owing it, or back. No prompt panics at a letter, a digit,
+Enter or Esc.
+- Only tested: that the key that you press is the one that reaches the prompt.
+- Only tested: that the prompts let you make the trades and peeks that the rules allow, even when
+  you're squeezed.
+- Only tested: that a new game is dealt only by `n` on the closing chart.
+- Not proved, and only partly tested: that ending your peeking with Enter or Esc is free.
 
 ## What else is only tested
 - That the prompts offer the numbers that are allowed and say which sell short, and that a peek's
