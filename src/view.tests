@@ -715,9 +715,11 @@ test "a broker who's thousands in debt still has room on the floor" {
   expect words_on(screen, 6).starts_with("! means squeezed Worth at the ticker -$4,880 ")
 }
 
-// The cards in the player's hand, as the floor shows them.
+// The three places in the player's hand, as the floor shows them.
 fn hand_on(screen: Str) -> Text {
-  screen.lines()[19..22].map(line => line[5..12].words().list().join(" ")).join(", ")
+  screen.lines()[19..22]
+    .map(line => if line.is_blank() { "no card" } else { line[5..12].words().list().join(" ") })
+    .join(", ")
 }
 
 // What the floor has under "You know" for ZEP, PKL and RAD.
@@ -835,4 +837,18 @@ test "after u a paid peek still shows, and planting again goes back to peeking" 
 test "q quits at once if the only card was taken back, as it does before planting" {
   expect outcome("1u", (80, 24), "q").1
   expect not outcome("1h\r1u", (80, 24), "q").1
+}
+
+test "in game 7, RAD -4 isn't shown until the turn that draws it has ended" {
+  var player = Player.new(seed: 7)
+  before = player.screen()
+  for keys in ["1", "b1"] {
+    screen = player.press(keys)
+    expect hand_on(screen) == "no card, ZEP +12, RAD +6"
+    expect not screen.contains("-4") and not screen.contains("Orchestra")
+  }
+
+  expect player.press("u") == before
+  screen = player.press("2b19")
+  expect screen.contains("Vera is choosing a card") and hand_on(screen) == "RAD +3, RAD -4, RAD +6"
 }
