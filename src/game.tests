@@ -41,6 +41,8 @@ pub fn with_other_secrets(state: Game, broker: Broker) -> Game {
   Game { ..state, tape: ticker, hands, deck: state.deck.map(other_card) }
 }
 
+pub fn with_other_deck(state: Game) -> Game { Game { ..state, deck: state.deck.map(other_card) } }
+
 // The same game, but with another card face down at the end of the tape.
 pub fn with_newest_card(state: Game, newest: Card) -> Game {
   var ticker = Tape.new()

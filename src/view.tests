@@ -288,6 +288,24 @@ test "no screen before the close depends on a card that the player hasn't seen" 
   expect player.state.prompt == :over
 }
 
+// Each is one key, so that no screen of a turn is passed over.
+const turn_keys = "123123bspphuut?\r\x7f"
+
+test "until the player's turn has ended, no screen depends on the deck" (
+  seed: Int,
+  rounds_played: u8,
+  choices: [u8; 16],
+) {
+  var player = holding_until(1 + rounds_played % 10, seed), twin = Player.new()
+  twin.state = app.app_playing(game.with_other_deck(player.state.game))
+  for choice in choices {
+    key = "{Char(turn_keys[choice % turn_keys.size])}"
+    _ = (player.press(key), twin.press(key))
+    if player.state.game.to_move() != :you { return }
+    expect twin.frame().runs() == player.frame().runs()
+  }
+}
+
 test "the player's own hand stays on the screen while a rival moves" {
   var player = Player.new()
   _ = player.press("1h")
