@@ -25,6 +25,7 @@
 12. After I take a card back, the game goes on exactly as if I had planted my final choice in the
     first place.
 13. Once my turn has ended, its card stays on the tape.
+14. Until my turn has ended, nothing on my screen depends on the card that I'll draw.
 
 ## Other rules
 - One broker is a person, who opens each round against three computers.
@@ -34,7 +35,8 @@
   peeking, and not by watching the tape print.
 - A rival needn't undo a bluff.
 - Each broker starts with $500, five shares of each company at $50, and three cards. A planted card
-  is replaced at once.
+  is replaced as its turn ends. Until then its place in your hand is blank, and the other two stay
+  where they were.
 - The deck has 60 cards: for each company, a rise and a fall of $2, 3, 4, 5, 6, 7, 8, 10, 12 and 15.
 - No price falls below $1. The rest of such a fall is lost, so later good news counts in full.
 - A trade is 1 to 9 shares of one company, with the exchange, for no commission. The exchange can
@@ -71,8 +73,6 @@
   cleared, and you're asked for a card again, which may be the same one.
 - It's free, you may do it as often as you like, and it isn't a turn: nothing prints, no rival moves
   and the delay stays as it was. Rivals never take a card back.
-- The card that you drew goes back on top of the deck, so you draw it again whichever you plant. That
-  means that you can see your next card before you make your final choice.
 - Peeks that you've paid for stay paid for, on the record and on your screen. Once you've planted
   again you're back at the peek prompt, and still can't trade on that turn.
 - u does nothing before you've planted, on a rival's turn, at the bell, on the closing chart or in

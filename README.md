@@ -32,9 +32,9 @@ The numbers are those of the rules in NOTES.md. The proofs cover the rules of pl
 how your keys reach them, as "Keys" explains below.
 
 1. **News.** Every ticker price is the result of the printed cards, each applied once, in the order
-   that they were planted. Planting moves the chosen card from the hand to the end of the tape, and
-   replaces it from the deck. Nothing turns a card face down again, nothing but taking one back (12)
-   changes a card on the tape, and the game closes only when all 40 have printed.
+   that they were planted. Planting puts the chosen card at the end of the tape, and as the turn
+   ends it's replaced from the deck. Nothing turns a card face down again, nothing but taking one
+   back (12) changes a card on the tape, and the game closes only when all 40 have printed.
    - Only tested: that the deck's 60 cards all differ.
 2. **Shares and money.** The shares held, for sale and set aside always make 40 of each company, and
    as many are set aside as are owed. A trade needs enough shares at the exchange and enough cash. A
@@ -93,6 +93,9 @@ how your keys reach them, as "Keys" explains below.
     - Only tested: what the floor shows after `u`, that a half-chosen trade leaves no trace, and what
       `u` does while the game is paused.
 13. **A finished turn** is never reopened, and its card stays in its place on the tape.
+14. **Your next card.** Nothing is drawn until a turn ends. Until yours has, no move makes your seat,
+    and so the page (4), depend on the deck.
+    - Only tested: that the planted card's place in your hand is blank until then.
 
 **Keys.** Once a letter or a digit reaches a prompt, it makes at most one move, and only the one that
 it stands for there. Of those keys, only `u` takes a card back. Enter trades the most that's allowed

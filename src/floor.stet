@@ -211,6 +211,7 @@ fn draw_hand(edit frame: Frame, seat: Seat) {
   is_choosing = seat.phase is :planting | :replanting
     and game.broker_for(seat.evidence.cards.size) == seat.evidence.broker
   for slot, card in seat.hand {
+    if seat.spent_slot == slot { continue }
     if is_choosing { frame.put(1, hand_row + 1 + slot, " {slot + 1} ", look.key) }
     draw_headline(edit frame, hand_row + 1 + slot, card, plain)
   }

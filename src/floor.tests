@@ -41,7 +41,7 @@ test "the floor shows the board, the tape, the news and the hand" {
          PKL  +3  Blue ribbon at the state fair            Vera bought 4 RAD
          RAD  +3  Portable set weighs just forty pounds    You held
     ─ Your hand ────────────────────────────────────────────────────────────────────
-         ZEP +15  Airship crosses the Atlantic in two days
+
          PKL  +7  Record cucumber harvest in Ohio
          PKL  -8  Founder forgets the secret recipe
     """
@@ -228,7 +228,10 @@ test "what you know, each broker's worth, the latest news and the hand are right
       expect row.ends_with(" {names[position % 4]} {deed_on(state, position)}")
     }
 
-    for slot, card in state.hands[0] { expect shows_card(lines[hand_row + 1 + slot], card) }
+    for slot, card in state.hands[0] {
+      row = lines[hand_row + 1 + slot]
+      expect if state.tape.cards.has(card) { row.is_blank() } else { shows_card(row, card) }
+    }
   }
 }
 

@@ -46,13 +46,14 @@ pub type Game {
   pub readonly market: Market,
   pub readonly turns: List<Turn>,
   pub readonly phase: Phase,
+  // A planted card keeps its place in its hand until the turn ends, and is only then replaced.
   pub readonly hands: [Hand; 4],
+  planted_from: HandSlot = 0,  // that place, for the last card to be planted
   deck: List<Card>,
-  planted_from: HandSlot = 0,  // where the last card to be planted was in its hand
 }
   claim @turns.size == @tape.cards.size + if @phase == :replanting { 1 } else { 0 }
   // There's a card to draw on every turn that's left.
-  claim @deck.size + @tape.cards.size >= total_turns
+  claim @deck.size + @tape.cards.size - (if @phase == :dealing { 1 } else { 0 }) >= total_turns
   claim match @phase {
     :planting => @turns.size < total_turns
     :dealing | :replanting => 0 < @turns.size <= total_turns
@@ -151,6 +152,11 @@ pub fn Game.to_move(self) -> Broker? {
   }
 
   broker_for(try @current_turn())
+}
+
+// The place in a broker's hand whose card they've planted on this turn, and not yet replaced.
+pub fn Game.spent_slot(self, broker: Broker) -> HandSlot? {
+  if @phase == :dealing and @to_move() == broker { @planted_from } else { none }
 }
 
 pub spec fn played_or_peeked(turns: [Turn], broker: Broker, position: Int) -> Bool {
@@ -292,13 +298,15 @@ pub fn Game.play(edit self, move: Move) {
     @tape.cards == old @tape.cards
   }
 
-  // A planted card leaves its hand, and its replacement leaves the deck, so neither is played
-  // twice.
-  claim if succeeds and move is :plant(slot) {
-    planter = (old @tape.cards).size % 4
-    old @deck == @deck + [@hands[planter][slot]] and every broker in 0..4 {
+  // A card is drawn only as a turn ends. It leaves the deck and takes the planted card's place, so
+  // neither is played twice.
+  claim @planted_from == if succeeds and move is :plant(slot) { slot } else { old @planted_from }
+  claim if succeeds and move is :trade(_) | :end_turn {
+    planter = (@turns.size - 1) % 4
+    old @deck == @deck + [@hands[planter][@planted_from]] and every broker in 0..4 {
       every at in 0..3 {
-        (broker == planter and at == slot) or @hands[broker][at] == (old @hands)[broker][at]
+        (broker == planter and at == @planted_from)
+          or @hands[broker][at] == (old @hands)[broker][at]
       }
     }
   } else {
@@ -377,20 +385,23 @@ pub fn Game.play(edit self, move: Move) {
     (:dealing, :end_turn) => @phase = end_turn(edit @tape, @turns)
     else => fail Refusal.wrong_phase
   }
+
+  if move is :trade(_) | :end_turn {
+    @hands[Int(broker_for(@turns.size - 1))][@planted_from] = draw(edit @deck)
+  }
 }
 
 fn Game.plant(edit self, slot: HandSlot) {
   require @phase is :planting | :replanting
 
-  edit hand = @hands[Int(broker_for(@tape.cards.size))]
-  @tape.add(replace(edit hand[slot], draw(edit @deck)))
+  @tape.add(@hands[Int(broker_for(@tape.cards.size))][slot])
   @planted_from = slot
   if @phase == :planting { @turns.push(Turn { printed_before: @tape.printed }) }
   @phase = :dealing
 }
 
-// Returns the player's card from the tape to their hand, and its replacement to the deck. Any peeks
-// stand, since what they showed can't be taken back.
+// Takes the player's card back off the tape. Any peeks stand, since what they showed can't be taken
+// back.
 pub fn Game.take_back(edit self) {
   proved require @phase == :dealing and @to_move() == :you
 
@@ -399,7 +410,7 @@ pub fn Game.take_back(edit self) {
   claim @market == old @market and @turns == old @turns
   claim @tape.printed == old @tape.printed and @current_turn() == (old self).current_turn()
 
-  @deck.push(replace(edit @hands[Int(Broker.you)][@planted_from], @tape.take_newest()))
+  @tape.remove_newest()
   @phase = :replanting
 }
 

@@ -66,18 +66,19 @@ pub fn staged_game(market: Market, printed: [Card] = []) -> Game {
   Game { ..state, tape: ticker, market, hands: [[blank; 3]; 4], deck: state.deck.map(_ => blank) }
 }
 
-test "a turn is a card and then a trade, and the card is replaced" {
+test "a turn is a card and then a trade, and only then is the card replaced" {
   var game = Game.new(1)
-  hand = game.hands[0]
+  (hand, next) = (game.hands[0], game.deck[game.deck.size - 1])
   expect game.play(order(:buy, :radio, 1)) fails :wrong_phase
   expect game.play(:end_turn) fails :wrong_phase
 
   game.play(:plant(1))
-  expect game.tape.cards == [hand[1]] and not game.hands[0].has(hand[1])
+  expect game.tape.cards == [hand[1]] and not game.hands[0].has(next)
   expect game.play(:plant(0)) fails :wrong_phase
 
   game.play(order(:buy, :radio, 2))
   expect game.market.cash(:you) == 400 and game.to_move() == :vera
+  expect game.hands[0] == [hand[0], next, hand[2]]
 }
 
 test "a trade that the market refuses leaves the turn open" {
@@ -122,7 +123,7 @@ test "nobody pays to see a card that's printed, their own, seen already or not t
   expect game.market.cash(:finn) == 497
 }
 
-test "a card that's taken back returns to its place, and its replacement to the deck" {
+test "a card that's taken back leaves the tape, the hands and the deck as they were" {
   var game = Game.new(1)
   hold_for(edit game, each(0, 8, 36))
   var direct = copy game

@@ -1,6 +1,6 @@
 // The game as one broker sees it. Computer brokers and the trading screen are given a Seat and
 // never the Game, so they have no way to read a hidden card.
-import ./game { Game, Hand, Move, Phase, Turn, played_or_peeked }
+import ./game { Game, Hand, HandSlot, Move, Phase, Turn, played_or_peeked }
 import ./market { Broker, Lot, Market, Trade }
 import ./news { Card, Company }
 import ./tape { Prices, Tape }
@@ -18,6 +18,7 @@ pub data Evidence {
 pub data Seat {
   evidence: Evidence,
   hand: Hand,
+  spent_slot: HandSlot?,  // the card in `hand` that's on the tape, until its turn ends
   market: Market,
   phase: Phase,
   current_turn: Size?,
@@ -91,6 +92,7 @@ pub fn Seat.of(state: Game, broker: Broker) -> Seat {
   Seat {
     evidence: Evidence.of(state, broker),
     hand: state.hands[Int(broker)],
+    spent_slot: state.spent_slot(broker),
     market: state.market,
     phase: state.phase,
     current_turn: state.current_turn(),
@@ -118,6 +120,7 @@ pub spec fn differ_only_in_secrets(a: Game, b: Game, broker: Broker) -> Bool {
     and a.market == b.market
     and a.phase == b.phase
     and a.hands[Int(broker)] == b.hands[Int(broker)]
+    and a.spent_slot(broker) == b.spent_slot(broker)
     and a.tape.cards[..a.tape.printed] == b.tape.cards[..b.tape.printed]
 }
 

@@ -55,13 +55,13 @@ pub fn Tape.add(edit self, card: Card) {
 }
 
 // Removes the newest card, which has to be face down still.
-pub fn Tape.take_newest(edit self) -> Card {
+pub fn Tape.remove_newest(edit self) {
   require @printed < @cards.size
 
-  claim old @cards == @cards + [result]
+  claim @cards == (old @cards)[..(old @cards).size - 1]
   claim @printed == old @printed
 
-  @cards.remove(@cards.size - 1)
+  @cards.truncate(@cards.size - 1)
 }
 
 // Lets the oldest face-down card take effect.
