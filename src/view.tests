@@ -23,6 +23,12 @@ fn Player.press(edit self, keys: Str) -> Text {
   @screen()
 }
 
+// The real loop draws at each resize too.
+fn Player.resize(edit self, size: (Int, Int)) -> Text {
+  @session.resize(size)
+  @screen()
+}
+
 fn Player.wait(edit self, beats: Int) -> Text {
   for _ in 0..beats {
     @session.advance(beat)
@@ -96,8 +102,7 @@ test "rivals move one beat at a time, and then the game waits for the player" {
 test "a terminal that's too small pauses the game" {
   var player = Player.new()
   _ = player.press("1h")
-  player.session.resize(each((79, 24), (80, 23)))
-  expect player.screen().contains("The game is paused")  // The real loop draws at each resize too.
+  expect player.resize(each((79, 24), (80, 23))).contains("The game is paused")
   expect player.wait(5).contains("The game is paused")
   _ = player.press("\r")
   expect player.state.game.turns.size == 1
@@ -217,8 +222,7 @@ const ways_in: List<Text> = [
 fn outcome(way_in: Str, size: (Int, Int), key: Str) -> (Text, Bool) {
   var player = Player.new()
   _ = player.press(way_in)
-  player.session.resize(size)
-  _ = player.screen()
+  _ = player.resize(size)
   (player.press(key), player.session.has_quit())
 }
 
@@ -821,9 +825,7 @@ test "game 7 ends the same if two cards are taken back in every round" {
   }
 
   screen = player.screen()
-  expect ["Vera $2,067", "Otto $2,039", "You $1,055", "Finn $980"].all(
-    score => screen.contains(score)
-  )
+  expect game_7_scores.all(score => screen.contains(score))
 }
 
 test "in game 7, u leaves past news open, and takes the card back once that's closed" {
@@ -869,4 +871,41 @@ test "in game 7, RAD -4 isn't shown until the turn that draws it has ended" {
   expect player.press("u") == before
   screen = player.press("2b19")
   expect screen.contains("Vera is choosing a card") and hand_on(screen) == "RAD +3, RAD -4, RAD +6"
+}
+
+const leave_question = "Leave this game unfinished?"
+
+test "in round 9 of game 7, q asks first at 79 columns, and x keeps the game" {
+  var player = holding_until(9, seed: 7)
+  before = player.screen()
+  paused = player.resize((79, 24))
+  expect player.press("q").contains(leave_question) and not player.session.has_quit()
+  expect player.press("x") == paused
+  expect player.resize((80, 24)) == before and prices_on(before) == "$27▲ $53 $39▲"
+}
+
+test "resizing doesn't answer the question, and a second q quits at either width" {
+  var player = holding_until(9, seed: 7)
+  _ = player.resize((each(79, 80), 24))
+  _ = player.press("q")
+  expect player.resize((each(79, 80), 24)).contains(leave_question)
+  expect not player.session.has_quit()
+  _ = player.press("q")
+  expect player.session.has_quit()
+}
+
+const game_7_scores: List<Text> = ["Vera $2,067", "Otto $2,039", "You $1,055", "Finn $980"]
+
+test "in game 7, q asks first once the prices are final, and the chart waits for the answer" {
+  var player = Player.new(seed: 7)
+  expect player.press("1h\r".repeat(10) + "\r").contains("The prices are final.")
+  asked = player.press(each("q", "tq", "?q"))
+  expect asked.contains(leave_question) and not player.session.has_quit()
+  expect player.wait(5) == asked
+
+  _ = player.press("x")
+  closing = player.wait(1)
+  expect game_7_scores.all(score => closing.contains(score))
+  _ = player.press("q")
+  expect player.session.has_quit()
 }
