@@ -16,6 +16,9 @@ claim never uses Game.play except [App.advance, App.play]
 // Only a key takes a card back.
 claim never uses Game.take_back except [App.press]
 
+// Only a key quits, so the claims of this one say when the program may.
+claim never uses ui.quit except [view.handle_key]
+
 // Plays The Tape Runs Late, a trading card game, against three computer brokers.
 data Options {
   seed: Int?,  // deal the game with this number, to play it again

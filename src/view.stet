@@ -117,7 +117,16 @@ fn draw_chart(edit frame: Frame, state: App, company: Company, selected: Size) {
   draw_keys(edit frame, state.prompt, state.seat())
 }
 
-fn handle_key(edit state: App, key: tui.Key, mods: tui.Mods) -> Bool {
+pub fn handle_key(edit state: App, key: tui.Key, mods: tui.Mods) -> Bool {
+  // **No game is lost to one key.** From the first card until the chart, only a q that answers the
+  // question quits.
+  claim before ui.quit() {
+    key is :char('q' | 'Q')
+      and (old state.pause == :quitting
+        or (old state.game).tape.cards.is_empty()
+        or old state.prompt is :chart(_, _))
+  }
+
   // **Reading is free.** A key that opens past news, or is pressed there, changes only the pause.
   claim if old state.pause is :news(_) or state.pause is :news(_) {
     app.differ_only_in_pause(state, old state)

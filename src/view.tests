@@ -909,3 +909,37 @@ test "in game 7, q asks first once the prices are final, and the chart waits for
   _ = player.press("q")
   expect player.session.has_quit()
 }
+
+const sizes: List<(Int, Int)> = [(80, 24), (132, 43), (79, 24), (80, 23), (30, 5), (1, 1), (0, 0)]
+
+// The keys that lead to each screen between the first card and the chart.
+fn ways_into_a_game() -> List<Text> {
+  ways_to_the_floor
+    .filter(way_in => way_in != "" and way_in != "1u")
+    .flat_map(way_in => [way_in, way_in + "t", way_in + "?", way_in + "?\x1b[C"])
+}
+
+test "from the first card until the chart, it takes two q's in a row to quit, at any size" {
+  var player = Player.new()
+  _ = player.press(each(ways_into_a_game()))
+  _ = player.resize(each(sizes))
+  _ = player.press("q.Q")
+  expect not player.session.has_quit()
+  _ = player.press("q")
+  expect player.session.has_quit()
+}
+
+test "nor does any other key but Ctrl-C end the game, whatever the screen and its size" (
+  way: u8,
+  size: (u8, u8),
+  key: tui.Key,
+  mods: tui.Mods,
+) {
+  var player = Player.new()
+  ways = ways_into_a_game()
+  _ = player.press(ways[way % ways.size])
+  _ = player.resize((size.0, size.1))
+  player.session.send_event(:key(key, mods))
+  _ = player.screen()
+  expect player.session.has_quit() == ((key, mods) is (:char('c'), :ctrl))
+}
