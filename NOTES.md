@@ -26,6 +26,7 @@
     first place.
 13. Once my turn has ended, its card stays on the tape.
 14. Until my turn has ended, nothing on my screen depends on the card that I'll draw.
+15. Between my first planted card and the closing chart, no single key but Ctrl-C ends the game.
 
 ## Other rules
 - One broker is a person, who opens each round against three computers.
@@ -61,9 +62,11 @@
 - There are a million fresh games, so a deal isn't safe from a search by a program.
 - The game that n deals follows from the last one's number and how many moves its rivals made. So
   after a replay, n may deal a game that you've had before.
-- Games aren't saved, so quitting one that's under way takes a second q. Ctrl-C quits at once.
-- The game pauses while the rules are shown, and while the terminal is too small. There q quits at
-  once.
+- Games aren't saved. From your first planted card until the closing chart has been shown, q asks
+  first, on every screen. The game waits, a second q quits, and any other key returns to the floor.
+  Resizing doesn't answer the question. At other times q quits at once, and Ctrl-C always does.
+- The game pauses while the rules are shown, and while the terminal is too small. There only q and
+  the answer to its question count, and as much of the question is shown as fits.
 - The rules have two pages, and open at the first. Left and Right turn to the other, q quits as on
   the floor, and any other key returns to the game.
 

@@ -25,7 +25,7 @@ last line of the screen lists the keys that you need next.
 | `u` | Takes back the card that you've just planted, until your turn ends. Any peeks that you've paid for stand |
 | `t` | Opens or closes the page of past news, which Up and Down scroll. NEW marks what has printed since your last turn |
 | Arrows, `n` | On the closing chart, choose a company or a card, or deal a new game |
-| `?` `q` | Rules, whose pages Left and Right turn, and quit |
+| `?` `q` | Rules, whose pages Left and Right turn, and quit. From your first card until the closing chart, quitting takes a second `q` |
 
 ## What's proved, and where each proof stops
 The numbers are those of the rules in NOTES.md. The proofs cover the rules of play, but only part of
@@ -96,6 +96,10 @@ how your keys reach them, as "Keys" explains below.
 14. **Your next card.** Nothing is drawn until a turn ends. Until yours has, no move makes your seat,
     and so the page (4), depend on the deck.
     - Only tested: that the planted card's place in your hand is blank until then.
+15. **Quitting.** With a card on the tape and the chart not yet open, the game quits only for a `q`
+    that answers its question. Ctrl-C and signals are handled by the terminal library.
+    - Only tested: that only `q` asks the question, that it's shown at any size, that any other key
+      calls it off, and that `q` and Ctrl-C do quit when they should.
 
 **Keys.** Once a letter or a digit reaches a prompt, it makes at most one move, and only the one that
 it stands for there. Of those keys, only `u` takes a card back. Enter trades the most that's allowed

@@ -1,6 +1,6 @@
 // Puts the pages on the screen, passes keys to the app, and paces the rivals.
 import extra/term_ui as ui
-import extra/tui { Frame }
+import extra/tui { Frame, Run }
 import ./app { App, Pause, Prompt, RulesPage }
 import ./chart
 import ./floor
@@ -17,23 +17,44 @@ const beat = 700ms
 
 const status_row = 22
 const tallest_chart = 36
+const quit_question = "Leave this game unfinished?"
 
 pub fn show(edit state: App) {
   ui.with_size((columns, rows) => {
-    if columns < page_columns or rows < page_rows {
-      ui.text(
-        "The game is paused. It needs a terminal of {page_columns} by {page_rows}. Press q to quit."
-      )
-      if ui.is_pressed(:char('q')) or ui.is_pressed(:char('Q')) { ui.quit() }
-      return
-    }
+    fits = columns >= page_columns and rows >= page_rows
+    ui.intercept_keys(
+      event => event is :key(key, mods)
+        and (fits or is_about_quitting(state, key))
+        and handle_key(edit state, key, mods)
+    )
+    if not fits { return show_too_small(state.pause) }
 
-    ui.intercept_keys(event => event is :key(key, mods) and handle_key(edit state, key, mods))
     if state.is_waiting() and ui.every("beat", beat) { state.advance() }
     ui.canvas((edit frame) => {
       page = draw_page(state, rows)
       frame.put_frame((columns - page.columns) / 2, (rows - page.rows) / 2, page)
     })
+  })
+}
+
+// These are the only keys that count while the terminal is too small.
+fn is_about_quitting(state: App, key: tui.Key) -> Bool {
+  key is :char('q' | 'Q') or state.pause == :quitting
+}
+
+fn show_too_small(pause: Pause?) {
+  if pause != :quitting {
+    return ui.text(
+      "The game is paused. It needs a terminal of {page_columns} by {page_rows}. Press q to quit."
+    )
+  }
+
+  // `ui.text` would give up some of the question to an ellipsis.
+  text = "{quit_question}\nPress q to quit, or any other key to keep playing."
+  ui.canvas((edit frame) => {
+    for row, line in tui.wrap([Run { text, style: bold }], frame.columns) {
+      frame.put_row(0, row, line)
+    }
   })
 }
 
@@ -188,9 +209,9 @@ fn handle_news_key(edit state: App, key: tui.Key, skipped: Size) {
   }
 }
 
-// A game isn't saved, so one stray key shouldn't end it.
+// A game isn't saved, so one stray key shouldn't end it before the chart has shown its result.
 fn ask_to_quit(edit state: App) {
-  if state.game.tape.cards.is_empty() or state.game.phase == :closed {
+  if state.game.tape.cards.is_empty() or state.prompt is :chart(_, _) {
     ui.quit()
   } else {
     state.pause = :quitting
@@ -207,7 +228,7 @@ fn draw_floor(edit frame: Frame, seat: Seat, prompt: Prompt, notice: Str, pause:
   look.put_title(edit frame, "THE TAPE RUNS LATE", "{time}   t past news   ? rules   q quit")
   floor.draw(edit frame, seat, is_peeking: prompt == :peek)
   if pause == :quitting {
-    frame.put(1, status_row, "Leave this game unfinished?", bold)
+    frame.put(1, status_row, quit_question, bold)
     begin_keys(edit frame)
     append_key(edit frame, "q", "quit")
     return append_key(edit frame, "any other key", "keep playing")

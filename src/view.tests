@@ -167,10 +167,12 @@ test "quitting a game that's under way takes a second q" {
 test "any other key keeps playing, and does nothing more" (key: tui.Key, mods: tui.Mods) {
   var player = Player.new()
   before = player.press("1")
+  _ = player.resize((each(80, 79), 24))
   _ = player.press("q")
   player.session.send_event(:key(key, mods))
   quits = (key, mods) is (:char('q' | 'Q'), :plain) | (:char('c'), :ctrl)
-  expect player.screen() == before
+  _ = player.screen()
+  expect player.resize((80, 24)) == before
   expect player.session.has_quit() == quits
 }
 
@@ -942,4 +944,25 @@ test "nor does any other key but Ctrl-C end the game, whatever the screen and it
   player.session.send_event(:key(key, mods))
   _ = player.screen()
   expect player.session.has_quit() == ((key, mods) is (:char('c'), :ctrl))
+}
+
+test "at any size, one q quits with no card on the tape, and once the chart has been shown" {
+  way_in = each("", "1u", "1h\r".repeat(10) + "\r\r", "1h\r".repeat(10) + "\r\rn")
+  expect outcome(way_in + each("", "t", "?"), each(sizes), "q").1
+}
+
+test "Ctrl-C quits at any size, even at the question" {
+  expect outcome(each("1", "1q"), each(sizes), "\x03").1
+}
+
+test "a terminal that's too small shows as much of the question as fits" {
+  (size, shown) = each(
+    ((79, 24), "Leave this game unfinished?\nPress q to quit, or any other key to keep playing."),
+    ((30, 5), "Leave this game unfinished?\nPress q to quit, or any other\nkey to keep playing."),
+    ((27, 1), "Leave this game unfinished?"),
+    ((10, 2), "Leave this\ngame unfin"),
+    ((1, 1), "L"),
+  )
+
+  expect outcome("1", size, "q").0.trim() == shown
 }
