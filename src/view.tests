@@ -966,3 +966,32 @@ test "a terminal that's too small shows as much of the question as fits" {
 
   expect outcome("1", size, "q").0.trim() == shown
 }
+
+const too_late = "It's too late to take your card back, since you've paid for a peek."
+const only_peeking = "You can only peek again, or end your turn with Enter."
+
+test "in round 2 of game 7, u, b, s and h only give a notice once a peek is paid for" {
+  var player = holding_until(2, seed: 7)
+  peeked = player.press("1p3")
+  expect known_on(peeked) == "· · +11" and words_on(peeked, 5).starts_with("Cash $497 ")
+  expect words_on(peeked, 9).ends_with("││RAD ││ 2 ││ 1 ││RAD │")
+  expect words_on(peeked, 10).ends_with("││+12 ││░░░░││░░░░││-4 │")
+
+  state = player.state.game
+  for key in each("ubsh", "UBSH").chars {
+    screen = player.press("{key}")
+    expect words_on(screen, 22) == if key is 'u' | 'U' { too_late } else { only_peeking }
+    expect screen.lines()[..22] == peeked.lines()[..22] and screen.lines()[23] == peeked.lines()[23]
+    expect player.state.game == state
+  }
+
+  screen = player.press("2")
+  expect known_on(screen) == "-3 · +11" and words_on(screen, 5).starts_with("Cash $494 ")
+}
+
+test "in round 2 of game 7, u works at the peek prompt until a peek is paid for" {
+  var player = holding_until(2, seed: 7)
+  before = player.screen()
+  expect player.press(each("1pu", "1p9u")) == before
+  expect words_on(before, 5).starts_with("Cash $500 ")
+}
