@@ -175,6 +175,14 @@ pub fn App.press(edit self, key: Char) {
 
   claim if key is 'u' | 'U' and not takes_back { @game == old @game and @prompt == old @prompt }
 
+  // **Too late, and told so.** After a paid peek no letter changes the game or the prompt, and each
+  // that stood for something else on this turn gets a notice.
+  claim if old @prompt == :peek and has_peeked(old @game) and key is not '1'..='9' {
+    @game == old @game
+      and @prompt == :peek
+      and @notice.is_empty() == (key is not 'u' | 'U' | 'b' | 'B' | 's' | 'S' | 'h' | 'H')
+  }
+
   @notice.clear()
   if key.to_digit(10) is some(digit) { return @press_digit(Int(digit)) }
   match (@prompt, key.lower_ascii()) {

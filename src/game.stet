@@ -98,6 +98,12 @@ pub type Game {
     @finished_turns() >= (old self).finished_turns()
       and (old @tape.cards)[..(old self).finished_turns()].is_prefix_of(@tape.cards)
   }
+  // **Planting comes before peeking.** Once a turn has a paid peek, its card stays on the tape too.
+  claim every method {
+    if (old @turns).last() is some(turn) and not turn.peeks.is_empty() {
+      (old @tape.cards).is_prefix_of(@tape.cards)
+    }
+  }
   // Rivals never take a card back.
   claim if @phase == :replanting { @tape.cards.size % 4 == Int(Broker.you) }
   // Cash can't overflow, since a turn sells at most 9 shares, at no more than $650 each.
