@@ -1,9 +1,8 @@
 # Notes
 
 ## Open questions about the spec
-- Should u still work once you've paid for a peek? The ticket says "from whichever prompt", so for
-  now it does, and the peek stands, since undoing it would break rules 4 and 7. That lets you choose
-  your card knowing what you peeked at, which rivals can't do.
+- Should b, s and h get a notice at the peek prompt before you've paid, too? The ticket asks for one
+  only after a paid peek, so for now they're ignored there, and p b 1 2 still buys two peeks.
 
 ## Rules that must always hold
 1. News takes effect exactly once, in the order it joined the tape.
@@ -24,7 +23,7 @@
 11. Only news can squeeze a broker or deepen a squeeze.
 12. After I take a card back, the game goes on exactly as if I had planted my final choice in the
     first place.
-13. Once my turn has ended, its card stays on the tape.
+13. Once I've paid for a peek or my turn has ended, its card stays on the tape.
 14. Until my turn has ended, nothing on my screen depends on the card that I'll draw.
 15. Between my first planted card and the closing chart, no single key but Ctrl-C ends the game.
 
@@ -58,7 +57,8 @@
 - A rival's peek changes how far they trust that broker's trades. A bluff lowers it a lot, and a
   trade in another company a little. An honest trade raises it, and two more than make up for a
   first bluff.
-- Once you've paid for a peek, Esc ends your turn, as Enter does.
+- Once you've paid for a peek, Esc ends your turn, as Enter does. b, s and h then change nothing,
+  and a notice says that you can only peek again or end your turn.
 - There are a million fresh games, so a deal isn't safe from a search by a program.
 - The game that n deals follows from the last one's number and how many moves its rivals made. So
   after a replay, n may deal a game that you've had before.
@@ -71,13 +71,12 @@
   the floor, and any other key returns to the game.
 
 ### Taking a card back
-- Until your turn ends, u takes back the card that you've just planted, from any prompt. You have
-  the hand that you began the turn with, in its order. A half-chosen trade is dropped, any notice is
-  cleared, and you're asked for a card again, which may be the same one.
+- Until you pay for a peek or your turn ends, u takes back the card that you've just planted, from
+  any prompt. You have the hand that you began the turn with, in its order. A half-chosen trade is
+  dropped, any notice is cleared, and you're asked for a card again, which may be the same one.
 - It's free, you may do it as often as you like, and it isn't a turn: nothing prints, no rival moves
   and the delay stays as it was. Rivals never take a card back.
-- Peeks that you've paid for stay paid for, on the record and on your screen. Once you've planted
-  again you're back at the peek prompt, and still can't trade on that turn.
+- After a paid peek, u changes nothing, and a notice says why. A peek that was refused doesn't count.
 - u does nothing before you've planted, on a rival's turn, at the bell, on the closing chart or in
   past news. It's just another key on the rules pages and at the question before quitting.
 - With your first card taken back, the game is no longer under way, so q quits at once.

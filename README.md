@@ -22,7 +22,7 @@ last line of the screen lists the keys that you need next.
 | `b` `s` `p` `h` | Buy, sell, peek or hold. So `2` `b` `1` `9` plants your second card and buys 9 ZEP. `s` also sells short, and `b` buys back |
 | Enter or Space | Trades the most that you can, but stops at zero if you're selling what you hold or buying what you owe. Also ends your peeking, or skips the wait for rivals |
 | Esc or Backspace | Steps back from a trade that you haven't made yet |
-| `u` | Takes back the card that you've just planted, until your turn ends. Any peeks that you've paid for stand |
+| `u` | Takes back the card that you've just planted. It's too late once you've paid for a peek or your turn has ended |
 | `t` | Opens or closes the page of past news, which Up and Down scroll. NEW marks what has printed since your last turn |
 | Arrows, `n` | On the closing chart, choose a company or a card, or deal a new game |
 | `?` `q` | Rules, whose pages Left and Right turn, and quit. From your first card until the closing chart, quitting takes a second `q` |
@@ -85,14 +85,16 @@ how your keys reach them, as "Keys" explains below.
     rules let them plant, hold, sell what they hold, and buy back what they have the cash for, even
     with none for sale.
     - Only tested: that the floor marks just the squeezed brokers, and shows your spare cash.
-12. **Taking a card back.** You can do it from when you plant until your turn ends, and rivals never
-    do. The tape, the hands and the deck are then as they were before you planted, no account
-    changes, and you're asked for a card. Planting, `u` and planting again gives the same game,
-    prompt and rivals' dice as planting your final choice at once. Changing your card after a peek
-    gives the same game as changing it before that peek.
+12. **Taking a card back.** You can do it from when you plant until you pay for a peek or your turn
+    ends, and rivals never do. The tape, the hands and the deck are then as they were before you
+    planted, no account changes, and you're asked for a card. Planting, `u` and planting again gives
+    the same game, prompt and rivals' dice as planting your final choice at once.
     - Only tested: what the floor shows after `u`, that a half-chosen trade leaves no trace, and what
       `u` does while the game is paused.
-13. **A finished turn** is never reopened, and its card stays in its place on the tape.
+13. **Too late.** A finished turn is never reopened. Once a turn has ended or has a paid peek, its
+    card stays in its place on the tape. After a paid peek, `u`, `b`, `s` and `h` leave the game and
+    the prompt as they were, and give a notice.
+    - Only tested: what those notices say, and that they're shown.
 14. **Your next card.** Nothing is drawn until a turn ends. Until yours has, no move makes your seat,
     and so the page (4), depend on the deck.
     - Only tested: that the planted card's place in your hand is blank until then.

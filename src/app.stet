@@ -136,11 +136,7 @@ pub fn App.press(edit self, key: Char) {
   claim never panics
 
   // **The player can always finish a turn,** whatever they own.
-  claim if old @prompt == :card and key is '1'..='3' {
-    @prompt
-      == if (old @game).phase == :replanting and has_peeked(old @game) { :peek } else { :action }
-  }
-
+  claim if old @prompt == :card and key is '1'..='3' { @prompt == :action }
   claim if old @prompt == :action and key == 'h' { @prompt == :rival(:vera) }
 
   // **No move by mistake.** A key makes at most one move, and it's the one that the key stands for.
@@ -165,9 +161,11 @@ pub fn App.press(edit self, key: Char) {
     chosen == side and Int(company) == digit - 1
   }
 
-  // **Only u takes a card back,** and it does so from any prompt that follows planting.
-  spec takes_back =
-    key is 'u' | 'U' and (old @game).phase == :dealing and (old @game).to_move() == :you
+  // **Only u takes a card back,** and it does so from any prompt between planting and a paid peek.
+  spec takes_back = key is 'u' | 'U'
+    and (old @game).phase == :dealing
+    and (old @game).to_move() == :you
+    and not has_peeked(old @game)
   claim Game.take_back.calls.size == if takes_back { 1 } else { 0 }
   claim if takes_back {
     @prompt == :card and @notice.is_empty() and identical(@rivals_rng, old @rivals_rng)
@@ -175,8 +173,8 @@ pub fn App.press(edit self, key: Char) {
 
   claim if key is 'u' | 'U' and not takes_back { @game == old @game and @prompt == old @prompt }
 
-  // **Too late, and told so.** After a paid peek no letter changes the game or the prompt, and each
-  // that stood for something else on this turn gets a notice.
+  // **Too late, and told so.** After a paid peek only a digit does anything, and the letters that
+  // would have taken the card back, traded or held get a notice.
   claim if old @prompt == :peek and has_peeked(old @game) and key is not '1'..='9' {
     @game == old @game
       and @prompt == :peek
@@ -190,6 +188,10 @@ pub fn App.press(edit self, key: Char) {
     (:action, 's') => @prompt = :company(:sell)
     (:action, 'p') => @begin_peeking()
     (:action, 'h') => @play(:end_turn)
+    (:peek, 'u') if @seat().has_peeked() =>
+      @notice = "It's too late to take your card back, since you've paid for a peek."
+    (:peek, 'b' | 's' | 'h') if @seat().has_peeked() =>
+      @notice = "You can only peek again, or end your turn with Enter."
     (:action | :company(_) | :shares(_, _) | :peek, 'u') => @take_back()
     (:chart(_, _), 'n') => self = App.new(@rivals_rng.below(seed_count))
     else => {}
@@ -303,7 +305,7 @@ pub fn App.go_back(edit self) {
 }
 
 fn App.take_back(edit self) {
-  proved require @game.phase == :dealing and @game.to_move() == :you
+  proved require @game.phase == :dealing and @game.to_move() == :you and not has_peeked(@game)
 
   @game.take_back()
   @prompt = :card

@@ -105,7 +105,9 @@ pub type Game {
     }
   }
   // Rivals never take a card back.
-  claim if @phase == :replanting { @tape.cards.size % 4 == Int(Broker.you) }
+  claim if @phase == :replanting {
+    @tape.cards.size % 4 == Int(Broker.you) and @turns[@turns.size - 1].peeks.is_empty()
+  }
   // Cash can't overflow, since a turn sells at most 9 shares, at no more than $650 each.
   claim every account in @market.accounts {
     account.cash <= 500 + 9 * 650 * (@tape.cards.size - if @phase == :dealing { 1 } else { 0 })
@@ -406,10 +408,11 @@ fn Game.plant(edit self, slot: HandSlot) {
   @phase = :dealing
 }
 
-// Takes the player's card back off the tape. Any peeks stand, since what they showed can't be taken
-// back.
+// Takes the player's card back off the tape.
 pub fn Game.take_back(edit self) {
-  proved require @phase == :dealing and @to_move() == :you
+  proved require @phase == :dealing
+    and @to_move() == :you
+    and @turns[@turns.size - 1].peeks.is_empty()
 
   // **It's free, and isn't a turn.** No account changes, nothing prints, and the record, which sets
   // the delay, keeps every peek.
@@ -421,7 +424,7 @@ pub fn Game.take_back(edit self) {
 }
 
 // **Every card goes back.** The tape, the hands and the deck are as they were before planting.
-// Nothing calls this lemma or the next, which aren't `proof fn`s because those can't edit.
+// Nothing calls this lemma, which isn't a `proof fn` because those can't edit.
 pub fn taking_back_restores_the_cards(before: Game, slot: HandSlot) -> Bool {
   proved require before.to_move() == :you and before.allows(:plant(slot))
 
@@ -431,24 +434,6 @@ pub fn taking_back_restores_the_cards(before: Game, slot: HandSlot) -> Bool {
   after.play(:plant(slot))
   after.take_back()
   after.tape == before.tape and after.hands == before.hands and after.deck == before.deck
-}
-
-// **Peeks stand.** Changing the card after a peek gives the same game as changing it first.
-pub fn peeks_outlast_taking_back(state: Game, position: Size, slot: HandSlot) -> Bool {
-  proved require state.to_move() == :you and state.allows(:peek(position))
-
-  claim succeeds and result
-
-  var late = copy state
-  late.play(:peek(position))
-  late.take_back()
-  late.play(:plant(slot))
-
-  var early = copy state
-  early.take_back()
-  early.play(:plant(slot))
-  early.play(:peek(position))
-  late == early
 }
 
 fn Game.trade(edit self, trade: Trade) {

@@ -146,16 +146,6 @@ test "with the card taken back, the only move is to plant" {
   expect game.play(each(order(:buy, :radio, 1), Move.peek(3), Move.end_turn)) fails :wrong_phase
 }
 
-test "a peek stays paid for and on the record when the card is taken back" {
-  var game = Game.new(1)
-  hold_for(edit game, 4)
-  take_turn(edit game, [:peek(3)])
-  game.take_back()
-  expect game.market.cash(:you) == 497 and game.peeked_on(:you, 3) == 4
-  expect take_turn(edit game, [order(:buy, :radio, 1)]) fails :trade_after_peek
-  expect game.play(:peek(3)) fails :nothing_to_learn
-}
-
 test "brokers who tie share a place" {
   var game = Game.new(1)
   hold_for(edit game, 1)

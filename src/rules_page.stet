@@ -16,7 +16,7 @@ fn basics() -> List<(Text, Text)> {
     ),
     (
       "Plant",
-      "On your turn, put a news card face down on the tape. Cards print in order, several turns later. Until then, only you know what yours says, and everyone trades at the old price. Press u to take it back before your turn ends.",
+      "On your turn, put a news card face down on the tape. Cards print in order, several turns later. Until then, only you know what yours says, and everyone trades at the old price. Press u to take it back, until you pay for a peek or your turn ends.",
     ),
     (
       "Deal",

@@ -134,6 +134,7 @@ test "the rules fit on their page, and the game waits while they're read" {
   lines = player.press("1h?").lines().map(line => "{line}")
   expect lines[..22].any(line => line.ends_with("prints.")) and lines[22] == ""
   expect lines.any(line => line.contains("Press u"))
+  expect lines.any(line => line.contains("until you pay for a peek or your turn ends"))
   _ = player.wait(5)
   expect player.state.game.turns.size == 1
   expect player.press("\r").contains("Vera is choosing a card")
@@ -268,7 +269,9 @@ fn Player.twin(self, size: (Int, Int)) -> Player {
 }
 
 // Between them, they reach every prompt, each pause and some refusals. Each ends the turn.
-const whole_turns: List<Text> = ["3u1?.q.tth", "2b19\x7f\x7fh", "3s294\x7f\x7fh", "2p1139u2\x7fh"]
+const whole_turns: List<Text> = [
+  "3u1?.q.tth", "2b19\x7f\x7fh", "3s294\x7f\x7fh", "3pu2p1139ub2\x7fh",
+]
 
 test "no screen before the close depends on a card that the player hasn't seen" {
   seed = each(1..=4)
@@ -844,18 +847,6 @@ test "u only closes the rules, or calls off quitting" {
   expect player.press(each("?u", "?\x1b[Cu", "qu")) == planted
 }
 
-test "after u a paid peek still shows, and planting again goes back to peeking" {
-  var player = holding_until(2, seed: 7), direct = holding_until(2, seed: 7)
-  before = player.screen()
-  screen = player.press("1p1u")
-  expect screen.contains("Which card goes") and hand_on(screen) == hand_on(before)
-  expect known_on(screen) == "· -10 +3" and words_on(screen, 5).starts_with("Cash $497 ")
-
-  expect player.press("2") == direct.press("2p1")
-  expect player.press("b").contains("Which card do you want to see?")
-  expect player.press("2\r\r") == direct.press("2\r\r") and player.state.game == direct.state.game
-}
-
 test "q quits at once if the only card was taken back, as it does before planting" {
   expect outcome("1u", (80, 24), "q").1
   expect not outcome("1h\r1u", (80, 24), "q").1
@@ -994,4 +985,10 @@ test "in round 2 of game 7, u works at the peek prompt until a peek is paid for"
   before = player.screen()
   expect player.press(each("1pu", "1p9u")) == before
   expect words_on(before, 5).starts_with("Cash $500 ")
+}
+
+test "before a paid peek, b, s and h do nothing at the peek prompt" {
+  var player = holding_until(2, seed: 7)
+  asked = player.press("1p")
+  expect player.press(each("b", "s", "h")) == asked
 }
