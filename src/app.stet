@@ -43,7 +43,7 @@ pub type App {
 }
   // The prompt always asks for what the game is waiting for, from the broker whose turn it is.
   claim match @prompt {
-    :card => @game.to_move() == :you and @game.phase is :planting | :replanting
+    :card => @game.to_move() == :you and @game.phase == :planting
     :action | :company(_) | :shares(_, _) | :peek =>
       @game.to_move() == :you and @game.phase == :dealing
     :rival(broker) => @game.to_move() == broker and broker != :you
@@ -124,8 +124,7 @@ pub fn App.advance(edit self) {
 
 fn next_prompt(state: Game) -> Prompt {
   match state.to_move() {
-    some(:you) if state.phase != :dealing => :card
-    some(:you) => if state.turns[state.turns.size - 1].peeks.is_empty() { :action } else { :peek }
+    some(:you) => if state.phase == :planting { :card } else { :action }
     some(broker) => :rival(broker)
     none => if state.phase == :closed { :over } else { :bell }
   }

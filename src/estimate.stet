@@ -85,7 +85,6 @@ pub fn add_news(edit cents: Estimates, company: Company, change: Int) {
 // the cards that the broker played or peeked at.
 pub proof fn estimates_ignore_unseen_cards(a: Game, b: Game, broker: Broker) {
   require seat.same_evidence(a, b, broker)
-  require a.phase != :replanting and b.phase != :replanting  // `estimate` can't be called then.
 
   claim estimate(Evidence.of(a, broker)) == estimate(Evidence.of(b, broker))
 }

@@ -103,7 +103,7 @@ fn draw_account_notes(edit frame: Frame, seat: Seat) {
 fn draw_tape(edit frame: Frame, seat: Seat, is_peeking: Bool) {
   evidence = seat.evidence
   match seat.phase {
-    :planting | :dealing | :replanting => {
+    :planting | :dealing => {
       finished = evidence.cards.size - if seat.phase == :dealing { 1 } else { 0 }
       delay = game.delay_after(evidence.turns[..finished])
       put_rule(
@@ -208,8 +208,8 @@ pub fn draw_planter(
 
 fn draw_hand(edit frame: Frame, seat: Seat) {
   put_rule(edit frame, hand_row, "Your hand")
-  is_choosing = seat.phase is :planting | :replanting
-    and game.broker_for(seat.evidence.cards.size) == seat.evidence.broker
+  is_choosing =
+    seat.phase == :planting and game.broker_for(seat.evidence.cards.size) == seat.evidence.broker
   for slot, card in seat.hand {
     if seat.spent_slot == slot { continue }
     if is_choosing { frame.put(1, hand_row + 1 + slot, " {slot + 1} ", look.key) }

@@ -21,10 +21,9 @@ pub data Turn {
   peeks: List<Size> = [],  // positions on the tape
 }
 
-// Each turn is `planting` and then `dealing`. A player who takes their card back is `replanting`:
-// the turn stays on the record with its peeks, but has no card yet. After the last turn the bell
-// rings, and the tape is `running_out` until the game is `closed`.
-pub type Phase = planting | dealing | replanting | running_out | closed
+// Each turn is `planting` and then `dealing`. After the last turn the bell rings, and the tape is
+// `running_out` until the game is `closed`.
+pub type Phase = planting | dealing | running_out | closed
 
 // A trade ends the turn by itself. `end_turn` is for holding, or for when a broker has peeked
 // enough.
@@ -51,31 +50,27 @@ pub type Game {
   planted_from: HandSlot = 0,  // that place, for the last card to be planted
   deck: List<Card>,
 }
-  claim @turns.size == @tape.cards.size + if @phase == :replanting { 1 } else { 0 }
+  claim @turns.size == @tape.cards.size
   // There's a card to draw on every turn that's left.
   claim @deck.size + @tape.cards.size - (if @phase == :dealing { 1 } else { 0 }) >= total_turns
   claim match @phase {
     :planting => @turns.size < total_turns
-    :dealing | :replanting => 0 < @turns.size <= total_turns
+    :dealing => 0 < @turns.size <= total_turns
     :running_out => @turns.size == total_turns and @tape.printed < total_turns
     // **No news is lost.** The game closes only when every card has printed.
     :closed => @turns.size == total_turns and @tape.printed == total_turns
   }
   // **Time to act.** Until the bell, the five newest cards are face down, so a card outlasts its
   // planter's next turn.
-  claim if @phase is :planting | :dealing | :replanting {
-    @tape.printed <= max(@tape.cards.size - 5, 0)
-  }
+  claim if @phase is :planting | :dealing { @tape.printed <= max(@tape.cards.size - 5, 0) }
   // **A true record.** It has the tape printing in order, and nothing prints during a turn.
   claim every later, turn in @turns {
     turn.printed_before <= min(@tape.printed, max(later - 5, 0))
       and every earlier in 0..later { @turns[earlier].printed_before <= turn.printed_before }
   }
-  claim if @phase is :dealing | :replanting {
-    @turns[@turns.size - 1].printed_before == @tape.printed
-  }
+  claim if @phase == :dealing { @turns[@turns.size - 1].printed_before == @tape.printed }
   // A turn that's still open has no trade.
-  claim if @phase is :dealing | :replanting {
+  claim if @phase == :dealing {
     @turns.last() is some(turn) and turn.trade is none and not turn.is_short
   }
   // Each peek was at a rival's face-down card, which that broker hadn't peeked at on an earlier
@@ -103,10 +98,6 @@ pub type Game {
     if (old @turns).last() is some(turn) and not turn.peeks.is_empty() {
       (old @tape.cards).is_prefix_of(@tape.cards)
     }
-  }
-  // Rivals never take a card back.
-  claim if @phase == :replanting {
-    @tape.cards.size % 4 == Int(Broker.you) and @turns[@turns.size - 1].peeks.is_empty()
   }
   // Cash can't overflow, since a turn sells at most 9 shares, at no more than $650 each.
   claim every account in @market.accounts {
@@ -146,7 +137,7 @@ pub fn round_of(turn: Size) -> Int { turn / turns_per_round + 1 }
 pub fn Game.current_turn(self) -> Size? {
   match @phase {
     :planting => @turns.size
-    :dealing | :replanting => @turns.size - 1
+    :dealing => @turns.size - 1
     :running_out | :closed => none
   }
 }
@@ -155,7 +146,7 @@ pub fn Game.to_move(self) -> Broker? {
   // The brokers plant in order, and whoever planted the newest card deals.
   claim match @phase {
     :planting => result is some(broker) and Int(broker) == @turns.size % 4
-    :dealing | :replanting => result is some(broker) and Int(broker) == (@turns.size - 1) % 4
+    :dealing => result is some(broker) and Int(broker) == (@turns.size - 1) % 4
     :running_out | :closed => result is none
   }
 
@@ -210,14 +201,7 @@ spec fn volume_of(turn: Turn) -> Int {
   if turn.trade is some(trade) { trade.shares } else { 0 }
 }
 
-spec fn is_recorded(
-  move: Move,
-  phase: Phase,
-  before: [Turn],
-  after: [Turn],
-  printed: Size,
-) -> Bool {
-  if phase == :replanting { return after == before }
+spec fn is_recorded(move: Move, before: [Turn], after: [Turn], printed: Size) -> Bool {
   if move is :plant(_) { return after == before + [Turn { printed_before: printed }] }
   was = before.last() else return false
   now = after.last() else return false
@@ -266,7 +250,7 @@ pub spec fn Game.is_hidden_from(self, broker: Broker, position: Size) -> Bool {
 // Whether the broker to move may make this move.
 pub spec fn Game.allows(self, move: Move) -> Bool {
   broker = @to_move() else return false
-  if @phase is :planting | :replanting { return move is :plant(_) }
+  if @phase == :planting { return move is :plant(_) }
   match move {
     :plant(_) => false
     :trade(trade) =>
@@ -280,7 +264,7 @@ pub spec fn Game.allows(self, move: Move) -> Bool {
 // The reason that's given for a move that isn't allowed. It reads no card, so it gives none away.
 spec fn Game.reason_against(self, move: Move) -> Refusal {
   broker = @to_move() else return :wrong_phase
-  if @phase is :planting | :replanting { return :wrong_phase }
+  if @phase == :planting { return :wrong_phase }
   match move {
     :plant(_) | :end_turn => :wrong_phase
     :trade(_) if not @turns[@turns.size - 1].peeks.is_empty() => :trade_after_peek
@@ -330,9 +314,7 @@ pub fn Game.play(edit self, move: Move) {
     }
 
   // **Never stuck.** Planting and holding are always allowed, and each moves the game on.
-  claim if old @phase is :planting | :replanting and move is :plant(_) {
-    succeeds and @phase == :dealing
-  }
+  claim if old @phase == :planting and move is :plant(_) { succeeds and @phase == :dealing }
 
   claim if old @phase == :dealing and move == :end_turn {
     succeeds and @phase is :planting | :running_out
@@ -344,9 +326,7 @@ pub fn Game.play(edit self, move: Move) {
   }
 
   // The open record gains just this move, so nobody has a peek that they didn't pay for.
-  claim if succeeds {
-    is_recorded(move, old @phase, old @turns, @turns, @tape.printed)
-  }
+  claim if succeeds { is_recorded(move, old @turns, @turns, @tape.printed) }
 
   // A trade is recorded as short just when it sells more than the broker held.
   claim if succeeds and (old self).to_move() is some(broker) {
@@ -387,7 +367,7 @@ pub fn Game.play(edit self, move: Move) {
   }
 
   match (@phase, move) {
-    (:planting | :replanting, :plant(slot)) => @plant(slot)
+    (:planting, :plant(slot)) => @plant(slot)
     (:dealing, :trade(trade)) => @trade(trade)
     (:dealing, :peek(position)) => @peek(position)
     (:dealing, :end_turn) => @phase = end_turn(edit @tape, @turns)
@@ -400,27 +380,28 @@ pub fn Game.play(edit self, move: Move) {
 }
 
 fn Game.plant(edit self, slot: HandSlot) {
-  require @phase is :planting | :replanting
+  require @phase == :planting
 
   @tape.add(@hands[Int(broker_for(@tape.cards.size))][slot])
   @planted_from = slot
-  if @phase == :planting { @turns.push(Turn { printed_before: @tape.printed }) }
+  @turns.push(Turn { printed_before: @tape.printed })
   @phase = :dealing
 }
 
-// Takes the player's card back off the tape.
+// Takes the player's card back off the tape, and begins their turn again. Rivals never do.
 pub fn Game.take_back(edit self) {
   proved require @phase == :dealing
     and @to_move() == :you
     and @turns[@turns.size - 1].peeks.is_empty()
 
   // **It's free, and isn't a turn.** No account changes, nothing prints, and the record, which sets
-  // the delay, keeps every peek.
-  claim @market == old @market and @turns == old @turns
+  // the delay, keeps every finished turn.
+  claim @market == old @market and @turns == (old @turns)[..(old self).finished_turns()]
   claim @tape.printed == old @tape.printed and @current_turn() == (old self).current_turn()
 
   @tape.remove_newest()
-  @phase = :replanting
+  @turns.truncate(@turns.size - 1)
+  @phase = :planting
 }
 
 // **Every card goes back.** The tape, the hands and the deck are as they were before planting.

@@ -198,7 +198,6 @@ fn worth_a_peek(seat: Seat) -> Size? {
 pub proof fn moves_ignore_unseen_cards(a: Game, b: Game, broker: Broker, luck: Roll) {
   require seat.same_evidence(a, b, broker) and a.hands[Int(broker)] == b.hands[Int(broker)]
   require a.market == b.market and a.phase == b.phase and a.to_move() == broker
-  require a.phase != :replanting  // `choose_move` can't be called then.
 
   claim choose_move(Seat.of(a, broker), luck) == choose_move(Seat.of(b, broker), luck)
 }

@@ -65,7 +65,7 @@ pub fn Evidence.of(state: Game, broker: Broker) -> Evidence {
 
 // Whether this broker may make a move, supposing that it's their turn.
 pub spec fn Seat.allows(self, move: Move) -> Bool {
-  if @phase is :planting | :replanting { return move is :plant(_) }
+  if @phase == :planting { return move is :plant(_) }
   match move {
     :plant(_) => false
     :trade(trade) => @evidence.turns.last() is some(turn)
@@ -82,7 +82,7 @@ pub fn Seat.of(state: Game, broker: Broker) -> Seat {
   claim result.evidence == Evidence.of(state, broker) and result.hand == state.hands[Int(broker)]
   claim result.market == state.market and result.phase == state.phase
   claim result.printed_news == state.tape.cards[..state.tape.printed]
-  claim if state.phase != :replanting { result.is_in_range() }
+  claim result.is_in_range()
 
   // The broker to move can tell from their seat alone whether a move will be refused.
   claim if state.to_move() == broker {
