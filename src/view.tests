@@ -992,3 +992,24 @@ test "before a paid peek, b, s and h do nothing at the peek prompt" {
   asked = player.press("1p")
   expect player.press(each("b", "s", "h")) == asked
 }
+
+const to_the_chart = "1h\r".repeat(10) + "\r\r"
+
+fn game_number(closing: Str) -> Int {
+  word = closing.lines()[0].words().last() else panic("it has no title")
+  word.to_int() else panic("it has no number")
+}
+
+test "after twenty replays of game 7, n deals at least 19 games, and each can be replayed" {
+  var numbers = Set<Int>()
+  for _ in 0..20 {
+    var player = Player.new(seed: 7)
+    closing = player.press("{to_the_chart}n{to_the_chart}")
+    numbers.add(game_number(closing))
+
+    var replay = Player.new(seed: game_number(closing))
+    expect replay.press(to_the_chart) == closing
+  }
+
+  expect numbers.size >= 19
+}
