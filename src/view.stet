@@ -148,6 +148,16 @@ pub fn handle_key(edit state: App, key: tui.Key, mods: tui.Mods) -> Bool {
         or old state.prompt is :chart(_, _))
   }
 
+  // **A fresh deal.** n on the chart starts the game whose number Random has just drawn from all
+  // million, so no earlier game has a say in it.
+  spec deals_again = key is :char('n' | 'N')
+    and mods == :plain
+    and old state.pause is none
+    and old state.prompt is :chart(_, _)
+  claim if deals_again {
+    last Random.below(1_000_000) returned number and identical(state, App.new(number))
+  }
+
   // **Reading is free.** A key that opens past news, or is pressed there, changes only the pause.
   claim if old state.pause is :news(_) or state.pause is :news(_) {
     app.differ_only_in_pause(state, old state)

@@ -1013,3 +1013,23 @@ test "after twenty replays of game 7, n deals at least 19 games, and each can be
 
   expect numbers.size >= 19
 }
+
+type GameNumber = Int where 0 <= it < 1_000_000
+
+test "n deals whichever of the million is drawn, whatever game was played and however" (
+  seed: Int,
+  choices: [u8; 10],
+  drawn: GameNumber,
+) {
+  var player = Player.new(seed: seed)
+  for choice in choices {
+    _ = player.press(whole_turns[choice % whole_turns.size] + "\r")
+  }
+
+  expect player.press("\r\r").contains("CLOSING BELL")
+
+  Random.below.answer_next(drawn)
+  _ = player.press("n")
+  expect player.state.seed == drawn and player.state.game == App.new(drawn).game
+  expect Random.below.calls.map(call => call.args.n) == [1_000_000]
+}
