@@ -60,8 +60,7 @@
 - Once you've paid for a peek, Esc ends your turn, as Enter does. b, s and h then change nothing,
   and a notice says that you can only peek again or end your turn.
 - There are a million fresh games, so a deal isn't safe from a search by a program.
-- The game that n deals follows from the last one's number and how many moves its rivals made. So
-  after a replay, n may deal a game that you've had before.
+- n deals a fresh game from all million, as starting without a number does, whatever came before.
 - Games aren't saved. From your first planted card until the closing chart has been shown, q asks
   first, on every screen. The game waits, a second q quits, and any other key returns to the floor.
   Resizing doesn't answer the question. At other times q quits at once, and Ctrl-C always does.

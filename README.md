@@ -24,7 +24,7 @@ last line of the screen lists the keys that you need next.
 | Esc or Backspace | Steps back from a trade that you haven't made yet |
 | `u` | Takes back the card that you've just planted. It's too late once you've paid for a peek or your turn has ended |
 | `t` | Opens or closes the page of past news, which Up and Down scroll. NEW marks what has printed since your last turn |
-| Arrows, `n` | On the closing chart, choose a company or a card, or deal a new game |
+| Arrows, `n` | On the closing chart, choose a company or a card, or deal a fresh game |
 | `?` `q` | Rules, whose pages Left and Right turn, and quit. From your first card until the closing chart, quitting takes a second `q` |
 
 ## What's proved, and where each proof stops
@@ -110,8 +110,11 @@ Enter or Esc.
 - Only tested: that the key that you press is the one that reaches the prompt.
 - Only tested: that the prompts let you make the trades and peeks that the rules allow, even when
   you're squeezed.
-- Only tested: that a new game is dealt only by `n` on the closing chart.
 - Not proved, and only partly tested: that ending your peeking with Enter or Esc is free.
+
+**A fresh deal.** `n` on the closing chart starts the game whose number the system has just drawn at
+random from all million.
+- Only tested: that nothing else deals a new game, and that the chart shows the number that replays it.
 
 ## What else is only tested
 - That the prompts offer the numbers that are allowed and say which sell short, and that a peek's

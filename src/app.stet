@@ -72,7 +72,9 @@ pub fn App.new(seed: Int) -> App {
 }
 
 // Fresh games have numbers that are short enough to write down.
-pub const seed_count = 1_000_000
+const seed_count = 1_000_000
+
+pub fn App.fresh() -> App { App.new(Random.below(seed_count)) }
 
 pub fn App.seat(self) -> Seat { Seat.of(@game, :you) }
 
@@ -192,7 +194,6 @@ pub fn App.press(edit self, key: Char) {
     (:peek, 'b' | 's' | 'h') if @seat().has_peeked() =>
       @notice = "You can only peek again, or end your turn with Enter."
     (:action | :company(_) | :shares(_, _) | :peek, 'u') => @take_back()
-    (:chart(_, _), 'n') => self = App.new(@rivals_rng.below(seed_count))
     else => {}
   }
 }

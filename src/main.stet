@@ -47,7 +47,7 @@ fn run_on_screen(edit state: App) -> ui.Ending {
 
 fn main() -> u8 {
   options = cli.read<Options>("tape") catch e { return cli.report(e) }
-  var state = App.new(options.seed else Random.below(app.seed_count))
+  var state = if options.seed is some(seed) { App.new(seed) } else { App.fresh() }
   state.pause = :rules(:basics)
   ending = run_on_screen(edit state) catch e {
     return io.report(1, "tape: can't use the terminal: {e}")

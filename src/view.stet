@@ -196,6 +196,7 @@ pub fn handle_key(edit state: App, key: tui.Key, mods: tui.Mods) -> Bool {
     :char('q' | 'Q') => ask_to_quit(edit state)
     :char('?') => state.pause = :rules(:basics)
     :char('t' | 'T') => if state.prompt is not :chart(_, _) { state.pause = :news(0) }
+    :char('n' | 'N') if state.prompt is :chart(_, _) => state = App.fresh()
     :enter | :char(' ') => state.confirm()
     :escape | :backspace => state.go_back()
     :left => state.turn_chart(-1)

@@ -1,3 +1,4 @@
+import clock { FakeRandom }
 import ./floor { deed_on, names, with_sign }
 import ./market { Market, market_with }
 import ./news { Card }
@@ -221,12 +222,12 @@ const ways_in: List<Text> = [
   "1h\r".repeat(10) + "\r\r",
 ]
 
-// What the player is left with, if they press a key on this screen.
+// What the player is left with, if they press a key on this screen. Each call has the same luck.
 fn outcome(way_in: Str, size: (Int, Int), key: Str) -> (Text, Bool) {
   var player = Player.new()
   _ = player.press(way_in)
   _ = player.resize(size)
-  (player.press(key), player.session.has_quit())
+  with Random = FakeRandom.new() { (player.press(key), player.session.has_quit()) }
 }
 
 test "a capital does what its small letter does, on every screen" {
