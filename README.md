@@ -106,11 +106,11 @@ how your keys reach them, as "Keys" explains below.
 **Keys.** Once a letter or a digit reaches a prompt, it makes at most one move, and only the one that
 it stands for there. Of those keys, only `u` takes a card back. Enter trades the most that's allowed
 without going from holding a company to owing it, or back. No prompt panics at a letter, a digit,
-Enter or Esc.
+Enter or Esc. At the peek prompt, no key but a digit changes an account or adds a peek, so ending
+your peeking is free.
 - Only tested: that the key that you press is the one that reaches the prompt.
 - Only tested: that the prompts let you make the trades and peeks that the rules allow, even when
   you're squeezed.
-- Not proved, and only partly tested: that ending your peeking with Enter or Esc is free.
 
 **A fresh deal.** `n` on the closing chart starts the game whose number the system has just drawn at
 random from all million.

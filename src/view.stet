@@ -158,6 +158,13 @@ pub fn handle_key(edit state: App, key: tui.Key, mods: tui.Mods) -> Bool {
     last Random.below(1_000_000) returned number and identical(state, App.new(number))
   }
 
+  // **Only a card's number buys a peek.** No other key at that prompt changes an account or adds to
+  // the record, so ending your peeking is free.
+  claim if old state.prompt == :peek and key is not :char('1'..='9') {
+    state.game.market == (old state.game).market
+      and state.game.turns.is_prefix_of((old state.game).turns)
+  }
+
   // **Reading is free.** A key that opens past news, or is pressed there, changes only the pause.
   claim if old state.pause is :news(_) or state.pause is :news(_) {
     app.differ_only_in_pause(state, old state)

@@ -1034,3 +1034,33 @@ test "n deals whichever of the million is drawn, whatever game was played and ho
   expect player.state.seed == drawn and player.state.game == App.new(drawn).game
   expect Random.below.calls.map(call => call.args.n) == [1_000_000]
 }
+
+test "in round 2 of game 7, ending your peeking is free, and only then is ZEP -7 drawn" {
+  var player = holding_until(2, seed: 7)
+  peeked = player.press("1p1")
+  expect words_on(peeked, 5).starts_with("Cash $497 ")
+  expect hand_on(peeked) == "no card, ZEP +12, RAD +6"
+
+  screen = player.press(each("\r", " ", "\x1b", "\x7f", "\x08"))
+  expect screen.contains("Vera is choosing a card")
+    and words_on(screen, 5).starts_with("Cash $497 ")
+  expect hand_on(screen) == "ZEP -7, ZEP +12, RAD +6"
+  expect [8, 9, 10, 11].map(row => words_on(screen, row)) == [
+    "╭You─╮╭Vera╮╭Otto╮╭Finn╮╭You─╮",
+    "◀ │RAD ││░░░░││░░░░││PKL ││RAD │",
+    "│+3 ││░░░░││░░░░││-10 ││-4 │",
+    "╰────╯╰────╯╰────╯╰Y───╯╰────╯",
+  ]
+}
+
+test "ending your peeking is free in any round, after any peeks" (
+  seed: Int,
+  rounds_played: u8,
+  numbers: List<u8>,
+) {
+  var player = holding_until(2 + rounds_played % 9, seed)
+  _ = player.press("1p" + numbers.first_items(9).map(number => "{1 + number % 9}").join(""))
+  before = player.state.game
+  _ = player.press(each("\r", " ", "\x1b", "\x7f"))
+  expect player.state.game.market == before.market and player.state.game.turns == before.turns
+}
