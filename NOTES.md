@@ -64,6 +64,7 @@
 - Games aren't saved. From your first planted card until the closing chart has been shown, q asks
   first, on every screen. The game waits, a second q quits, and any other key returns to the floor.
   Resizing doesn't answer the question. At other times q quits at once, and Ctrl-C always does.
+  The chart counts as shown once it has opened, however briefly.
 - The game pauses while the rules are shown, and while the terminal is too small. There only q and
   the answer to its question count, and as much of the question is shown as fits.
 - The rules have two pages, and open at the first. Left and Right turn to the other, q quits as on
@@ -75,7 +76,7 @@
   dropped, any notice is cleared, and you're asked for a card again, which may be the same one.
 - It's free, you may do it as often as you like, and it isn't a turn: nothing prints, no rival moves
   and the delay stays as it was. Rivals never take a card back.
-- After a paid peek, u changes nothing, and a notice says why. A peek that was refused doesn't count.
+- After a paid peek, u changes nothing, and a notice says why. A refused peek doesn't count.
 - u does nothing before you've planted, on a rival's turn, at the bell, on the closing chart or in
   past news. It's just another key on the rules pages and at the question before quitting.
 - With your first card taken back, the game is no longer under way, so q quits at once.

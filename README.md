@@ -95,8 +95,8 @@ how your keys reach them, as "Keys" explains below.
     card stays in its place on the tape. After a paid peek, `u`, `b`, `s` and `h` leave the game and
     the prompt as they were, and give a notice.
     - Only tested: what those notices say, and that they're shown.
-14. **Your next card.** Nothing is drawn until a turn ends. Until yours has, no move makes your seat,
-    and so the page (4), depend on the deck.
+14. **Your next card.** Nothing is drawn until a turn ends. Until yours has, no move makes your
+    seat, and so the page (4), depend on the deck.
     - Only tested: that the planted card's place in your hand is blank until then.
 15. **Quitting.** With a card on the tape and the chart not yet open, the game quits only for a `q`
     that answers its question. Ctrl-C and signals are handled by the terminal library.
@@ -114,14 +114,15 @@ your peeking is free.
 
 **A fresh deal.** `n` on the closing chart starts the game whose number the system has just drawn at
 random from all million.
-- Only tested: that nothing else deals a new game, and that the chart shows the number that replays it.
+- Only tested: that nothing else deals a new game, and that the chart has the number to replay it.
 
 ## What else is only tested
 - That the prompts offer the numbers that are allowed and say which sell short, and that a peek's
   number is the one shown on its card.
 - That the floor shows a seat's cards, numbers and delay correctly, and that drawing never panics.
 - Reading keys from the terminal, moving about the chart, resizing and signals. test/run.stet plays
-  a whole game in the built program, where it takes a card back, sells short and scrolls past news.
+  a whole game in the built program, where it takes a card back, sells short, scrolls past news,
+  calls off quitting and deals again.
 
 ## Where things are
 In src/, the rules are in `news`, `tape`, `market` and `game`, and `seat` hides what a broker may not

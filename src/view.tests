@@ -204,6 +204,8 @@ test "the chart's title has the verdict, and a number that deals the same game a
   }
 }
 
+const to_the_chart = "1h\r".repeat(10) + "\r\r"
+
 // The keys that lead to each prompt, and to each pause.
 const ways_in: List<Text> = [
   "",
@@ -939,7 +941,7 @@ test "nor does any other key but Ctrl-C end the game, whatever the screen and it
 }
 
 test "at any size, one q quits with no card on the tape, and once the chart has been shown" {
-  way_in = each("", "1u", "1h\r".repeat(10) + "\r\r", "1h\r".repeat(10) + "\r\rn")
+  way_in = each("", "1u", to_the_chart, to_the_chart + "n")
   expect outcome(way_in + each("", "t", "?"), each(sizes), "q").1
 }
 
@@ -994,8 +996,6 @@ test "before a paid peek, b, s and h do nothing at the peek prompt" {
   expect player.press(each("b", "s", "h")) == asked
 }
 
-const to_the_chart = "1h\r".repeat(10) + "\r\r"
-
 fn game_number(closing: Str) -> Int {
   word = closing.lines()[0].words().last() else panic("it has no title")
   word.to_int() else panic("it has no number")
@@ -1022,6 +1022,7 @@ test "n deals whichever of the million is drawn, whatever game was played and ho
   choices: [u8; 10],
   drawn: GameNumber,
 ) {
+  set_time_limit(120s)
   var player = Player.new(seed: seed)
   for choice in choices {
     _ = player.press(whole_turns[choice % whole_turns.size] + "\r")

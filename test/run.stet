@@ -44,8 +44,12 @@ fn main() {
   wait_for(terminal, edit screen, " newer")
   terminal.add("t1h\r".bytes)
   wait_for(terminal, edit screen, "The closing bell!")
-  terminal.add("\r".bytes)
+  terminal.add("\rq".bytes)
+  wait_for(terminal, edit screen, "Leave this game unfinished?")
+  terminal.add("x".bytes)
   wait_for(terminal, edit screen, "Who knew what when")
+  terminal.add("n".bytes)
+  wait_for(terminal, edit screen, "Round 1 of 10")
   terminal.add("q".bytes)
 
   // Read to the end, since it can't end while the terminal's buffer is full.
