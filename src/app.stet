@@ -356,6 +356,7 @@ pub fn keys_keep_secrets(take a: App, take b: App, key: Char) -> Bool {
 
   claim result
 
+  proof seat.hidden_cards_leave_no_trace(a.game, b.game, :you)
   a.press(key)
   b.press(key)
   a.prompt == b.prompt and a.notice == b.notice

@@ -47,7 +47,7 @@ pub type Game {
   pub readonly phase: Phase,
   // A planted card keeps its place in its hand until the turn ends, and is only then replaced.
   pub readonly hands: [Hand; 4],
-  planted_from: HandSlot = 0,  // that place, for the last card to be planted
+  pub readonly planted_from: HandSlot = 0,  // that place, for the last card to be planted
   deck: List<Card>,
 }
   claim @turns.size == @tape.cards.size

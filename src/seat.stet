@@ -120,7 +120,7 @@ pub spec fn differ_only_in_secrets(a: Game, b: Game, broker: Broker) -> Bool {
     and a.market == b.market
     and a.phase == b.phase
     and a.hands[Int(broker)] == b.hands[Int(broker)]
-    and a.spent_slot(broker) == b.spent_slot(broker)
+    and (a.phase != :dealing or a.to_move() != broker or a.planted_from == b.planted_from)
     and a.tape.cards[..a.tape.printed] == b.tape.cards[..b.tape.printed]
 }
 
