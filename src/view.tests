@@ -1065,3 +1065,35 @@ test "ending your peeking is free in any round, after any peeks" (
   _ = player.press(each("\r", " ", "\x1b", "\x7f"))
   expect player.state.game.market == before.market and player.state.game.turns == before.turns
 }
+
+test "the first turn of game 7 goes as README.md shows it" {
+  expected = """
+     THE TAPE RUNS LATE              Round 2 of 10   t past news   ? rules   q quit
+                          Ticker  You know  For sale    You    Vera    Otto    Finn
+     ZEP Zenith Zeppelin     $50       +12        11     14       5       5       5
+     PKL Peerless Pickle     $50         ·        21      5       5       5      -4
+     RAD Rialto Radio        $50         ·         2      5      14      14       5
+                                               Cash     $50     $50     $50    $950
+                                Worth at the ticker  $1,250  $1,250  $1,250  $1,250
+    ─ The tape runs 11 turns late · oldest first, above each turn's trade ──────────
+       ╭You─╮╭Vera╮╭Otto╮╭Finn╮
+     ◀ │ZEP ││░░░░││░░░░││░░░░│
+       │+12 ││░░░░││░░░░││░░░░│
+       ╰────╯╰────╯╰────╯╰────╯
+        buy   buy   buy   short
+        9 ZEP 9 RAD 9 RAD 9 PKL
+    ─ Just printed · newest first ──────────────────────────────────────────────────
+         Nothing yet.
+
+
+    ─ Your hand ────────────────────────────────────────────────────────────────────
+      1  RAD  +3  Portable set weighs just forty pounds
+      2  RAD  -4  Orchestra walks out in mid-waltz
+      3  RAD  +6  Soap maker sponsors the whole afternoon
+     Your turn. Which card goes on the tape?
+      1-3  plant a card
+    """
+  var player = Player.new(seed: 7)
+  _ = player.press("2b19")
+  expect player.wait(6).lines().join("\n") == expected
+}
