@@ -1,8 +1,7 @@
-import ./floor { deed_on, names }
+import ./helpers/wording { deed_on, names }
 import ./game { Move }
 import ./market { Trade }
-import ./rival { computer_game }
-import ./scripted { attempt, finish, hold_for, take_turn }
+import ./helpers/scripted { attempt, computer_game, finish, hold_for, take_turn }
 
 fn chart_lines(state: Game, company: Company, selected: Size, rows: Int = 24) -> List<Text> {
   if state.phase != :closed { panic("the test should have finished the game") }

@@ -1,7 +1,7 @@
 import ./game { Turn }
 import ./market { Lot, Side }
 import ./news { Change }
-import ./scripted { attempt }
+import ./helpers/scripted { attempt }
 
 fn radio_news(change: Change) -> Card { Card { company: :radio, change } }
 

@@ -1,8 +1,7 @@
-import random
 import ./game { Move }
 import ./market { Side, Trade }
-import ./rival { computer_move }
-import ./scripted { attempt, hold_for, take_turn }
+import ./helpers/wording { deed_on, is_short_sale, names, with_sign }
+import ./helpers/scripted { attempt, hold_for, positions_of, take_turn }
 
 fn floor_text(state: Game, is_peeking: Bool = false) -> Text {
   var frame = Frame.new((80, 24))
@@ -75,9 +74,8 @@ test "the tape shows one face for each card that the player has seen" (
 }
 
 test "the board and the delay are right before every move of a game" {
-  seed = each(1..=3)
-  var state = Game.new(seed), rng = random.stream(seed, 1)
-  while state.current_turn() is some(now) {
+  for state in positions_of(each(1..=3)) {
+    now = state.current_turn() else break
     text = floor_text(state)
     lines = text.lines()
     volume = state.turns[max(now - 4, 0)..now].sum(turn => if turn.trade is some(trade) {
@@ -107,59 +105,8 @@ test "the board and the delay are right before every move of a game" {
     }
 
     expect text.contains("! means squeezed") == spare.any(amount => amount < 0)
-    computer_move(edit state, edit rng)
   }
 }
-
-// Every position of a game between computers, from the deal to the close.
-fn positions_of(seed: Int) -> List<Game> {
-  var state = Game.new(seed), rng = random.stream(seed, 1)
-  var positions: List<Game> = [state]
-  while state.phase != :closed {
-    if state.phase == :running_out {
-      state.run_out_one()
-    } else {
-      computer_move(edit state, edit rng)
-    }
-
-    positions.push(state)
-  }
-
-  positions
-}
-
-pub const names: List<Text> = ["You", "Vera", "Otto", "Finn"]
-
-// Works this out from the trades alone, so that it can't share a mistake with the record's mark.
-fn is_short_sale(state: Game, number: Size) -> Bool {
-  sale = state.turns[number].trade else return false
-  var held = 5
-  for earlier in number % 4..=number by 4 {
-    trade = state.turns[earlier].trade else continue
-    if trade.company == sale.company { held += trade.side.sign * trade.shares }
-  }
-
-  sale.side == :sell and held < 0
-}
-
-pub fn deed_on(state: Game, number: Size) -> Text {
-  (turn, card) = (state.turns[number], state.tape.cards[number])
-  trade = turn.trade else return if turn.peeks.is_empty() { "held" } else { "peeked" }
-  is_buying = trade.side == :buy
-  is_against = if is_buying { card.change < 0 } else { card.change > 0 }
-  mark = if trade.company == card.company and is_against { " BLUFF" } else { "" }
-  verb = if is_buying {
-    "bought"
-  } else if is_short_sale(state, number) {
-    "shorted"
-  } else {
-    "sold"
-  }
-
-  "{verb} {trade.shares} {trade.company.symbol}{mark}"
-}
-
-pub fn with_sign(n: Int) -> Text { "{if n > 0 { "+" } else { "" }}{n}" }
 
 // The six rows of the nth card on the tape and of the deed below it, without their borders.
 fn card_rows(lines: [Str], nth: Int) -> List<Text> {

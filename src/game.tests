@@ -1,6 +1,6 @@
 import ./market { Lot, Side }
 import ./news { Company }
-import ./scripted { attempt, finish, hold_for, take_turn }
+import ./helpers/scripted { attempt, finish, hold_for, take_turn }
 
 fn order(side: Side, company: Company, shares: Lot) -> Move {
   :trade(Trade { side, company, shares })

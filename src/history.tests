@@ -1,6 +1,4 @@
-import random
-import ./rival
-import ./scripted { finish, hold_for, take_turn }
+import ./helpers/scripted { finish, hold_for, positions_of, take_turn }
 import ./seat { Seat }
 
 test "a story has the card's planting, its peeks and its printing" {
@@ -18,16 +16,15 @@ test "a story has the card's planting, its peeks and its printing" {
 
 // Plays a game between computers, and returns it with every broker's seat at each turn's last move.
 fn watched_game(seed: Int) -> (Game, List<List<Seat>>) {
-  var state = Game.new(seed), rng = random.stream(seed, 1), watched = List<List<Seat>>()
-  while state.to_move() is some(mover) {
-    seats = Broker.all.map(broker => Seat.of(state, broker))
-    move = rival.choose_move(seats[Int(mover)], rival.roll(edit rng))
-    if move is :trade(_) | :end_turn { watched.push(seats) }
-    state.play(move)
+  positions = positions_of(seed)
+  var watched = List<List<Seat>>()
+  for at, state in positions {
+    if state.phase == :dealing and positions[at + 1].phase != :dealing {
+      watched.push(Broker.all.map(broker => Seat.of(state, broker)))
+    }
   }
 
-  finish(edit state)
-  (state, watched)
+  (positions[positions.size - 1], watched)
 }
 
 test "the stories say that a broker knew a card just when their seat showed it" (seed: Int) {

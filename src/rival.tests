@@ -1,57 +1,41 @@
 import random
 import ./market { Market, market_with }
 import ./news { Change }
-import ./scripted { attempt, take_turn }
-
-pub fn computer_move(edit state: Game, edit rng: Rng) {
-  broker = state.to_move() else panic("the bell hasn't rung")
-  state.play(choose_move(Seat.of(state, broker), roll(edit rng)))
-}
-
-pub fn computer_game(seed: Int) -> Game {
-  var state = Game.new(seed), rng = random.stream(seed, 1)
-  while state.to_move() is not none { computer_move(edit state, edit rng) }
-  while state.phase == :running_out { state.run_out_one() }
-  state
+import ./helpers/scripted {
+  attempt, computer_game, computer_move, dice_for, positions_of, take_turn,
 }
 
 test "computers finish a game with legal moves, whatever the player does" (
   seed: Int,
   moves: List<Move>,
 ) {
-  var state = Game.new(seed), rng = random.stream(seed, 1)
+  var state = Game.new(seed), dice = dice_for(seed)
   for move in moves {
     attempt(edit state, move)
-    while state.to_move() is some(broker) and broker != :you { computer_move(edit state, edit rng) }
+    while state.to_move() is some(broker) and broker != :you {
+      computer_move(edit state, edit dice)
+    }
   }
 
-  while state.to_move() is not none { computer_move(edit state, edit rng) }
+  while state.to_move() is not none { computer_move(edit state, edit dice) }
   expect state.phase == :running_out
 }
 
 test "computers use printed news only through the ticker's prices" (seed: Int) {
-  var state = Game.new(seed), rng = random.stream(seed, 1)
-  while state.to_move() is some(broker) {
-    state.play(choose_move(Seat { ..Seat.of(state, broker), printed_news: [] }, roll(edit rng)))
-  }
-
-  scripted.finish(edit state)
-  expect state == computer_game(seed)
+  expect computer_game(seed, seat => Seat { ..seat, printed_news: [] }) == computer_game(seed)
 }
 
 // A game in which the player ignores what the rivals trade, or else plays as a computer would.
 fn final_worth(seed: Int, reads_trades: Bool) -> Int {
-  var state = Game.new(seed), rng = random.stream(seed, 1)
-  while state.to_move() is some(broker) {
-    var seat = Seat.of(state, broker)
-    if broker == :you and not reads_trades {
-      for edit turn in seat.evidence.turns { turn.trade = none }
+  state = computer_game(seed, seat => {
+    var shown = copy seat
+    if seat.evidence.broker == :you and not reads_trades {
+      for edit turn in shown.evidence.turns { turn.trade = none }
     }
 
-    state.play(choose_move(seat, roll(edit rng)))
-  }
+    shown
+  })
 
-  scripted.finish(edit state)
   state.market.worth(:you, state.tape.prices)
 }
 
@@ -112,9 +96,8 @@ fn all_plans(seat: Seat) -> List<Plan> {
 }
 
 test "short of a bluff that's meant, a rival makes their best trade, and Vera her best straight one" {
-  seed = each(1..=30)
-  var state = Game.new(seed), rng = random.stream(seed, 1)
-  while state.to_move() is some(broker) {
+  for state in positions_of(each(1..=30)) {
+    broker = state.to_move() else break
     seat = Seat.of(state, broker)
     if state.phase == :dealing and not seat.has_peeked() {
       card = state.tape.cards[state.turns.size - 1]
@@ -131,8 +114,6 @@ test "short of a bluff that's meant, a rival makes their best trade, and Vera he
         expect move == if worth_a_peek(seat) is some(at) { Move.peek(at) } else { Move.end_turn }
       }
     }
-
-    computer_move(edit state, edit rng)
   }
 }
 

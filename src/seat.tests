@@ -1,4 +1,4 @@
-import ./scripted { hold_for, take_turn }
+import ./helpers/scripted { hold_for, take_turn }
 
 fn known_positions(state: Game, broker: Broker) -> List<Int> {
   var positions = List<Int>()

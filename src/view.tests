@@ -1,5 +1,5 @@
 import clock { FakeRandom }
-import ./floor { deed_on, names, with_sign }
+import ./helpers/wording { deed_on, names, with_sign }
 import ./market { Market, market_with }
 import ./news { Card }
 import ./tape
