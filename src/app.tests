@@ -1,4 +1,5 @@
 import ./game
+import ./helpers/scripted { buy }
 import ./news { Card }
 
 // The seed is a secret too, since it gives the whole deal.
@@ -30,7 +31,7 @@ fn after_keys(keys: Str) -> App {
 test "four keys plant a card and make a trade" {
   app = after_keys("2b34")
   expect app.game.tape.cards == [App.new(1).game.hands[0][1]]
-  expect app.game.turns[0].trade == Trade { side: :buy, company: :radio, shares: 4 }
+  expect app.game.turns[0].trade == buy(4, :radio)
   expect app.prompt == :rival(:vera)
 }
 

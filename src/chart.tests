@@ -1,7 +1,6 @@
 import ./helpers/wording { deed_on, names }
 import ./game { Move }
-import ./market { Trade }
-import ./helpers/scripted { attempt, computer_game, finish, hold_for, take_turn }
+import ./helpers/scripted { attempt, buy, computer_game, finish, hold_for, take_turn }
 
 fn chart_lines(state: Game, company: Company, selected: Size, rows: Int = 24) -> List<Text> {
   if state.phase != :closed { panic("the test should have finished the game") }
@@ -14,7 +13,7 @@ fn chart_lines(state: Game, company: Company, selected: Size, rows: Int = 24) ->
 fn bluffed_game() -> Game {
   var state = Game.new(1)
   state.play(:plant(2))
-  state.play(:trade(Trade { side: :buy, company: :pickle, shares: 9 }))
+  state.play(:trade(buy(9, :pickle)))
   hold_for(edit state, 1)
   take_turn(edit state, [:peek(0), :end_turn])
   take_turn(edit state, [:peek(0), :end_turn])

@@ -1,11 +1,8 @@
 import ./game { Turn }
-import ./market { Lot, Side }
 import ./news { Change }
-import ./helpers/scripted { attempt }
+import ./helpers/scripted { attempt, buy, sell }
 
 fn radio_news(change: Change) -> Card { Card { company: :radio, change } }
-
-fn radio_trade(side: Side, shares: Lot) -> Trade { Trade { side, company: :radio, shares } }
 
 // What Vera knows after turns with these cards and trades, with the ticker still at $50.
 fn seen_by_vera(turns: [(Card?, Trade?)], printed: Size = 0) -> Evidence {
@@ -19,25 +16,25 @@ fn seen_by_vera(turns: [(Card?, Trade?)], printed: Size = 0) -> Evidence {
 }
 
 test "a card that she has seen counts in full, whatever was traded with it" {
-  expect estimate(seen_by_vera([(radio_news(-8), radio_trade(:buy, 9))])) == [5000, 5000, 4200]
+  expect estimate(seen_by_vera([(radio_news(-8), buy(9, :radio))])) == [5000, 5000, 4200]
 }
 
 test "a trade hints at an unseen card, and a larger one hints at more" {
-  expect estimate(seen_by_vera([(none, radio_trade(:buy, 2))])) == [5000, 5000, 5210]
-  expect estimate(seen_by_vera([(none, radio_trade(:buy, 8))])) == [5000, 5000, 5420]
-  expect estimate(seen_by_vera([(none, radio_trade(:sell, 8))])) == [5000, 5000, 4580]
+  expect estimate(seen_by_vera([(none, buy(2, :radio))])) == [5000, 5000, 5210]
+  expect estimate(seen_by_vera([(none, buy(8, :radio))])) == [5000, 5000, 5420]
+  expect estimate(seen_by_vera([(none, sell(8, :radio))])) == [5000, 5000, 4580]
   expect estimate(seen_by_vera([(none, none)])) == [5000, 5000, 5000]
 }
 
 test "news that has printed isn't counted again" {
-  turns: List<(Card?, Trade?)> = [(none, radio_trade(:buy, 9)), (radio_news(15), none)]
+  turns: List<(Card?, Trade?)> = [(none, buy(9, :radio)), (radio_news(15), none)]
   expect estimate(seen_by_vera(turns, printed: 2)) == [5000, 5000, 5000]
 }
 
 test "a peek that catches a bluff costs that rival her trust, and an honest one earns it" {
-  caught = seen_by_vera([(radio_news(-8), radio_trade(:buy, 9))])
+  caught = seen_by_vera([(radio_news(-8), buy(9, :radio))])
   expect trust_in(caught, :you) == 23 and trust_in(caught, :otto) == 70
-  expect trust_in(seen_by_vera([(radio_news(8), radio_trade(:buy, 9))]), :you) == 85
+  expect trust_in(seen_by_vera([(radio_news(8), buy(9, :radio))]), :you) == 85
 }
 
 test "a broker who has seen every face-down card knows the prices to come" (

@@ -1,7 +1,7 @@
 import ./game { Move }
 import ./market { Side, Trade }
 import ./helpers/wording { deed_on, is_short_sale, names, with_sign }
-import ./helpers/scripted { attempt, hold_for, positions_of, take_turn }
+import ./helpers/scripted { attempt, buy, hold_for, positions_of, sell, take_turn }
 
 fn floor_text(state: Game, is_peeking: Bool = false) -> Text {
   var frame = Frame.new((80, 24))
@@ -12,9 +12,9 @@ fn floor_text(state: Game, is_peeking: Bool = false) -> Text {
 fn busy_game() -> Game {
   var state = Game.new(1)
   hold_for(edit state, 1)
-  take_turn(edit state, [:trade(Trade { side: :buy, company: :radio, shares: 4 })])
+  take_turn(edit state, [:trade(buy(4, :radio))])
   take_turn(edit state, [:peek(0), :end_turn])
-  take_turn(edit state, [:trade(Trade { side: :sell, company: :pickle, shares: 5 })])
+  take_turn(edit state, [:trade(sell(5, :pickle))])
   hold_for(edit state, 4)
   take_turn(edit state, [:peek(6)])
   state

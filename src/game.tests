@@ -1,10 +1,5 @@
-import ./market { Lot, Side }
 import ./news { Company }
-import ./helpers/scripted { attempt, finish, hold_for, take_turn }
-
-fn order(side: Side, company: Company, shares: Lot) -> Move {
-  :trade(Trade { side, company, shares })
-}
+import ./helpers/scripted { attempt, buy, finish, hold_for, take_turn }
 
 // A card about another company, of another size and the opposite sign.
 fn other_card(card: Card) -> Card {
@@ -69,22 +64,22 @@ pub fn staged_game(market: Market, printed: [Card] = []) -> Game {
 test "a turn is a card and then a trade, and only then is the card replaced" {
   var game = Game.new(1)
   (hand, next) = (game.hands[0], game.deck[game.deck.size - 1])
-  expect game.play(order(:buy, :radio, 1)) fails :wrong_phase
+  expect game.play(:trade(buy(1, :radio))) fails :wrong_phase
   expect game.play(:end_turn) fails :wrong_phase
 
   game.play(:plant(1))
   expect game.tape.cards == [hand[1]] and not game.hands[0].has(next)
   expect game.play(:plant(0)) fails :wrong_phase
 
-  game.play(order(:buy, :radio, 2))
+  game.play(:trade(buy(2, :radio)))
   expect game.market.cash(:you) == 400 and game.to_move() == :vera
   expect game.hands[0] == [hand[0], next, hand[2]]
 }
 
 test "a trade that the market refuses leaves the turn open" {
   var game = Game.new(1)
-  for _ in 0..2 { take_turn(edit game, [order(:buy, :radio, 9)]) }
-  expect take_turn(edit game, [order(:buy, :radio, 3)]) fails :short_of(:shares_for_sale)
+  for _ in 0..2 { take_turn(edit game, [:trade(buy(9, :radio))]) }
+  expect take_turn(edit game, [:trade(buy(3, :radio))]) fails :short_of(:shares_for_sale)
   expect game.to_move() == :otto and game.phase == :dealing
 }
 
@@ -99,7 +94,7 @@ test "in a quiet market the tape runs five turns late" {
 test "heavy trading stalls the tape, which catches up when it's over" {
   var game = Game.new(1)
   hold_for(edit game, 8)
-  for company in Company.all { take_turn(edit game, [order(:buy, company, 6)]) }
+  for company in Company.all { take_turn(edit game, [:trade(buy(6, company))]) }
   expect delay_after(game.turns) == 8 and game.tape.printed == 3
 
   hold_for(edit game, 4)
@@ -112,7 +107,7 @@ test "each peek costs the fee, and rules out a trade" {
   take_turn(edit game, [:peek(0), :peek(2)])
   expect game.market.cash(:finn) == 494
   expect game.has_seen(:finn, 0) and not game.has_seen(:finn, 1) and not game.has_seen(:otto, 0)
-  expect game.play(order(:buy, :radio, 1)) fails :trade_after_peek
+  expect game.play(:trade(buy(1, :radio))) fails :trade_after_peek
 }
 
 test "nobody pays to see a card that's printed, their own, seen already or not there" {
@@ -143,7 +138,7 @@ test "with the card taken back, the only move is to plant" {
   hold_for(edit game, 4)
   game.play(:plant(0))
   game.take_back()
-  expect game.play(each(order(:buy, :radio, 1), Move.peek(3), Move.end_turn)) fails :wrong_phase
+  expect game.play(each(Move.trade(buy(1, :radio)), Move.peek(3), Move.end_turn)) fails :wrong_phase
 }
 
 test "brokers who tie share a place" {

@@ -1,8 +1,5 @@
 import random
-
-fn radio(side: Side, shares: Lot) -> Trade { Trade { side, company: :radio, shares } }
-
-fn zeppelin(side: Side, shares: Lot) -> Trade { Trade { side, company: :zeppelin, shares } }
+import ./helpers/scripted { buy, sell }
 
 const at_50: Prices = [50, 50, 50]
 
@@ -26,22 +23,22 @@ pub fn market_with(
 
 test "buying and selling move shares between a broker and the exchange" {
   var market = Market.new()
-  market.settle(:vera, radio(:buy, 9), at_50)
+  market.settle(:vera, buy(9, :radio), at_50)
   expect market.cash(:vera) == 50 and market.held(:vera, :radio) == 14
   expect market.for_sale == [20, 20, 11]
 
-  market.settle(:vera, radio(:sell, 4), [50, 50, 60])
+  market.settle(:vera, sell(4, :radio), [50, 50, 60])
   expect market.cash(:vera) == 290 and market.for_sale == [20, 20, 15]
   expect market.worth(:vera, [1, 2, 60]) == 290 + 5 + 10 + 600
 }
 
 test "a refused trade says what was short" {
   var market = Market.new()
-  expect market.settle(:you, radio(:buy, 9), [50, 50, 56]) fails :cash
+  expect market.settle(:you, buy(9, :radio), [50, 50, 56]) fails :cash
 
-  market.settle(:vera, radio(:buy, 9), at_50)
-  market.settle(:otto, radio(:buy, 9), at_50)
-  expect market.settle(:you, radio(:buy, 3), at_50) fails :shares_for_sale
+  market.settle(:vera, buy(9, :radio), at_50)
+  market.settle(:otto, buy(9, :radio), at_50)
+  expect market.settle(:you, buy(3, :radio), at_50) fails :shares_for_sale
 }
 
 test "a fee can take the last dollar, and no more" {
@@ -62,30 +59,30 @@ test "`most` is the largest trade that goes through" (trades: List<(Broker, Trad
 
 test "$100 covers shorting 2 shares, and then no peek, but not shorting 3" {
   var market = market_with(100)
-  expect market.settle(:you, zeppelin(:sell, 3), at_50) fails :spare_cash
+  expect market.settle(:you, sell(3, :zeppelin), at_50) fails :spare_cash
   expect market == market_with(100)
 
-  market.settle(:you, zeppelin(:sell, 2), at_50)
+  market.settle(:you, sell(2, :zeppelin), at_50)
   expect market.cash(:you) == 200 and market.spare_cash(:you, at_50) == 0
   expect market.charge(:you, 3, at_50) fails :spare_cash
 }
 
 test "the exchange sets aside a share for each that's owed, even one that it has just bought" {
   var market = market_with(500, for_sale: [3, 20, 20])
-  expect market.settle(:you, zeppelin(:sell, 4), at_50) fails :shares_to_set_aside
-  market.settle(:you, zeppelin(:sell, 3), at_50)
+  expect market.settle(:you, sell(4, :zeppelin), at_50) fails :shares_to_set_aside
+  market.settle(:you, sell(3, :zeppelin), at_50)
   expect market.for_sale == [0, 20, 20] and market.set_aside == [3, 0, 0]
 
   market = market_with(500, [2, 0, 0], for_sale: [0, 20, 20])
-  expect market.settle(:you, zeppelin(:sell, 5), at_50) fails :shares_to_set_aside
-  market.settle(:you, zeppelin(:sell, 4), at_50)
+  expect market.settle(:you, sell(5, :zeppelin), at_50) fails :shares_to_set_aside
+  market.settle(:you, sell(4, :zeppelin), at_50)
   expect market.owed(:you, :zeppelin) == 2 and market.available(:zeppelin) == 0
 }
 
 test "buying back frees shares, which the same purchase can go on to buy" {
   var market = market_with(950, [0, 0, -4], for_sale: [20, 20, 0])
-  expect market.settle(:you, radio(:buy, 9), [50, 50, 40]) fails :shares_for_sale
-  market.settle(:you, radio(:buy, 8), [50, 50, 40])
+  expect market.settle(:you, buy(9, :radio), [50, 50, 40]) fails :shares_for_sale
+  market.settle(:you, buy(8, :radio), [50, 50, 40])
   expect market.accounts[0] == Account { cash: 630, shares: [0, 0, 4] }
   expect market.available(:radio) == 0 and market.set_aside == [0, 0, 0]
 }
@@ -93,26 +90,25 @@ test "buying back frees shares, which the same purchase can go on to buy" {
 test "a squeezed broker may only sell what they hold and buy back what they owe" {
   squeezed = market_with(950, [-9, 5, 0])
   prices: Prices = [60, 50, 50]
-  pickle = Trade { side: :buy, company: :pickle, shares: 1 }
   expect squeezed.spare_cash(:you, prices) == -130 and squeezed.worth(:you, prices) == 660
 
   var market = copy squeezed
   expect market.charge(:you, 3, prices) fails :spare_cash
-  expect market.settle(:you, each(pickle, zeppelin(:sell, 1)), prices) fails :spare_cash
-  market.settle(:you, Trade { ..pickle, side: :sell }, prices)
+  expect market.settle(:you, each(buy(1, :pickle), sell(1, :zeppelin)), prices) fails :spare_cash
+  market.settle(:you, sell(1, :pickle), prices)
   expect market.spare_cash(:you, prices) == -80
 
   market = copy squeezed
-  market.settle(:you, zeppelin(:buy, 1), prices)
+  market.settle(:you, buy(1, :zeppelin), prices)
   expect market.spare_cash(:you, prices) == -70
 }
 
 test "a refusal names shares at the exchange first, then cash, then spare cash" {
   var market = market_with(60, [-9, 0, 0], for_sale: [20, 20, 2])
-  expect market.shortage(:you, radio(:buy, 3), at_50) == :shares_for_sale
-  expect market.shortage(:you, radio(:sell, 3), at_50) == :shares_to_set_aside
-  expect market.shortage(:you, radio(:buy, 2), at_50) == :cash
-  expect market.shortage(:you, radio(:buy, 1), at_50) == :spare_cash
+  expect market.shortage(:you, buy(3, :radio), at_50) == :shares_for_sale
+  expect market.shortage(:you, sell(3, :radio), at_50) == :shares_to_set_aside
+  expect market.shortage(:you, buy(2, :radio), at_50) == :cash
+  expect market.shortage(:you, buy(1, :radio), at_50) == :spare_cash
   expect market.charge(:you, 61, at_50) fails :cash
 }
 

@@ -2,7 +2,7 @@ import random
 import ./market { Market, market_with }
 import ./news { Change }
 import ./helpers/scripted {
-  attempt, computer_game, computer_move, dice_for, positions_of, take_turn,
+  attempt, buy, computer_game, computer_move, dice_for, positions_of, sell, take_turn,
 }
 
 test "computers finish a game with legal moves, whatever the player does" (
@@ -147,16 +147,14 @@ fn move_with_no_news(take state: Game) -> Move {
   choose_move(Seat.of(state, :vera), 0)
 }
 
-fn zeppelin(side: Side, shares: Lot) -> Move { :trade(Trade { side, company: :zeppelin, shares }) }
-
 test "Vera shorts 9 on her own bad news, and buys back 9 on her good news" {
-  expect move_after_planting(veras_turn(500, [0, 0, 0]), -12) == zeppelin(:sell, 9)
-  expect move_after_planting(veras_turn(950, [-9, 0, 0]), 12) == zeppelin(:buy, 9)
+  expect move_after_planting(veras_turn(500, [0, 0, 0]), -12) == :trade(sell(9, :zeppelin))
+  expect move_after_planting(veras_turn(950, [-9, 0, 0]), 12) == :trade(buy(9, :zeppelin))
 }
 
 test "a rival who's low on spare cash buys back or sells down to zero, and doesn't short for cash" {
-  expect move_with_no_news(veras_turn(700, [-6, 0, 0])) == zeppelin(:buy, 6)
-  expect move_with_no_news(veras_turn(200, [6, 0, 0])) == zeppelin(:sell, 6)
+  expect move_with_no_news(veras_turn(700, [-6, 0, 0])) == :trade(buy(6, :zeppelin))
+  expect move_with_no_news(veras_turn(200, [6, 0, 0])) == :trade(sell(6, :zeppelin))
   expect move_with_no_news(veras_turn(249, [0, 0, 0])) is not :trade(_)
   expect move_with_no_news(veras_turn(850, [-6, 0, 0])) is not :trade(_)
 }

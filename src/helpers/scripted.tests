@@ -1,8 +1,14 @@
 // Plays games for the tests, by hand or between computers.
 import random { Rng }
 import ../game { Game, Move }
+import ../market { Lot, Trade }
+import ../news { Company }
 import ../rival
 import ../seat { Seat }
+
+pub fn buy(shares: Lot, company: Company) -> Trade { Trade { side: :buy, company, shares } }
+
+pub fn sell(shares: Lot, company: Company) -> Trade { Trade { side: :sell, company, shares } }
 
 // Plants the first card in the hand, and then makes these moves.
 pub fn take_turn(edit state: Game, moves: [Move]) {
