@@ -1,4 +1,5 @@
 import ./game
+import ./helpers/keystrokes { backspace, enter, escape, to_the_bell, whole_turn }
 import ./helpers/scripted { buy }
 import ./news { Card }
 
@@ -11,13 +12,14 @@ pub fn app_playing(state: Game) -> App {
   App { ..App.new(1), game: state, prompt: next_prompt(state) }
 }
 
-// A newline stands for Enter, and < for Esc.
 fn type_keys(edit app: App, keys: Str) {
   for key in keys.chars {
-    match key {
-      '\n' => app.confirm()
-      '<' => app.go_back()
-      else => app.press(key)
+    if "{key}" == enter {
+      app.confirm()
+    } else if "{key}" == escape or "{key}" == backspace {
+      app.go_back()
+    } else {
+      app.press(key)
     }
   }
 }
@@ -36,37 +38,37 @@ test "four keys plant a card and make a trade" {
 }
 
 test "Enter trades as many shares as it can" {
-  expect after_keys("1b1\n").game.market.held(:you, :zeppelin) == 14
-  expect after_keys("1S1\n").game.market.held(:you, :zeppelin) == 0
+  expect after_keys("1b1{enter}").game.market.held(:you, :zeppelin) == 14
+  expect after_keys("1S1{enter}").game.market.held(:you, :zeppelin) == 0
 }
 
 test "Esc steps back, but not past a planted card" {
-  expect after_keys("1b1<").prompt == :company(:buy)
-  expect after_keys("1b1<<<").prompt == :action
+  expect after_keys("1b1{escape}").prompt == :company(:buy)
+  expect after_keys("1b1{escape}{escape}{escape}").prompt == :action
 }
 
 test "a refusal is explained, and the turn goes on" {
-  app = after_keys("1b19\n1b22")
+  app = after_keys("1b19{enter}1b22")
   expect app.notice == "You don't have the cash for that." and app.prompt == :shares(:buy, :pickle)
-  expect after_keys("1b19\n1b21\n1b2").prompt == :company(:buy)
+  expect after_keys("1b19{enter}1b21{enter}1b2").prompt == :company(:buy)
   expect after_keys("1p").notice == "No rival has a card on the tape yet."
 }
 
 test "keys that mean nothing are ignored, and none moves for a rival" {
-  expect after_keys("04bh\n<é").game == App.new(1).game
-  expect after_keys("1h1b11h<").game == after_keys("1h").game
+  expect after_keys("04bh{enter}{escape}é").game == App.new(1).game
+  expect after_keys("1h1b11h{escape}").game == after_keys("1h").game
 }
 
 test "peeks are numbered from the newest rival card, and end the turn only once one is paid for" {
-  app = after_keys("1h\n1p131")
+  app = after_keys("1h{enter}1p131")
   expect app.game.turns[4].peeks == [3, 1] and app.game.market.cash(:you) == 494
   expect app.notice == "There's no card there that you don't already know."
-  expect after_keys("1h\n1p1\n").prompt == :rival(:vera)
-  expect after_keys("1h\n1p\n").prompt == :action
+  expect after_keys("1h{enter}1p1{enter}").prompt == :rival(:vera)
+  expect after_keys("1h{enter}1p{enter}").prompt == :action
 }
 
 test "ten rounds bring the bell, and then the tape runs out a card at a time" {
-  var app = after_keys("1h\n".repeat(10))
+  var app = after_keys(to_the_bell)
   expect app.prompt == :bell
   printed = app.game.tape.printed
   app.advance()
@@ -75,16 +77,13 @@ test "ten rounds bring the bell, and then the tape runs out a card at a time" {
   expect app.prompt == :over and app.game.tape.printed == 40
 }
 
-// Each ends the player's turn, by holding if the trade or the peek is refused.
-const whole_turns: List<Text> = ["1h", "2b19<<h", "3s25<<h", "1b33<<h", "2p12<h"]
-
 test "a rival's move is the same whatever is on the cards that they haven't seen" (
   seed: Int,
   choices: [u8; 10],
 ) {
   var app = App.new(seed)
   for choice in choices {
-    type_keys(edit app, whole_turns[choice % whole_turns.size])
+    type_keys(edit app, whole_turn(choice))
     while app.prompt is :rival(broker) {
       var twin = with_other_secrets(app, broker)
       app.advance()
@@ -100,7 +99,7 @@ test "a rival's move is the same whatever is on the cards that they haven't seen
 test "a rival's move leaves no trace of their cards in the dice" (seed: Int, choices: [u8; 10]) {
   var app = App.new(seed)
   for choice in choices {
-    type_keys(edit app, whole_turns[choice % whole_turns.size])
+    type_keys(edit app, whole_turn(choice))
     while app.prompt is :rival(_) {
       var twin = with_other_secrets(app, :you)
       app.advance()
@@ -115,9 +114,7 @@ test "Vera never trades against her own card, whatever the player does" (
   choices: [u8; 10],
 ) {
   var app = App.new(seed)
-  for choice in choices {
-    type_keys(edit app, whole_turns[choice % whole_turns.size] + "\n")
-  }
+  for choice in choices { type_keys(edit app, whole_turn(choice) + enter) }
 
   for number in 1..40 by 4 {
     card = app.game.tape.cards[number]
@@ -150,9 +147,9 @@ test "cards that are taken back leave no trace in the game or the dice" (
 ) {
   var app = App.new(seed), direct = App.new(seed)
   for (slip, choice) in choices {
-    turn = whole_turns[choice % whole_turns.size]
-    type_keys(edit app, "{false_starts[slip % false_starts.size]}u{turn}\n")
-    type_keys(edit direct, "{turn}\n")
+    turn = whole_turn(choice)
+    type_keys(edit app, "{false_starts[slip % false_starts.size]}u{turn}{enter}")
+    type_keys(edit direct, "{turn}{enter}")
     expect app.game == direct.game and app.prompt == direct.prompt
     expect app.rivals_rng.stand_in() == direct.rivals_rng.stand_in()
   }

@@ -2,6 +2,7 @@
 import sockets { FakeSignals }
 import system { FakeEnv, FakeLog, FakeStdin, FakeStdout }
 import unix { FakeTerminal }
+import ./helpers/keystrokes { ctrl_c, enter, to_the_bell }
 
 with Env = FakeEnv.new(),
   Log = FakeLog.new(),
@@ -13,7 +14,7 @@ with Env = FakeEnv.new(),
 test "q quits, and the terminal is put back" {
   // If the q were lost, the program would rightly keep running.
   run_as_written()
-  Stdin.after(1s, "\r")
+  Stdin.after(1s, enter)
   Stdin.after(2s, "q")
   expect main() == 0 and Terminal.mode is :normal
   expect Stdout.out.contains("How to play") and Stdout.out.contains("Zeppelin")
@@ -21,7 +22,7 @@ test "q quits, and the terminal is put back" {
 
 test "Ctrl-C isn't a success" {
   run_as_written()
-  Stdin.after(1s, each("\x03", "\r1q\x03"))
+  Stdin.after(1s, each(ctrl_c, "{enter}1q{ctrl_c}"))
   expect main() == 130
 }
 
@@ -40,7 +41,7 @@ test "it says so if there's no terminal" {
 test "--seed deals a numbered game, which can be played to the chart" {
   run_as_written()
   Env.arguments = ["--seed", "42"]
-  Stdin.after(1s, "\r" + "1h\r".repeat(10))
+  Stdin.after(1s, enter + to_the_bell)
   Stdin.after(20s, "q")
   expect main() == 0 and Stdout.out.contains("Game 42")
 }

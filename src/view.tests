@@ -1,4 +1,9 @@
 import clock { FakeRandom }
+import ./helpers/keystrokes {
+  backspace, ctrl_c, ctrl_h, down, enter, escape, hold_rounds, left, right, shift_tab, tab,
+  to_the_bell, to_the_chart, to_the_final_prices, up, ways_to_every_screen, ways_to_the_floor,
+  whole_turn, whole_turns,
+}
 import ./helpers/wording { deed_on, names, with_sign }
 import ./market { Market, market_with }
 import ./news { Card }
@@ -46,23 +51,23 @@ test "each step of a turn says what its keys are" {
     .contains(" b  buy   s  sell   p  peek at $3 a card   h  hold   u  take the card back")
   expect player.press("s").contains(" 3  RAD (up to 9)")
   expect player.press("3").contains("Enter  sell 5 for $250")
-  expect player.press("\x1b").contains("Which company do you want to sell?")
-  expect player.press("\x7fb19\r1b22").contains("You don't have the cash for that.")
+  expect player.press(escape).contains("Which company do you want to sell?")
+  expect player.press("{backspace}b19{enter}1b22").contains("You don't have the cash for that.")
 }
 
 test "Backspace steps back on a terminal that sends it as Ctrl-H" {
   var player = Player.new()
-  expect player.press("1b\x08").contains("Now buy, sell or peek")
+  expect player.press("1b{ctrl_h}").contains("Now buy, sell or peek")
 }
 
 test "a trade costs what its prompts said, and Enter buys the most offered or sells what's held" {
   var player = Player.new(seed: each(1..=3))
   (side, company) = (each(market.Side.all), each(Company.all))
-  _ = player.press("1h\r".repeat(4) + "1")
+  _ = player.press(hold_rounds(4) + "1")
   (before, prices) = (player.state.game.market, player.state.game.tape.prices)
   offer = player.press(side.name.first_bytes(1))
   asked = player.press("{Int(company) + 1}")
-  _ = player.press("\r")
+  _ = player.press(enter)
 
   after = player.state.game.market
   shares = side.sign * (after.held(:you, company) - before.held(:you, company))
@@ -83,7 +88,7 @@ test "a peek turns over the card that had its number" {
   var player = Player.new(seed: each(1..=6))
 
   // Trading makes the tape long. The player holds if a company has sold out.
-  for trade in ["b1", "s1", "b2", "s2"] { _ = player.press("1{trade}\r\x7fh\r") }
+  for trade in ["b1", "s1", "b2", "s2"] { _ = player.press("1{trade}{enter}{backspace}h{enter}") }
   _ = player.press("1p")
   for number in 1..=player.state.seat().evidence.rival_positions().size {
     faces = player.screen().lines()[9].split_text("││").map(face => "{face}")
@@ -105,7 +110,7 @@ test "a terminal that's too small pauses the game" {
   _ = player.press("1h")
   expect player.resize(each((79, 24), (80, 23))).contains("The game is paused")
   expect player.wait(5).contains("The game is paused")
-  _ = player.press("\r")
+  _ = player.press(enter)
   expect player.state.game.turns.size == 1
 
   player.session.resize((120, 40))
@@ -120,14 +125,14 @@ test "q quits a terminal that's too small, even with Caps Lock on" {
 
 test "the chart follows the bell by itself, and the arrows move about it" {
   var player = Player.new()
-  expect player.press("1h\r".repeat(10)).contains("The closing bell!")
+  expect player.press(to_the_bell).contains("The closing bell!")
   expect player.wait(13).contains("Who knew what when about Zenith Zeppelin")
-  expect player.press("\x1b[A\x1b[B").contains("card 2 of")
-  expect player.press("\x1b[D").contains("about Rialto Radio")
+  expect player.press("{up}{down}").contains("card 2 of")
+  expect player.press(left).contains("about Rialto Radio")
   expect player.press("2").contains("about Peerless Pickle")
 
   count = player.state.game.tape.cards.count(card => card.company == :pickle)
-  expect player.press("\x1b[B".repeat(25)).contains("card {count} of {count}")
+  expect player.press(down.repeat(25)).contains("card {count} of {count}")
 }
 
 test "the rules fit on their page, and the game waits while they're read" {
@@ -138,7 +143,7 @@ test "the rules fit on their page, and the game waits while they're read" {
   expect lines.any(line => line.contains("until you pay for a peek or your turn ends"))
   _ = player.wait(5)
   expect player.state.game.turns.size == 1
-  expect player.press("\r").contains("Vera is choosing a card")
+  expect player.press(enter).contains("Vera is choosing a card")
 }
 
 test "Left and Right turn to the rules on shorting, spare cash and t, which fit their page too" {
@@ -146,7 +151,7 @@ test "Left and Right turn to the rules on shorting, spare cash and t, which fit 
   first = player.press("1h?")
   expect first.contains("page 1 of 2") and first.contains("← →  selling short and past news")
 
-  arrow = each("\x1b[C", "\x1b[D")
+  arrow = each(right, left)
   second = player.press(arrow)
   expect ["page 2 of 2", "you owe the rest", "Spare cash is", "Press t"].all(
     text => second.contains(text)
@@ -154,7 +159,7 @@ test "Left and Right turn to the rules on shorting, spare cash and t, which fit 
   expect second.lines()[..22].any(line => line.ends_with("you read.")) and second.lines()[22] == ""
   expect player.wait(5) == second and player.press(arrow) == first
 
-  expect player.press("{arrow}\r").contains("Vera is choosing a card")
+  expect player.press("{arrow}{enter}").contains("Vera is choosing a card")
   expect player.press("?") == first
 }
 
@@ -180,14 +185,14 @@ test "any other key keeps playing, and does nothing more" (key: tui.Key, mods: t
 
 test "Shift-Tab is another key, so the next q asks again" {
   var player = Player.new()
-  expect player.press("1q\x1b[Z").contains("Now buy, sell or peek")
+  expect player.press("1q{shift_tab}").contains("Now buy, sell or peek")
   expect player.press("q").contains("Leave this game unfinished?") and not player.session.has_quit()
 }
 
 test "n deals a new game, but only from the chart" {
   var player = Player.new()
-  expect player.press("1h\rn").contains("Round 2 of 10")
-  expect player.press("1h\r".repeat(9) + "\r\rn").contains("Round 1 of 10")
+  expect player.press("1h{enter}n").contains("Round 2 of 10")
+  expect player.press(hold_rounds(9) + "{enter}{enter}n").contains("Round 1 of 10")
   expect player.state.game.hands != App.new(1).game.hands
 }
 
@@ -195,7 +200,7 @@ test "the chart's title has the verdict, and a number that deals the same game a
   var player = Player.new()
   for _ in 0..3 {
     dealt = player.state.game
-    title = "{player.press("1h\r".repeat(10) + "\r\r").lines()[0]}"
+    title = "{player.press(to_the_chart).lines()[0]}"
     expect title.contains(chart.verdict(player.state.game.standings()))
     expect title.words().last() is some(word)
       and word.to_int() is some(seed)
@@ -203,26 +208,6 @@ test "the chart's title has the verdict, and a number that deals the same game a
     _ = player.press("n")
   }
 }
-
-const to_the_chart = "1h\r".repeat(10) + "\r\r"
-
-// The keys that lead to each prompt, and to each pause.
-const ways_in: List<Text> = [
-  "",
-  "1",
-  "1b",
-  "1b1",
-  "1h",
-  "1h\r1p",
-  "1h\r1p1u",
-  "1?",
-  "1?\x1b[C",
-  "1q",
-  "1h\r".repeat(9) + "t",
-  "1h\r".repeat(10),
-  "1h\r".repeat(10) + "\r",
-  "1h\r".repeat(10) + "\r\r",
-]
 
 // What the player is left with, if they press a key on this screen. Each call has the same luck.
 fn outcome(way_in: Str, size: (Int, Int), key: Str) -> (Text, Bool) {
@@ -233,28 +218,44 @@ fn outcome(way_in: Str, size: (Int, Int), key: Str) -> (Text, Bool) {
 }
 
 test "a capital does what its small letter does, on every screen" {
-  (way_in, size) = (each(ways_in), each((80, 24), (79, 24)))
+  (way_in, size) = (each(ways_to_every_screen), each((80, 24), (79, 24)))
   letter = "{Char(u8(each(97..=122)))}"
   expect outcome(way_in, size, letter.upper_ascii()) == outcome(way_in, size, letter)
 }
 
 test "a key does the same on every screen, however a terminal sends it" {
-  way_in = each(ways_in)
-  (usual, other) = each(
-    ("\x7f", "\x08"),
-    ("\x1b[A", "\x1bOA"),
-    ("\x1b[B", "\x1bOB"),
-    ("\x1b[C", "\x1bOC"),
-    ("\x1b[D", "\x1bOD"),
-  )
+  way_in = each(ways_to_every_screen)
+  (usual, other) =
+    each((backspace, ctrl_h), (up, "\x1bOA"), (down, "\x1bOB"), (right, "\x1bOC"), (left, "\x1bOD"))
 
   expect outcome(way_in, (80, 24), other) == outcome(way_in, (80, 24), usual)
 }
 
 // Whole turns are among the choices, so that a run can reach the bell.
 const some_keys: List<Text> = [
-  "1", "2", "3", "9", "0", "b", "s", "p", "h", "n", "?", "t", "u", "q.", "\r", "\x1b[A", "\x1b[B",
-  "\x1b[C", "\x7f", "1b1\r\r", "2s2\r\r", "3p123456789\r\r", "1h\r1h\r1h\r1h\r",
+  "1",
+  "2",
+  "3",
+  "9",
+  "0",
+  "b",
+  "s",
+  "p",
+  "h",
+  "n",
+  "?",
+  "t",
+  "u",
+  "q.",
+  enter,
+  up,
+  down,
+  right,
+  backspace,
+  "1b1{enter}{enter}",
+  "2s2{enter}{enter}",
+  "3p123456789{enter}{enter}",
+  hold_rounds(4),
 ]
 
 test "any keys leave a screen that says what to press next" (choices: List<u8>) {
@@ -271,17 +272,12 @@ fn Player.twin(self, size: (Int, Int)) -> Player {
   Player { state: app.with_other_secrets(@state, :you), session: ui.Session.new(size) }
 }
 
-// Between them, they reach every prompt, each pause and some refusals. Each ends the turn.
-const whole_turns: List<Text> = [
-  "3u1?.q.tth", "2b19\x7f\x7fh", "3s294\x7f\x7fh", "3pu2p1139ub2\x7fh",
-]
-
 test "no screen before the close depends on a card that the player hasn't seen" {
-  seed = each(1..=4)
+  seed = each(1..=whole_turns.size)
   size = each((80, 24), (132, 43))
   var player = Player.new(size, seed)
   for round in 0..10 {
-    for key in whole_turns[(seed + round) % 4].chars {
+    for key in whole_turn(seed + round).chars {
       var twin = player.twin(size)
       expect twin.frame().runs() == player.frame().runs()
 
@@ -301,7 +297,7 @@ test "no screen before the close depends on a card that the player hasn't seen" 
 }
 
 // Each is one key, so that no screen of a turn is passed over.
-const turn_keys = "123123bspphuut?\r\x7f"
+const turn_keys = "123123bspphuut?{enter}{backspace}"
 
 test "until the player's turn has ended, no screen depends on the deck" (
   seed: Int,
@@ -333,13 +329,13 @@ test "the player's own hand stays on the screen while a rival moves" {
 // A player who has held on every turn so far, and is asked for a card in this round.
 fn holding_until(round: Int, seed: Int) -> Player {
   var player = Player.new(seed: seed)
-  _ = player.press("1h\r".repeat(round - 1))
+  _ = player.press(hold_rounds(round - 1))
   player
 }
 
 test "in game 6 Vera plants ZEP +3 in round 5, doesn't sell ZEP, and has no BLUFF on the chart" {
-  var player = holding_until(10, seed: 6)
-  _ = player.press("1h\r\r\r")
+  var player = Player.new(seed: 6)
+  _ = player.press(to_the_chart)
   state = player.state.game
   expect state.tape.cards[17].company == :zeppelin and state.tape.cards[17].change == 3
   expect state.turns[17].trade is not some(market.Trade { side: :sell, company: :zeppelin, .. })
@@ -347,7 +343,7 @@ test "in game 6 Vera plants ZEP +3 in round 5, doesn't sell ZEP, and has no BLUF
   expect player.press(each("1", "2", "3")).contains("Who knew what when")
   for _ in 0..20 {
     expect not player.screen().lines().any(line => line.contains("Vera") and line.contains("BLUFF"))
-    _ = player.press("\x1b[B")
+    _ = player.press(down)
   }
 }
 
@@ -365,7 +361,7 @@ test "in game 7 the arrows show how prices have moved since the player's last tu
   // RAD has risen overall, though its newest card is a fall.
   expect prices_on(holding_until(10, seed: 7).screen()) == "$31▲ $50▼ $40▲"
 
-  screen = holding_until(10, seed: 7).press("1h\r\r")
+  screen = Player.new(seed: 7).press(to_the_final_prices)
   expect screen.contains("The prices are final.") and prices_on(screen) == "$26▼ $70▲ $15▼"
 }
 
@@ -378,7 +374,7 @@ test "at every key and move, an arrow says how the price has moved since the pla
   var on_last_turn = player.state.game.tape.prices
   for choice in choices {
     on_this_turn = player.state.game.tape.prices
-    for key in whole_turns[choice % whole_turns.size].chars {
+    for key in whole_turn(choice).chars {
       _ = player.press("{key}")
       if player.state.prompt is :rival(_) { on_last_turn = on_this_turn }
       if player.state.pause is none | some(:quitting) { expect_arrows(edit player, on_last_turn) }
@@ -433,7 +429,7 @@ test "with nothing printed the page says so, and Enter goes back without making 
   page = player.press("1b2t")
   expect page.contains("Past news") and page.contains("Nothing yet.")
   expect player.press("5") == page
-  expect player.press("\r").contains("How many PKL do you want to buy")
+  expect player.press(enter).contains("How many PKL do you want to buy")
   expect player.state.game.market.cash(:you) == 500
 }
 
@@ -442,25 +438,9 @@ test "no rival moves while past news is open, and play goes on after it" {
   _ = player.press("1ht")
   before = player.state.game
   _ = player.wait(8)  // just over five seconds
-  expect player.press("\x1b").contains("Vera is choosing a card") and player.state.game == before
+  expect player.press(escape).contains("Vera is choosing a card") and player.state.game == before
   expect player.wait(1).contains("Vera plants a card")
 }
-
-// The keys that lead to each prompt on the floor, and to a refusal.
-const ways_to_the_floor: List<Text> = [
-  "",
-  "1",
-  "1b",
-  "1b1",
-  "1b19\r1b22",
-  "1h",
-  "1h\r1p",
-  "1h\r1p1",
-  "1u",
-  "1h\r1p1u",
-  "1h\r".repeat(10),
-  "1h\r".repeat(10) + "\r",
-]
 
 test "the floor names t at each prompt, and each way back from past news does nothing else" {
   var player = Player.new()
@@ -468,7 +448,7 @@ test "the floor names t at each prompt, and each way back from past news does no
   state = player.state.game
   expect before.contains("t past news") and player.press("t").contains("Past news")
   _ = player.wait(3)
-  expect player.press(each("t", "\x1b", "\x7f", "\r", " ")) == before
+  expect player.press(each("t", escape, backspace, enter, " ")) == before
   expect player.state.game == state
 }
 
@@ -495,18 +475,14 @@ test "other keys do nothing to past news" (key: tui.Key, mods: tui.Mods) {
 test "nor do the keys that mean something on the floor" {
   var player = holding_until(4, seed: 7)
   page = player.press("1t")
-  expect player.press(each("?", "1", "b", "s", "p", "h", "n", "u", "\t", "\x1b[C", "\x1b[D"))
-    == page
+  expect player.press(each("?", "1", "b", "s", "p", "h", "n", "u", tab, right, left)) == page
   expect player.press("t").contains("Now buy, sell or peek")
 }
 
 test "t does nothing on the chart, and is just another key on the rules and before quitting" {
-  way_in = each("1?", "1?\x1b[C", "1q", "1h\r".repeat(10) + "\r\r\x1b[B")
+  way_in = each("1?", "1?{right}", "1q", to_the_chart + down)
   expect outcome(way_in, (80, 24), "t") == outcome(way_in, (80, 24), ".")
 }
-
-const up = "\x1b[A"
-const down = "\x1b[B"
 
 test "in round 10 of game 7 there are 27 cards, and Down stops at the oldest" {
   var player = holding_until(10, seed: 7)
@@ -575,11 +551,11 @@ fn expect_past_news(edit player: Player, first_new: Size) {
 
 test "all game, past news has just the printed cards, and marks those since the player's last turn" {
   set_time_limit(120s)
-  seed = each(1..=4)
+  seed = each(1..=whole_turns.size)
   var player = Player.new(seed: seed), first_new: Size = 0
   for round in 0..10 {
     printed_on_this_turn = player.state.game.tape.printed
-    for key in whole_turns[(seed + round) % 4].chars {
+    for key in whole_turn(seed + round).chars {
       _ = player.press("{key}")
       if player.state.prompt is :rival(_) { first_new = printed_on_this_turn }
       if player.state.pause is none { expect_past_news(edit player, first_new) }
@@ -608,7 +584,7 @@ test "in game 7, selling 9 RAD on RAD +3 is short on the tape, and a BLUFF once 
   expect player.screen().contains(deed)
   expect player.read_past_news().has("NEW 1 RAD +3 Portable set weighs just forty pounds {deed}")
 
-  while player.state.prompt is not :chart(_, _) { _ = player.press("1h\r") }
+  while player.state.prompt is not :chart(_, _) { _ = player.press("1h{enter}") }
   expect player.press("3").contains(deed)
 }
 
@@ -629,7 +605,7 @@ test "in game 7 the prompt says that more than 5 RAD sells short, and Enter sell
   var player = Player.new(seed: 7)
   expect words_on(player.press("1s3"), 23)
     == "1-9 shares (more than 5 sells short) Enter sell 5 for $250 Esc back"
-  expect words_on(player.press("\r"), 12) == "sell"
+  expect words_on(player.press(enter), 12) == "sell"
 
   after = player.state.game.market
   expect after.cash(:you) == 750 and after.held(:you, :radio) == 0 and after.available(:radio) == 25
@@ -646,7 +622,7 @@ test "the prompts offer what's allowed, and say which numbers sell short" {
   var player = staged_player(market_with(cash, [held, 0, 0]))
   expect player.press("1s").contains("ZEP (up to {most})")
   expect words_on(player.press("1"), 23) == "{keys} Esc back"
-  _ = player.press("\r")
+  _ = player.press(enter)
   expect player.state.game.market.held(:you, :zeppelin) == if held > 0 { 0 } else { held - most }
 }
 
@@ -677,7 +653,7 @@ test "Enter buys back what's owed and no more, or as much of it as the cash pays
   owing = market_with(cash, [0, 0, -4], for_sale: [20, 20, 0])
   var player = staged_player(owing, news_of(:radio, [-10]))
   expect player.press("1b3").contains("Enter  buy back {bought} for ${40 * bought}")
-  _ = player.press("\r")
+  _ = player.press(enter)
 
   after = player.state.game.market
   expect after.cash(:you) == cash - 40 * bought and after.available(:radio) == bought
@@ -701,7 +677,7 @@ test "with $0 spare the player isn't squeezed, but can't peek on their next turn
   var player = staged_player(market_with(100))
   screen = player.press("1s12")
   expect screen.contains("Your spare cash $0 ") and not screen.contains("!")
-  expect player.press("\r1p1").contains("You don't have the spare cash for that.")
+  expect player.press("{enter}1p1").contains("You don't have the spare cash for that.")
   expect player.state.game.market.cash(:you) == 200
 }
 
@@ -732,7 +708,7 @@ test "a squeezed player can hold to the bell, where what they owe counts against
   expect words_on(player.screen(), 6).contains("Worth at the ticker {score} ")
   expect player.press("1{purchase}").contains("You don't have the {lacking} for that.")
 
-  closing = player.press("\x7fh\r" + "1h\r".repeat(6) + "\r\r")
+  closing = player.press("{backspace}h{enter}" + hold_rounds(6) + "{enter}{enter}")
   expect closing.contains("CLOSING BELL") and closing.contains(". You {score}")
   expect player.state.game.market.accounts[0] == account.accounts[0]
 }
@@ -787,15 +763,15 @@ test "in game 7, U drops a half-chosen sale, and a second u changes nothing" {
 
 test "u brings back the turn's first screen from any prompt or notice, and the game then waits" {
   var player = Player.new()
-  before = player.press("1b19\r")
+  before = player.press("1b19{enter}")
   expect player.press(each("1", "2b", "3s1", "1p", "2b22")) != before
   expect player.press("u") == before and player.wait(5) == before
-  expect player.press(each("\x1b", "\x7f", "\r", "h")) == before
+  expect player.press(each(escape, backspace, enter, "h")) == before
 }
 
 test "in game 7, RAD +3 stays on the tape once its turn has ended" {
   var player = Player.new(seed: 7)
-  _ = player.press(each("1hu", "1b11u", "1h\ru", "1h\r2uu"))
+  _ = player.press(each("1hu", "1b11u", "1h{enter}u", "1h{enter}2uu"))
   expect player.state.game.tape.cards.first() == Card { company: :radio, change: 3 }
 }
 
@@ -825,9 +801,9 @@ test "in round 10 of game 7, u takes ZEP +12 out of what the player knows" {
 
 test "game 7 ends the same if two cards are taken back in every round" {
   var player = Player.new(seed: 7), direct = Player.new(seed: 7)
-  expect player.press("2u3u1h\r".repeat(10) + "\r") == direct.press("1h\r".repeat(10) + "\r")
+  expect player.press("2u3u1h{enter}".repeat(10) + enter) == direct.press(to_the_final_prices)
   expect player.read_past_news() == direct.read_past_news()
-  for key in ["\r", "2", "3"] {
+  for key in [enter, "2", "3"] {
     expect player.press(key) == direct.press(key)
     for _ in 0..20 { expect player.press(down) == direct.press(down) }
   }
@@ -847,12 +823,12 @@ test "in game 7, u leaves past news open, and takes the card back once that's cl
 test "u only closes the rules, or calls off quitting" {
   var player = Player.new(seed: 7)
   planted = player.press("1")
-  expect player.press(each("?u", "?\x1b[Cu", "qu")) == planted
+  expect player.press(each("?u", "?{right}u", "qu")) == planted
 }
 
 test "q quits at once if the only card was taken back, as it does before planting" {
   expect outcome("1u", (80, 24), "q").1
-  expect not outcome("1h\r1u", (80, 24), "q").1
+  expect not outcome("1h{enter}1u", (80, 24), "q").1
 }
 
 test "in game 7, RAD -4 isn't shown until the turn that draws it has ended" {
@@ -894,7 +870,7 @@ const game_7_scores: List<Text> = ["Vera $2,067", "Otto $2,039", "You $1,055", "
 
 test "in game 7, q asks first once the prices are final, and the chart waits for the answer" {
   var player = Player.new(seed: 7)
-  expect player.press("1h\r".repeat(10) + "\r").contains("The prices are final.")
+  expect player.press(to_the_final_prices).contains("The prices are final.")
   asked = player.press(each("q", "tq", "?q"))
   expect asked.contains(leave_question) and not player.session.has_quit()
   expect player.wait(5) == asked
@@ -912,7 +888,7 @@ const sizes: List<(Int, Int)> = [(80, 24), (132, 43), (79, 24), (80, 23), (30, 5
 fn ways_into_a_game() -> List<Text> {
   ways_to_the_floor
     .filter(way_in => way_in != "" and way_in != "1u")
-    .flat_map(way_in => [way_in, way_in + "t", way_in + "?", way_in + "?\x1b[C"])
+    .flat_map(way_in => [way_in, way_in + "t", way_in + "?", way_in + "?{right}"])
 }
 
 test "from the first card until the chart, it takes two q's in a row to quit, at any size" {
@@ -946,7 +922,7 @@ test "at any size, one q quits with no card on the tape, and once the chart has 
 }
 
 test "Ctrl-C quits at any size, even at the question" {
-  expect outcome(each("1", "1q"), each(sizes), "\x03").1
+  expect outcome(each("1", "1q"), each(sizes), ctrl_c).1
 }
 
 test "a terminal that's too small shows as much of the question as fits" {
@@ -1024,11 +1000,9 @@ test "n deals whichever of the million is drawn, whatever game was played and ho
 ) {
   set_time_limit(120s)
   var player = Player.new(seed: seed)
-  for choice in choices {
-    _ = player.press(whole_turns[choice % whole_turns.size] + "\r")
-  }
+  for choice in choices { _ = player.press(whole_turn(choice) + enter) }
 
-  expect player.press("\r\r").contains("CLOSING BELL")
+  expect player.press("{enter}{enter}").contains("CLOSING BELL")
 
   Random.below.answer_next(drawn)
   _ = player.press("n")
@@ -1042,7 +1016,7 @@ test "in round 2 of game 7, ending your peeking is free, and only then is ZEP -7
   expect words_on(peeked, 5).starts_with("Cash $497 ")
   expect hand_on(peeked) == "no card, ZEP +12, RAD +6"
 
-  screen = player.press(each("\r", " ", "\x1b", "\x7f", "\x08"))
+  screen = player.press(each(enter, " ", escape, backspace, ctrl_h))
   expect screen.contains("Vera is choosing a card")
     and words_on(screen, 5).starts_with("Cash $497 ")
   expect hand_on(screen) == "ZEP -7, ZEP +12, RAD +6"
@@ -1062,7 +1036,7 @@ test "ending your peeking is free in any round, after any peeks" (
   var player = holding_until(2 + rounds_played % 9, seed)
   _ = player.press("1p" + numbers.first_items(9).map(number => "{1 + number % 9}").join(""))
   before = player.state.game
-  _ = player.press(each("\r", " ", "\x1b", "\x7f"))
+  _ = player.press(each(enter, " ", escape, backspace))
   expect player.state.game.market == before.market and player.state.game.turns == before.turns
 }
 
