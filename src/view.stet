@@ -13,7 +13,7 @@ import ./seat { Seat }
 import ./game
 
 // The pause before each move by a rival, and before each card that prints after the bell.
-const beat = 700ms
+pub const beat = 700ms
 
 const status_row = 22
 const tallest_chart = 36

@@ -1,48 +1,14 @@
-import clock { FakeRandom }
 import ./helpers/keystrokes {
   backspace, ctrl_c, ctrl_h, down, enter, escape, hold_rounds, left, right, shift_tab, tab,
   to_the_bell, to_the_chart, to_the_final_prices, up, ways_to_every_screen, ways_to_the_floor,
   whole_turn, whole_turns,
 }
-import ./helpers/wording { deed_on, names, with_sign }
+import ./helpers/player { Player, holding_until, outcome, staged_player }
+import ./helpers/reading { cards_on, hand_on, known_on, prices_on, words_on }
+import ./helpers/wording { deed_on, game_7_scores, names, with_sign }
 import ./market { Market, market_with }
 import ./news { Card }
 import ./tape
-
-// A Session runs the view with no terminal.
-type Player { state: App, session: ui.Session }
-
-fn Player.new(size: (Int, Int) = (80, 24), seed: Int = 1) -> Player {
-  var player = Player { state: App.new(seed), session: ui.Session.new(size) }
-  _ = player.screen()
-  player
-}
-
-fn Player.frame(edit self) -> Frame {
-  @session.render((edit provider) => with ui.View = edit provider { show(edit @state) })
-}
-
-fn Player.screen(edit self) -> Text { @frame().text() }
-
-fn Player.press(edit self, keys: Str) -> Text {
-  @session.send_keys(keys, uses_alt: false)
-  @screen()
-}
-
-// The real loop draws at each resize too.
-fn Player.resize(edit self, size: (Int, Int)) -> Text {
-  @session.resize(size)
-  @screen()
-}
-
-fn Player.wait(edit self, beats: Int) -> Text {
-  for _ in 0..beats {
-    @session.advance(beat)
-    _ = @screen()
-  }
-
-  @screen()
-}
 
 test "each step of a turn says what its keys are" {
   var player = Player.new()
@@ -209,14 +175,6 @@ test "the chart's title has the verdict, and a number that deals the same game a
   }
 }
 
-// What the player is left with, if they press a key on this screen. Each call has the same luck.
-fn outcome(way_in: Str, size: (Int, Int), key: Str) -> (Text, Bool) {
-  var player = Player.new()
-  _ = player.press(way_in)
-  _ = player.resize(size)
-  with Random = FakeRandom.new() { (player.press(key), player.session.has_quit()) }
-}
-
 test "a capital does what its small letter does, on every screen" {
   (way_in, size) = (each(ways_to_every_screen), each((80, 24), (79, 24)))
   letter = "{Char(u8(each(97..=122)))}"
@@ -326,13 +284,6 @@ test "the player's own hand stays on the screen while a rival moves" {
   }
 }
 
-// A player who has held on every turn so far, and is asked for a card in this round.
-fn holding_until(round: Int, seed: Int) -> Player {
-  var player = Player.new(seed: seed)
-  _ = player.press(hold_rounds(round - 1))
-  player
-}
-
 test "in game 6 Vera plants ZEP +3 in round 5, doesn't sell ZEP, and has no BLUFF on the chart" {
   var player = Player.new(seed: 6)
   _ = player.press(to_the_chart)
@@ -345,11 +296,6 @@ test "in game 6 Vera plants ZEP +3 in round 5, doesn't sell ZEP, and has no BLUF
     expect not player.screen().lines().any(line => line.contains("Vera") and line.contains("BLUFF"))
     _ = player.press(down)
   }
-}
-
-// The ticker's prices for ZEP, PKL and RAD, each with its arrow if it has one.
-fn prices_on(screen: Str) -> Text {
-  screen.lines()[2..5].map(line => "{line.words().get(3) else panic("it has no price")}").join(" ")
 }
 
 test "in game 7 the arrows show how prices have moved since the player's last turn" {
@@ -396,13 +342,6 @@ fn expect_arrows(edit player: Player, before: [tape.Price]) {
   })
 
   expect prices_on(player.screen()) == expected.join(" ")
-}
-
-// The lines of the page of past news that show a card, with one space between words.
-fn cards_on(screen: Str) -> List<Text> {
-  screen.lines()[2..22]
-    .filter(line => not line.is_blank())
-    .map(line => line.words().list().join(" "))
 }
 
 test "in round 4 of game 7, t lists five printed cards, and not the player's face-down one" {
@@ -515,19 +454,6 @@ test "in game 7 the floor says how many new cards it leaves out" {
   expect holding_until(9, seed: 7).read_past_news().count(card => card.starts_with("NEW")) == 3
 }
 
-// Opens past news, scrolls to its end and closes it. Returns every card that it listed.
-fn Player.read_past_news(edit self) -> List<Text> {
-  var screen = @press("t")
-  var cards = cards_on(screen).filter(line => line != "Nothing yet.")
-  while screen.lines()[22].contains("↓") {
-    screen = @press(down)
-    cards.push(cards_on(screen)[19])
-  }
-
-  _ = @press("t")
-  cards
-}
-
 fn expect_past_news(edit player: Player, first_new: Size) {
   state = player.state.game
   var expected = List<Text>()
@@ -588,18 +514,9 @@ test "in game 7, selling 9 RAD on RAD +3 is short on the tape, and a BLUFF once 
   expect player.press("3").contains(deed)
 }
 
-fn staged_player(market: Market, printed: [Card] = []) -> Player {
-  var player = Player.new()
-  player.state = app.app_playing(game.staged_game(market, printed))
-  player
-}
-
 fn news_of(company: Company, changes: [news.Change]) -> List<Card> {
   changes.map(change => Card { company, change })
 }
-
-// A row of the screen, with one space between words.
-fn words_on(screen: Str, row: Int) -> Text { screen.lines()[row].words().list().join(" ") }
 
 test "in game 7 the prompt says that more than 5 RAD sells short, and Enter sells just 5" {
   var player = Player.new(seed: 7)
@@ -719,18 +636,6 @@ test "a broker who's thousands in debt still has room on the floor" {
   screen = player.screen()
   expect words_on(screen, 5).starts_with("Your spare cash -$9,760 Cash $0 ")
   expect words_on(screen, 6).starts_with("! means squeezed Worth at the ticker -$4,880 ")
-}
-
-// The three places in the player's hand, as the floor shows them.
-fn hand_on(screen: Str) -> Text {
-  screen.lines()[19..22]
-    .map(line => if line.is_blank() { "no card" } else { line[5..12].words().list().join(" ") })
-    .join(", ")
-}
-
-// What the floor has under "You know" for ZEP, PKL and RAD.
-fn known_on(screen: Str) -> Text {
-  screen.lines()[2..5].map(line => "{line.words().get(4) else panic("it has no sum")}").join(" ")
 }
 
 test "in game 7, u mends a RAD +3 that was planted by mistake" {
@@ -865,8 +770,6 @@ test "resizing doesn't answer the question, and a second q quits at either width
   _ = player.press("q")
   expect player.session.has_quit()
 }
-
-const game_7_scores: List<Text> = ["Vera $2,067", "Otto $2,039", "You $1,055", "Finn $980"]
 
 test "in game 7, q asks first once the prices are final, and the chart waits for the answer" {
   var player = Player.new(seed: 7)

@@ -33,3 +33,6 @@ pub fn deed_on(state: Game, number: Size) -> Text {
 }
 
 pub fn with_sign(n: Int) -> Text { "{if n > 0 { "+" } else { "" }}{n}" }
+
+// The standings once the player has held all through game 7.
+pub const game_7_scores: List<Text> = ["Vera $2,067", "Otto $2,039", "You $1,055", "Finn $980"]
