@@ -3,7 +3,7 @@ import ./helpers/keystrokes {
   to_the_bell, to_the_chart, to_the_final_prices, up, ways_to_every_screen, ways_to_the_floor,
   whole_turn, whole_turns,
 }
-import ./helpers/player { Player, holding_until, outcome, staged_player }
+import ./helpers/player { Player, holding_until, outcome, staged_player, turns_from }
 import ./helpers/reading { cards_on, hand_on, known_on, prices_on, words_on }
 import ./helpers/wording { deed_on, game_7_scores, names, with_sign }
 import ./market { Market, market_with }
@@ -225,33 +225,21 @@ test "any keys leave a screen that says what to press next" (choices: List<u8>) 
   }
 }
 
-// A second player at the same game, but with other hidden cards.
-fn Player.twin(self, size: (Int, Int)) -> Player {
-  Player { state: app.with_other_secrets(@state, :you), session: ui.Session.new(size) }
-}
-
 test "no screen before the close depends on a card that the player hasn't seen" {
   seed = each(1..=whole_turns.size)
   size = each((80, 24), (132, 43))
   var player = Player.new(size, seed)
-  for round in 0..10 {
-    for key in whole_turn(seed + round).chars {
-      var twin = player.twin(size)
-      expect twin.frame().runs() == player.frame().runs()
+  player.walk(turns_from(seed), (edit now, stop) => {
+    if now.state.game.phase == :closed { return }
+    var twin = Player.of(app.with_other_secrets(now.state, :you), size)
+    expect twin.frame().runs() == now.frame().runs()
 
-      // A key tells the games apart only if it has a hidden card drawn, peeked at or printed.
-      is_same = twin.press("{key}") == player.press("{key}")
-      expect is_same == (twin.state.seat() == player.state.seat())
-    }
-
-    while player.state.prompt is :rival(_) | :bell {
-      var twin = player.twin(size)
-      expect twin.frame().runs() == player.frame().runs()
-      player.state.advance()
-    }
-  }
-
-  expect player.state.prompt == :over
+    // A key tells the games apart only if it has a hidden card drawn, peeked at or printed.
+    key = stop.next_key else return
+    var next = Player.of(now.state, size)
+    is_same = twin.press("{key}") == next.press("{key}")
+    expect is_same == (twin.state.seat() == next.state.seat())
+  })
 }
 
 // Each is one key, so that no screen of a turn is passed over.
@@ -262,8 +250,8 @@ test "until the player's turn has ended, no screen depends on the deck" (
   rounds_played: u8,
   choices: [u8; 16],
 ) {
-  var player = holding_until(1 + rounds_played % 10, seed), twin = Player.new()
-  twin.state = app.app_playing(game.with_other_deck(player.state.game))
+  var player = holding_until(1 + rounds_played % 10, seed)
+  var twin = Player.of(app.app_playing(game.with_other_deck(player.state.game)))
   for choice in choices {
     key = "{Char(turn_keys[choice % turn_keys.size])}"
     _ = (player.press(key), twin.press(key))
@@ -317,22 +305,11 @@ test "at every key and move, an arrow says how the price has moved since the pla
 ) {
   set_time_limit(120s)
   var player = Player.new(seed: seed)
-  var on_last_turn = player.state.game.tape.prices
-  for choice in choices {
-    on_this_turn = player.state.game.tape.prices
-    for key in whole_turn(choice).chars {
-      _ = player.press("{key}")
-      if player.state.prompt is :rival(_) { on_last_turn = on_this_turn }
-      if player.state.pause is none | some(:quitting) { expect_arrows(edit player, on_last_turn) }
+  player.walk(choices.map(choice => Int(choice)), (edit now, stop) => {
+    if now.state.pause is none | some(:quitting) {
+      expect_arrows(edit now, stop.tape_last_turn.prices)
     }
-
-    while player.state.prompt is :rival(_) | :bell {
-      player.state.advance()
-      expect_arrows(edit player, on_last_turn)
-    }
-  }
-
-  expect player.state.prompt == :over
+  })
 }
 
 fn expect_arrows(edit player: Player, before: [tape.Price]) {
@@ -478,22 +455,12 @@ fn expect_past_news(edit player: Player, first_new: Size) {
 test "all game, past news has just the printed cards, and marks those since the player's last turn" {
   set_time_limit(120s)
   seed = each(1..=whole_turns.size)
-  var player = Player.new(seed: seed), first_new: Size = 0
-  for round in 0..10 {
-    printed_on_this_turn = player.state.game.tape.printed
-    for key in whole_turn(seed + round).chars {
-      _ = player.press("{key}")
-      if player.state.prompt is :rival(_) { first_new = printed_on_this_turn }
-      if player.state.pause is none { expect_past_news(edit player, first_new) }
-    }
+  var player = Player.new(seed: seed)
+  player.walk(turns_from(seed), (edit now, stop) => {
+    if now.state.pause is none { expect_past_news(edit now, stop.tape_last_turn.printed) }
+  })
 
-    while player.state.prompt is :rival(_) | :bell {
-      player.state.advance()
-      expect_past_news(edit player, first_new)
-    }
-  }
-
-  expect player.state.prompt == :over and player.read_past_news().size == 40
+  expect player.read_past_news().size == 40
 }
 
 test "in game 7, selling 9 RAD on RAD +3 is short on the tape, and a BLUFF once it has printed" {

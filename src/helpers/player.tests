@@ -6,15 +6,20 @@ import ../app { App }
 import ../game
 import ../market { Market }
 import ../news { Card }
+import ../tape { Tape }
 import ../view
-import ./keystrokes { down, hold_rounds }
+import ./keystrokes { down, hold_rounds, whole_turn }
 import ./reading { cards_on }
 
 // A Session runs the view with no terminal.
 pub data Player { state: App, session: ui.Session }
 
 pub fn Player.new(size: (Int, Int) = (80, 24), seed: Int = 1) -> Player {
-  var player = Player { state: App.new(seed), session: ui.Session.new(size) }
+  Player.of(App.new(seed), size)
+}
+
+pub fn Player.of(state: App, size: (Int, Int) = (80, 24)) -> Player {
+  var player = Player { state, session: ui.Session.new(size) }
   _ = player.screen()
   player
 }
@@ -45,6 +50,37 @@ pub fn Player.wait(edit self, beats: Int) -> Text {
   @screen()
 }
 
+// A point on a walk through a game.
+pub data Stop {
+  next_key: Char?,       // none unless it's the player's turn
+  tape_last_turn: Tape,  // as it was during the player's last finished turn, or at the deal
+}
+
+// Plays the ten `whole_turns` that `choices` picks, until the prices are final. It stops for
+// `check` before each key, each rival's move and each card after the bell, and again at the end.
+pub fn Player.walk(edit self, choices: [Int], check: fn(edit Player, Stop)) {
+  var tape_last_turn = @state.game.tape
+  for choice in choices {
+    tape_this_turn = @state.game.tape
+    for key in whole_turn(choice).chars {
+      check(edit self, Stop { next_key: key, tape_last_turn })
+      _ = @press("{key}")
+      if @state.prompt is :rival(_) { tape_last_turn = tape_this_turn }
+    }
+
+    while @state.prompt is :rival(_) | :bell {
+      check(edit self, Stop { next_key: none, tape_last_turn })
+      @state.advance()
+    }
+  }
+
+  expect @state.prompt == :over
+  check(edit self, Stop { next_key: none, tape_last_turn })
+}
+
+// Choices for a walk that takes the `whole_turns` in order, starting from this one.
+pub fn turns_from(first: Int) -> List<Int> { List.filled_by(10, round => first + round) }
+
 // A player who has held on every turn so far, and is asked for a card in this round.
 pub fn holding_until(round: Int, seed: Int) -> Player {
   var player = Player.new(seed: seed)
@@ -53,9 +89,7 @@ pub fn holding_until(round: Int, seed: Int) -> Player {
 }
 
 pub fn staged_player(market: Market, printed: [Card] = []) -> Player {
-  var player = Player.new()
-  player.state = app.app_playing(game.staged_game(market, printed))
-  player
+  Player.of(app.app_playing(game.staged_game(market, printed)))
 }
 
 // What the player is left with, if they press a key on this screen. Each call has the same luck.
