@@ -119,8 +119,9 @@ count as new, but not that they or any other figures and marks are put in the ri
 drawing never panics. Reading the terminal, resizing and signals are only tested too.
 
 ## Where things are
-The program is in src/, and each module's tests are in the .tests file beside it. What the tests
-share is in src/helpers/.
+The program is in src/, and each module's tests are in the .tests file beside it. The tests in
+src/features/ press keys and read the screen, with a file for each feature. What the tests share is in
+src/helpers/.
 
 | Files | What they have |
 |-|-|

@@ -83,12 +83,6 @@ test "a terminal that's too small pauses the game" {
   expect player.wait(2).contains("THE TAPE RUNS LATE") and player.state.game.turns.size > 1
 }
 
-test "q quits a terminal that's too small, even with Caps Lock on" {
-  var player = Player.new((79, 24))
-  _ = player.press(each("q", "Q"))
-  expect player.session.has_quit()
-}
-
 test "the chart follows the bell by itself, and the arrows move about it" {
   var player = Player.new()
   expect player.press(to_the_bell).contains("The closing bell!")
@@ -127,32 +121,6 @@ test "Left and Right turn to the rules on shorting, spare cash and t, which fit 
 
   expect player.press("{arrow}{enter}").contains("Vera is choosing a card")
   expect player.press("?") == first
-}
-
-test "quitting a game that's under way takes a second q" {
-  var player = Player.new()
-  expect player.press("1q").contains("Leave this game unfinished?")
-  expect player.press("h").contains("Now buy, sell or peek") and not player.session.has_quit()
-  _ = player.press("qq")
-  expect player.session.has_quit()
-}
-
-test "any other key keeps playing, and does nothing more" (key: tui.Key, mods: tui.Mods) {
-  var player = Player.new()
-  before = player.press("1")
-  _ = player.resize((each(80, 79), 24))
-  _ = player.press("q")
-  player.session.send_event(:key(key, mods))
-  quits = (key, mods) is (:char('q' | 'Q'), :plain) | (:char('c'), :ctrl)
-  _ = player.screen()
-  expect player.resize((80, 24)) == before
-  expect player.session.has_quit() == quits
-}
-
-test "Shift-Tab is another key, so the next q asks again" {
-  var player = Player.new()
-  expect player.press("1q{shift_tab}").contains("Now buy, sell or peek")
-  expect player.press("q").contains("Leave this game unfinished?") and not player.session.has_quit()
 }
 
 test "n deals a new game, but only from the chart" {
@@ -368,15 +336,10 @@ test "the floor names t at each prompt, and each way back from past news does no
   expect player.state.game == state
 }
 
-test "q quits from past news as it does on the floor" {
-  way_in = each(ways_to_the_floor)
-  keys = each("q", "qq", "q.")
-  (screen, has_quit) = outcome(way_in + "t", (80, 24), keys)
-  expect has_quit == outcome(way_in, (80, 24), keys).1
-  if not has_quit { expect screen == outcome(way_in, (80, 24), keys).0 }
-}
-
-test "other keys do nothing to past news" (key: tui.Key, mods: tui.Mods) {
+test "keys that neither close past news nor quit leave a short page of it as it is" (
+  key: tui.Key,
+  mods: tui.Mods,
+) {
   if mods == :plain and key is :char('t' | 'T' | ' ' | 'q' | 'Q') | :escape | :backspace | :enter {
     return
   }
@@ -388,7 +351,7 @@ test "other keys do nothing to past news" (key: tui.Key, mods: tui.Mods) {
   expect player.screen() == page and not player.session.has_quit()
 }
 
-test "nor do the keys that mean something on the floor" {
+test "the keys that mean something on the floor do nothing to past news" {
   var player = holding_until(4, seed: 7)
   page = player.press("1t")
   expect player.press(each("?", "1", "b", "s", "p", "h", "n", "u", tab, right, left)) == page
@@ -698,11 +661,6 @@ test "u only closes the rules, or calls off quitting" {
   expect player.press(each("?u", "?{right}u", "qu")) == planted
 }
 
-test "q quits at once if the only card was taken back, as it does before planting" {
-  expect outcome("1u", (80, 24), "q").1
-  expect not outcome("1h{enter}1u", (80, 24), "q").1
-}
-
 test "in game 7, RAD -4 isn't shown until the turn that draws it has ended" {
   var player = Player.new(seed: 7)
   before = player.screen()
@@ -715,96 +673,6 @@ test "in game 7, RAD -4 isn't shown until the turn that draws it has ended" {
   expect player.press("u") == before
   screen = player.press("2b19")
   expect screen.contains("Vera is choosing a card") and hand_on(screen) == "RAD +3, RAD -4, RAD +6"
-}
-
-const leave_question = "Leave this game unfinished?"
-
-test "in round 9 of game 7, q asks first at 79 columns, and x keeps the game" {
-  var player = holding_until(9, seed: 7)
-  before = player.screen()
-  paused = player.resize((79, 24))
-  expect player.press("q").contains(leave_question) and not player.session.has_quit()
-  expect player.press("x") == paused
-  expect player.resize((80, 24)) == before and prices_on(before) == "$27▲ $53 $39▲"
-}
-
-test "resizing doesn't answer the question, and a second q quits at either width" {
-  var player = holding_until(9, seed: 7)
-  _ = player.resize((each(79, 80), 24))
-  _ = player.press("q")
-  expect player.resize((each(79, 80), 24)).contains(leave_question)
-  expect not player.session.has_quit()
-  _ = player.press("q")
-  expect player.session.has_quit()
-}
-
-test "in game 7, q asks first once the prices are final, and the chart waits for the answer" {
-  var player = Player.new(seed: 7)
-  expect player.press(to_the_final_prices).contains("The prices are final.")
-  asked = player.press(each("q", "tq", "?q"))
-  expect asked.contains(leave_question) and not player.session.has_quit()
-  expect player.wait(5) == asked
-
-  _ = player.press("x")
-  closing = player.wait(1)
-  expect game_7_scores.all(score => closing.contains(score))
-  _ = player.press("q")
-  expect player.session.has_quit()
-}
-
-const sizes: List<(Int, Int)> = [(80, 24), (132, 43), (79, 24), (80, 23), (30, 5), (1, 1), (0, 0)]
-
-// The keys that lead to each screen between the first card and the chart.
-fn ways_into_a_game() -> List<Text> {
-  ways_to_the_floor
-    .filter(way_in => way_in != "" and way_in != "1u")
-    .flat_map(way_in => [way_in, way_in + "t", way_in + "?", way_in + "?{right}"])
-}
-
-test "from the first card until the chart, it takes two q's in a row to quit, at any size" {
-  var player = Player.new()
-  _ = player.press(each(ways_into_a_game()))
-  _ = player.resize(each(sizes))
-  _ = player.press("q.Q")
-  expect not player.session.has_quit()
-  _ = player.press("q")
-  expect player.session.has_quit()
-}
-
-test "nor does any other key but Ctrl-C end the game, whatever the screen and its size" (
-  way: u8,
-  size: (u8, u8),
-  key: tui.Key,
-  mods: tui.Mods,
-) {
-  var player = Player.new()
-  ways = ways_into_a_game()
-  _ = player.press(ways[way % ways.size])
-  _ = player.resize((size.0, size.1))
-  player.session.send_event(:key(key, mods))
-  _ = player.screen()
-  expect player.session.has_quit() == ((key, mods) is (:char('c'), :ctrl))
-}
-
-test "at any size, one q quits with no card on the tape, and once the chart has been shown" {
-  way_in = each("", "1u", to_the_chart, to_the_chart + "n")
-  expect outcome(way_in + each("", "t", "?"), each(sizes), "q").1
-}
-
-test "Ctrl-C quits at any size, even at the question" {
-  expect outcome(each("1", "1q"), each(sizes), ctrl_c).1
-}
-
-test "a terminal that's too small shows as much of the question as fits" {
-  (size, shown) = each(
-    ((79, 24), "Leave this game unfinished?\nPress q to quit, or any other key to keep playing."),
-    ((30, 5), "Leave this game unfinished?\nPress q to quit, or any other\nkey to keep playing."),
-    ((27, 1), "Leave this game unfinished?"),
-    ((10, 2), "Leave this\ngame unfin"),
-    ((1, 1), "L"),
-  )
-
-  expect outcome("1", size, "q").0.trim() == shown
 }
 
 const too_late = "It's too late to take your card back, since you've paid for a peek."
