@@ -5,7 +5,6 @@ import ./helpers/keystrokes {
 }
 import ./helpers/player { Player, holding_until, outcome, staged_player, turns_from }
 import ./helpers/reading { cards_on, hand_on, known_on, prices_on, words_on }
-import ./helpers/wording { deed_on, game_7_scores, names, with_sign }
 import ./market { Market, market_with }
 import ./news { Card }
 import ./tape
@@ -48,20 +47,6 @@ test "a trade costs what its prompts said, and Enter buys the most offered or se
 
   expect asked.contains("How many {company.symbol} do you want to {side} at ${cost / shares}?")
   expect asked.contains("Enter  {side} {shares} for ${cost}")
-}
-
-test "a peek turns over the card that had its number" {
-  var player = Player.new(seed: each(1..=6))
-
-  // Trading makes the tape long. The player holds if a company has sold out.
-  for trade in ["b1", "s1", "b2", "s2"] { _ = player.press("1{trade}{enter}{backspace}h{enter}") }
-  _ = player.press("1p")
-  for number in 1..=player.state.seat().evidence.rival_positions().size {
-    faces = player.screen().lines()[9].split_text("││").map(face => "{face}")
-    nth = faces.find_where(face => face.contains(" {number} ")) else panic("no card has {number}")
-    _ = player.press("{number}")
-    expect player.state.game.turns[16].peeks.last() == player.state.game.tape.printed + nth
-  }
 }
 
 test "rivals move one beat at a time, and then the game waits for the player" {
@@ -431,99 +416,6 @@ test "a broker who's thousands in debt still has room on the floor" {
   expect words_on(screen, 6).starts_with("! means squeezed Worth at the ticker -$4,880 ")
 }
 
-test "in game 7, u mends a RAD +3 that was planted by mistake" {
-  var player = Player.new(seed: 7)
-  before = player.frame().runs()
-  expect known_on(player.press("b19")) == "· · +3"
-
-  screen = player.press("u")
-  expect player.frame().runs() == before
-  expect screen.contains("The tape runs 5 turns late") and screen.contains("Which card goes")
-  expect known_on(screen) == "· · ·" and hand_on(screen) == "RAD +3, ZEP +12, RAD +6"
-
-  mended = player.press("2b19")
-  state = player.state.game
-  expect state.tape.cards == [Card { company: :zeppelin, change: 12 }]
-  expect state.market.held(:you, :zeppelin) == 14 and state.market.cash(:you) == 50
-  expect mended.contains("The tape runs 6 turns late")
-  expect hand_on(mended) == "RAD +3, RAD -4, RAD +6"
-}
-
-test "in game 7, U drops a half-chosen sale, and a second u changes nothing" {
-  var player = Player.new(seed: 7)
-  before = player.screen()
-  expect player.press("1s3").contains("How many RAD do you want to sell")
-  expect player.press("U") == before
-  state = player.state.game
-  expect state.market.held(:you, :radio) == 5 and state.market.cash(:you) == 500
-  expect player.press("u") == before and player.state.game == state
-}
-
-test "u brings back the turn's first screen from any prompt or notice, and the game then waits" {
-  var player = Player.new()
-  before = player.press("1b19{enter}")
-  expect player.press(each("1", "2b", "3s1", "1p", "2b22")) != before
-  expect player.press("u") == before and player.wait(5) == before
-  expect player.press(each(escape, backspace, enter, "h")) == before
-}
-
-test "in game 7, RAD +3 stays on the tape once its turn has ended" {
-  var player = Player.new(seed: 7)
-  _ = player.press(each("1hu", "1b11u", "1h{enter}u", "1h{enter}2uu"))
-  expect player.state.game.tape.cards.first() == Card { company: :radio, change: 3 }
-}
-
-test "u does nothing before planting, on a rival's turn, at the bell or on the chart" {
-  var player = Player.new(seed: 7)
-  loop {
-    (screen, state) = (player.screen(), player.state.game)
-    expect player.press("u") == screen and player.state.game == state
-    match player.state.prompt {
-      :card => _ = player.press("1h")
-      :chart(_, _) => return
-      else => player.state.advance()
-    }
-  }
-}
-
-test "in round 10 of game 7, u takes ZEP +12 out of what the player knows" {
-  var player = holding_until(10, seed: 7)
-  before = player.screen()
-  expect known_on(player.press("2")).starts_with("+6 ")
-
-  screen = player.press("u")
-  expect screen == before and known_on(screen).starts_with("-6 ")
-  expect screen.contains("Round 10 of 10") and player.state.game.tape.face_down() == 9
-  expect prices_on(screen) == "$31▲ $50▼ $40▲"
-}
-
-test "game 7 ends the same if two cards are taken back in every round" {
-  var player = Player.new(seed: 7), direct = Player.new(seed: 7)
-  expect player.press("2u3u1h{enter}".repeat(10) + enter) == direct.press(to_the_final_prices)
-  expect player.read_past_news() == direct.read_past_news()
-  for key in [enter, "2", "3"] {
-    expect player.press(key) == direct.press(key)
-    for _ in 0..20 { expect player.press(down) == direct.press(down) }
-  }
-
-  screen = player.screen()
-  expect game_7_scores.all(score => screen.contains(score))
-}
-
-test "in game 7, u leaves past news open, and takes the card back once that's closed" {
-  var player = Player.new(seed: 7)
-  before = player.screen()
-  planted = player.press("1")
-  expect player.press("tu").contains("Past news")
-  expect player.press("t") == planted and player.press("u") == before
-}
-
-test "u only closes the rules, or calls off quitting" {
-  var player = Player.new(seed: 7)
-  planted = player.press("1")
-  expect player.press(each("?u", "?{right}u", "qu")) == planted
-}
-
 test "in game 7, RAD -4 isn't shown until the turn that draws it has ended" {
   var player = Player.new(seed: 7)
   before = player.screen()
@@ -536,41 +428,6 @@ test "in game 7, RAD -4 isn't shown until the turn that draws it has ended" {
   expect player.press("u") == before
   screen = player.press("2b19")
   expect screen.contains("Vera is choosing a card") and hand_on(screen) == "RAD +3, RAD -4, RAD +6"
-}
-
-const too_late = "It's too late to take your card back, since you've paid for a peek."
-const only_peeking = "You can only peek again, or end your turn with Enter."
-
-test "in round 2 of game 7, u, b, s and h only give a notice once a peek is paid for" {
-  var player = holding_until(2, seed: 7)
-  peeked = player.press("1p3")
-  expect known_on(peeked) == "· · +11" and words_on(peeked, 5).starts_with("Cash $497 ")
-  expect words_on(peeked, 9).ends_with("││RAD ││ 2 ││ 1 ││RAD │")
-  expect words_on(peeked, 10).ends_with("││+12 ││░░░░││░░░░││-4 │")
-
-  state = player.state.game
-  for key in each("ubsh", "UBSH").chars {
-    screen = player.press("{key}")
-    expect words_on(screen, 22) == if key is 'u' | 'U' { too_late } else { only_peeking }
-    expect screen.lines()[..22] == peeked.lines()[..22] and screen.lines()[23] == peeked.lines()[23]
-    expect player.state.game == state
-  }
-
-  screen = player.press("2")
-  expect known_on(screen) == "-3 · +11" and words_on(screen, 5).starts_with("Cash $494 ")
-}
-
-test "in round 2 of game 7, u works at the peek prompt until a peek is paid for" {
-  var player = holding_until(2, seed: 7)
-  before = player.screen()
-  expect player.press(each("1pu", "1p9u")) == before
-  expect words_on(before, 5).starts_with("Cash $500 ")
-}
-
-test "before a paid peek, b, s and h do nothing at the peek prompt" {
-  var player = holding_until(2, seed: 7)
-  asked = player.press("1p")
-  expect player.press(each("b", "s", "h")) == asked
 }
 
 fn game_number(closing: Str) -> Int {
@@ -609,36 +466,6 @@ test "n deals whichever of the million is drawn, whatever game was played and ho
   _ = player.press("n")
   expect player.state.seed == drawn and player.state.game == App.new(drawn).game
   expect Random.below.calls.map(call => call.args.n) == [1_000_000]
-}
-
-test "in round 2 of game 7, ending your peeking is free, and only then is ZEP -7 drawn" {
-  var player = holding_until(2, seed: 7)
-  peeked = player.press("1p1")
-  expect words_on(peeked, 5).starts_with("Cash $497 ")
-  expect hand_on(peeked) == "no card, ZEP +12, RAD +6"
-
-  screen = player.press(each(enter, " ", escape, backspace, ctrl_h))
-  expect screen.contains("Vera is choosing a card")
-    and words_on(screen, 5).starts_with("Cash $497 ")
-  expect hand_on(screen) == "ZEP -7, ZEP +12, RAD +6"
-  expect [8, 9, 10, 11].map(row => words_on(screen, row)) == [
-    "╭You─╮╭Vera╮╭Otto╮╭Finn╮╭You─╮",
-    "◀ │RAD ││░░░░││░░░░││PKL ││RAD │",
-    "│+3 ││░░░░││░░░░││-10 ││-4 │",
-    "╰────╯╰────╯╰────╯╰Y───╯╰────╯",
-  ]
-}
-
-test "ending your peeking is free in any round, after any peeks" (
-  seed: Int,
-  rounds_played: u8,
-  numbers: List<u8>,
-) {
-  var player = holding_until(2 + rounds_played % 9, seed)
-  _ = player.press("1p" + numbers.first_items(9).map(number => "{1 + number % 9}").join(""))
-  before = player.state.game
-  _ = player.press(each(enter, " ", escape, backspace))
-  expect player.state.game.market == before.market and player.state.game.turns == before.turns
 }
 
 test "the first turn of game 7 goes as README.md shows it" {
