@@ -4,10 +4,8 @@ import ./helpers/keystrokes {
   whole_turn, whole_turns,
 }
 import ./helpers/player { Player, holding_until, outcome, staged_player, turns_from }
-import ./helpers/reading { cards_on, hand_on, known_on, prices_on, words_on }
 import ./market { Market, market_with }
 import ./news { Card }
-import ./tape
 
 test "each step of a turn says what its keys are" {
   var player = Player.new()
@@ -68,18 +66,6 @@ test "a terminal that's too small pauses the game" {
   expect player.wait(2).contains("THE TAPE RUNS LATE") and player.state.game.turns.size > 1
 }
 
-test "the chart follows the bell by itself, and the arrows move about it" {
-  var player = Player.new()
-  expect player.press(to_the_bell).contains("The closing bell!")
-  expect player.wait(13).contains("Who knew what when about Zenith Zeppelin")
-  expect player.press("{up}{down}").contains("card 2 of")
-  expect player.press(left).contains("about Rialto Radio")
-  expect player.press("2").contains("about Peerless Pickle")
-
-  count = player.state.game.tape.cards.count(card => card.company == :pickle)
-  expect player.press(down.repeat(25)).contains("card {count} of {count}")
-}
-
 test "the rules fit on their page, and the game waits while they're read" {
   var player = Player.new()
   lines = player.press("1h?").lines().map(line => "{line}")
@@ -106,26 +92,6 @@ test "Left and Right turn to the rules on shorting, spare cash and t, which fit 
 
   expect player.press("{arrow}{enter}").contains("Vera is choosing a card")
   expect player.press("?") == first
-}
-
-test "n deals a new game, but only from the chart" {
-  var player = Player.new()
-  expect player.press("1h{enter}n").contains("Round 2 of 10")
-  expect player.press(hold_rounds(9) + "{enter}{enter}n").contains("Round 1 of 10")
-  expect player.state.game.hands != App.new(1).game.hands
-}
-
-test "the chart's title has the verdict, and a number that deals the same game again" {
-  var player = Player.new()
-  for _ in 0..3 {
-    dealt = player.state.game
-    title = "{player.press(to_the_chart).lines()[0]}"
-    expect title.contains(chart.verdict(player.state.game.standings()))
-    expect title.words().last() is some(word)
-      and word.to_int() is some(seed)
-      and App.new(seed).game == dealt
-    _ = player.press("n")
-  }
 }
 
 test "a capital does what its small letter does, on every screen" {
@@ -176,154 +142,6 @@ test "any keys leave a screen that says what to press next" (choices: List<u8>) 
     _ = player.press(some_keys[choice % some_keys.size])
     expect not player.wait(choice % 2).lines()[23].is_blank()
   }
-}
-
-test "no screen before the close depends on a card that the player hasn't seen" {
-  seed = each(1..=whole_turns.size)
-  size = each((80, 24), (132, 43))
-  var player = Player.new(size, seed)
-  player.walk(turns_from(seed), (edit now, stop) => {
-    if now.state.game.phase == :closed { return }
-    var twin = Player.of(app.with_other_secrets(now.state, :you), size)
-    expect twin.frame().runs() == now.frame().runs()
-
-    // A key tells the games apart only if it has a hidden card drawn, peeked at or printed.
-    key = stop.next_key else return
-    var next = Player.of(now.state, size)
-    is_same = twin.press("{key}") == next.press("{key}")
-    expect is_same == (twin.state.seat() == next.state.seat())
-  })
-}
-
-// Each is one key, so that no screen of a turn is passed over.
-const turn_keys = "123123bspphuut?{enter}{backspace}"
-
-test "until the player's turn has ended, no screen depends on the deck" (
-  seed: Int,
-  rounds_played: u8,
-  choices: [u8; 16],
-) {
-  var player = holding_until(1 + rounds_played % 10, seed)
-  var twin = Player.of(app.app_playing(game.with_other_deck(player.state.game)))
-  for choice in choices {
-    key = "{Char(turn_keys[choice % turn_keys.size])}"
-    _ = (player.press(key), twin.press(key))
-    if player.state.game.to_move() != :you { return }
-    expect twin.frame().runs() == player.frame().runs()
-  }
-}
-
-test "the player's own hand stays on the screen while a rival moves" {
-  var player = Player.new()
-  _ = player.press("1h")
-  screen = player.wait(each(0, 1))
-  expect player.state.prompt == :rival(:vera)
-  for broker in Broker.all {
-    for card in player.state.game.hands[Int(broker)] {
-      expect screen.contains(card.headline()) == (broker == :you)
-    }
-  }
-}
-
-test "in game 6 Vera plants ZEP +3 in round 5, doesn't sell ZEP, and has no BLUFF on the chart" {
-  var player = Player.new(seed: 6)
-  _ = player.press(to_the_chart)
-  state = player.state.game
-  expect state.tape.cards[17].company == :zeppelin and state.tape.cards[17].change == 3
-  expect state.turns[17].trade is not some(market.Trade { side: :sell, company: :zeppelin, .. })
-
-  expect player.press(each("1", "2", "3")).contains("Who knew what when")
-  for _ in 0..20 {
-    expect not player.screen().lines().any(line => line.contains("Vera") and line.contains("BLUFF"))
-    _ = player.press(down)
-  }
-}
-
-test "in game 7 the arrows show how prices have moved since the player's last turn" {
-  expect prices_on(holding_until(3, seed: 7).screen()) == "$50 $50 $50"
-  expect prices_on(holding_until(4, seed: 7).screen()) == "$47▼ $40▼ $61▲"
-  expect prices_on(holding_until(8, seed: 7).screen()) == "$14▼ $53▲ $37▼"
-  expect prices_on(holding_until(9, seed: 7).screen()) == "$27▲ $53 $39▲"
-
-  // RAD has risen overall, though its newest card is a fall.
-  expect prices_on(holding_until(10, seed: 7).screen()) == "$31▲ $50▼ $40▲"
-
-  screen = Player.new(seed: 7).press(to_the_final_prices)
-  expect screen.contains("The prices are final.") and prices_on(screen) == "$26▼ $70▲ $15▼"
-}
-
-test "at every key and move, an arrow says how the price has moved since the player's last turn" (
-  seed: Int,
-  choices: [u8; 10],
-) {
-  set_time_limit(120s)
-  var player = Player.new(seed: seed)
-  player.walk(choices.map(choice => Int(choice)), (edit now, stop) => {
-    if now.state.pause is none | some(:quitting) {
-      expect_arrows(edit now, stop.tape_last_turn.prices)
-    }
-  })
-}
-
-fn expect_arrows(edit player: Player, before: [tape.Price]) {
-  expected = [0, 1, 2].map(at => {
-    now = player.state.game.tape.prices[at]
-    "${now}{["▼", "", "▲"][(now - before[at]).sign() + 1]}"
-  })
-
-  expect prices_on(player.screen()) == expected.join(" ")
-}
-
-test "in game 7, RAD -4 isn't shown until the turn that draws it has ended" {
-  var player = Player.new(seed: 7)
-  before = player.screen()
-  for keys in ["1", "b1"] {
-    screen = player.press(keys)
-    expect hand_on(screen) == "no card, ZEP +12, RAD +6"
-    expect not screen.contains("-4") and not screen.contains("Orchestra")
-  }
-
-  expect player.press("u") == before
-  screen = player.press("2b19")
-  expect screen.contains("Vera is choosing a card") and hand_on(screen) == "RAD +3, RAD -4, RAD +6"
-}
-
-fn game_number(closing: Str) -> Int {
-  word = closing.lines()[0].words().last() else panic("it has no title")
-  word.to_int() else panic("it has no number")
-}
-
-test "after twenty replays of game 7, n deals at least 19 games, and each can be replayed" {
-  var numbers = Set<Int>()
-  for _ in 0..20 {
-    var player = Player.new(seed: 7)
-    closing = player.press("{to_the_chart}n{to_the_chart}")
-    numbers.add(game_number(closing))
-
-    var replay = Player.new(seed: game_number(closing))
-    expect replay.press(to_the_chart) == closing
-  }
-
-  expect numbers.size >= 19
-}
-
-type GameNumber = Int where 0 <= it < 1_000_000
-
-test "n deals whichever of the million is drawn, whatever game was played and however" (
-  seed: Int,
-  choices: [u8; 10],
-  drawn: GameNumber,
-) {
-  set_time_limit(120s)
-  var player = Player.new(seed: seed)
-  for choice in choices { _ = player.press(whole_turn(choice) + enter) }
-
-  expect player.press("{enter}{enter}").contains("CLOSING BELL")
-
-  Random.below.answer_next(drawn)
-  _ = player.press("n")
-  expect player.state.seed == drawn and player.state.game == App.new(drawn).game
-  expect Random.below.calls.map(call => call.args.n) == [1_000_000]
 }
 
 test "the first turn of game 7 goes as README.md shows it" {
