@@ -2,9 +2,10 @@
 import ../app { App }
 import ../chart
 import ../helpers/keystrokes {
-  down, enter, hold_rounds, left, to_the_bell, to_the_chart, up, whole_turn,
+  down, enter, hold_rounds, left, tab, to_the_bell, to_the_chart, up, whole_turn,
 }
 import ../helpers/player { Player }
+import ../helpers/reading { words_on }
 import ../market
 
 fn game_number(closing: Str) -> Int {
@@ -24,6 +25,49 @@ test "the chart follows the bell by itself, and the arrows move about it" {
 
   count = player.state.game.tape.cards.count(card => card.company == :pickle)
   expect player.press(down.repeat(25)).contains("card {count} of {count}")
+}
+
+test "in game 7, the rules return to the chart's selected card, and Tab goes round the companies" {
+  var player = Player.new(seed: 7)
+  selected = player.press(to_the_chart + down + down)
+  expect selected.contains("Chicago flight arrives in Manitoba · card 3 of 14")
+  expect player.press("?").contains("How to play") and player.press("x") == selected
+  for (title, count) in [("Peerless Pickle", 11), ("Rialto Radio", 15), ("Zenith Zeppelin", 14)] {
+    screen = player.press(tab)
+    expect screen.contains("about {title}") and screen.contains("card 1 of {count} ")
+  }
+}
+
+test "in game 4, Otto and Finn tie for first" {
+  var player = Player.new(seed: 4)
+  screen = player.press(to_the_chart)
+  expect words_on(screen, 0) == "CLOSING BELL Otto and Finn tie. Game 4"
+  expect words_on(screen, 1) == "1. Otto $1,788 1. Finn $1,788 3. You $1,580 4. Vera $1,219"
+}
+
+test "in game 77, ZEP closes at $1, which is where its axis ends" {
+  var player = Player.new(seed: 77)
+  screen = player.press(to_the_chart)
+  expect ["ZEP $1 ", "PKL $83 ", "RAD $28 "].all(price => words_on(screen, 2).contains(price))
+  expect words_on(screen, 3).starts_with("$58 │")
+  expect words_on(screen, 9).starts_with("$1 │") and words_on(screen, 10).starts_with("round └")
+  expect words_on(screen, 0).contains("Otto wins.")
+  expect words_on(screen, 1).starts_with("1. Otto $2,405 ")
+  expect words_on(screen, 1).ends_with(" 4. You $1,060")
+}
+
+test "in game 10, Finn bluffs with his last $50, and the chart marks it" {
+  var player = Player.new(seed: 10)
+  _ = player.press(hold_rounds(1))
+  expect player.state.game.market.cash(:finn) == 50
+
+  _ = player.press(hold_rounds(1))
+  after = player.state.game.market
+  expect after.cash(:finn) == 0 and after.held(:finn, :radio) == 6
+
+  screen = player.press(hold_rounds(8) + "{enter}{enter}3")
+  expect screen.lines()
+    .any(line => line.contains("RAD -10") and line.ends_with("Finn bought 1 RAD BLUFF"))
 }
 
 test "in game 6 Vera plants ZEP +3 in round 5, doesn't sell ZEP, and has no BLUFF on the chart" {

@@ -20,6 +20,14 @@ test "a peek turns over the card that had its number" {
   }
 }
 
+test "in round 2 of game 7, a second peek at a card is refused, and a number on none clears that" {
+  var player = holding_until(2, seed: 7)
+  peeked = player.press("1p1")
+  expect words_on(peeked, 5).starts_with("Cash $497 ")
+  expect words_on(player.press("1"), 22) == "There's no card there that you don't already know."
+  expect player.press("4") == peeked
+}
+
 test "before a paid peek, b, s and h do nothing at the peek prompt" {
   var player = holding_until(2, seed: 7)
   asked = player.press("1p")

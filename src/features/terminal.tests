@@ -1,6 +1,7 @@
 // What holds of any keys, however a terminal sends them, and of the terminal's size.
+import extra/tui
 import ../helpers/keystrokes {
-  backspace, ctrl_h, down, enter, hold_rounds, left, right, up, ways_to_every_screen,
+  backspace, ctrl_h, down, enter, hold_rounds, left, right, to_the_chart, up, ways_to_every_screen,
 }
 import ../helpers/player { Player, outcome }
 
@@ -69,4 +70,30 @@ test "a terminal that's too small pauses the game" {
 
   player.session.resize((120, 40))
   expect player.wait(2).contains("THE TAPE RUNS LATE") and player.state.game.turns.size > 1
+}
+
+test "in a terminal that's too small, no key but q does anything to any screen but the question" (
+  way: u8,
+  key: tui.Key,
+) {
+  if key is :char('q' | 'Q') { return }
+  ways = ways_to_every_screen.filter(way_in => way_in != "1q")
+  var player = Player.new()
+  before = player.press(ways[way % ways.size])
+  _ = player.resize((79, 24))
+  player.session.send_event(:key(key, :plain))
+  _ = player.screen()
+  expect player.resize((80, 24)) == before
+}
+
+test "in game 7 at 100 by 40, the floor is centered, and the chart grows to show every card" {
+  var small = Player.new(seed: 7), large = Player.new((100, 40), seed: 7)
+  moved = small.screen().lines().map(line => "{" ".repeat(10)}{line}".trim_end() + "\n")
+  expect large.screen().trim_end() == ("\n".repeat(8) + moved.join("")).trim_end()
+
+  closing = large.press(to_the_chart)
+  lines = closing.lines()
+  expect lines.find_where(line => not line.is_blank()) == 2
+  expect lines.find_last_where(line => not line.is_blank()) == 37
+  expect lines.count(line => line.contains("ZEP") and line.contains("●")) == 14
 }

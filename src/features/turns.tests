@@ -71,6 +71,19 @@ test "a trade costs what its prompts said, and Enter buys the most offered or se
   expect asked.contains("Enter  {side} {shares} for ${cost}")
 }
 
+test "in game 7, 0 is no number of shares, and Space sells 5 RAD and then skips the rivals" {
+  var player = Player.new(seed: 7)
+  asked = player.press("1s3")
+  expect player.press("0") == asked
+
+  _ = player.press(" ")
+  after = player.state.game.market
+  expect after.cash(:you) == 750 and after.held(:you, :radio) == 0
+
+  screen = player.press(" ")
+  expect screen.contains("Round 2 of 10") and screen.contains("Which card goes on the tape?")
+}
+
 test "rivals move one beat at a time, and then the game waits for the player" {
   var player = Player.new()
   expect player.press("1h").contains("Vera is choosing a card")
