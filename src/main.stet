@@ -8,6 +8,7 @@ import terminal
 import extra/term_ui as ui
 import ./app { App }
 import ./game { Game }
+import ./keyboard
 import ./view
 
 // Every move goes through one of these two, so their claims cover the whole program.
@@ -17,7 +18,7 @@ claim never uses Game.play except [App.advance, App.play]
 claim never uses Game.take_back except [App.press]
 
 // Only a key quits, so the claims of this one say when the program may.
-claim never uses ui.quit except [view.handle_key]
+claim never uses ui.quit except [keyboard.handle_key]
 
 // Plays The Tape Runs Late, a trading card game, against three computer brokers.
 data Options {

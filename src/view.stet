@@ -1,9 +1,10 @@
-// Puts the pages on the screen, passes keys to the app, and paces the rivals.
+// Puts the pages on the screen, passes keys to `keyboard`, and paces the rivals.
 import extra/term_ui as ui
 import extra/tui { Frame, Run }
 import ./app { App, Pause, Prompt, RulesPage }
 import ./chart
 import ./floor
+import ./keyboard
 import ./look { append_key, bold, page_columns, page_rows }
 import ./market { Broker, Side }
 import ./news { Company }
@@ -23,9 +24,7 @@ pub fn show(edit state: App) {
   ui.with_size((columns, rows) => {
     fits = columns >= page_columns and rows >= page_rows
     ui.intercept_keys(
-      event => event is :key(key, mods)
-        and (fits or is_about_quitting(state, key))
-        and handle_key(edit state, key, mods)
+      event => event is :key(key, mods) and keyboard.handle_key(edit state, key, mods, fits)
     )
     if not fits { return show_too_small(state.pause) }
 
@@ -35,11 +34,6 @@ pub fn show(edit state: App) {
       frame.put_frame((columns - page.columns) / 2, (rows - page.rows) / 2, page)
     })
   })
-}
-
-// These are the only keys that count while the terminal is too small.
-fn is_about_quitting(state: App, key: tui.Key) -> Bool {
-  key is :char('q' | 'Q') or state.pause == :quitting
 }
 
 fn show_too_small(pause: Pause?) {
@@ -136,104 +130,6 @@ fn draw_chart(edit frame: Frame, state: App, company: Company, selected: Size) {
   )
   chart.draw(edit frame, state.game, company, selected)
   draw_keys(edit frame, state.prompt, state.seat())
-}
-
-pub fn handle_key(edit state: App, key: tui.Key, mods: tui.Mods) -> Bool {
-  // **No game is lost to one key.** From the first card until the chart, only a q that answers the
-  // question quits.
-  claim before ui.quit() {
-    key is :char('q' | 'Q')
-      and (old state.pause == :quitting
-        or (old state.game).tape.cards.is_empty()
-        or old state.prompt is :chart(_, _))
-  }
-
-  // **A fresh deal.** n on the chart starts the game whose number Random has just drawn from all
-  // million, so no earlier game has a say in it.
-  spec deals_again = key is :char('n' | 'N')
-    and mods == :plain
-    and old state.pause is none
-    and old state.prompt is :chart(_, _)
-  claim if deals_again {
-    last Random.below(1_000_000) returned number and identical(state, App.new(number))
-  }
-
-  // **Only a card's number buys a peek.** No other key at that prompt changes an account or adds to
-  // the record, so ending your peeking is free.
-  claim if old state.prompt == :peek and key is not :char('1'..='9') {
-    state.game.market == (old state.game).market
-      and state.game.turns.is_prefix_of((old state.game).turns)
-  }
-
-  // **Reading is free.** A key that opens past news, or is pressed there, changes only the pause.
-  claim if old state.pause is :news(_) or state.pause is :news(_) {
-    app.differ_only_in_pause(state, old state)
-  }
-
-  // Some terminals send Backspace as Ctrl-H.
-  if key == :char('h') and mods == :ctrl { return handle_key(edit state, :backspace, :plain) }
-
-  // A key with a modifier calls off quitting, like any other, but is passed on so that Ctrl-C
-  // works.
-  if mods != :plain {
-    if state.pause == :quitting { state.pause = none }
-    return false
-  }
-
-  if state.pause is :news(skipped) {
-    handle_news_key(edit state, key, skipped)
-    return true
-  }
-
-  if state.pause is :rules(shown) and key is :left | :right {
-    state.pause = :rules(shown.other())
-    return true
-  }
-
-  if state.pause is some(pause) {
-    state.pause = none
-    if key is :char('q' | 'Q') {
-      if pause == :quitting { ui.quit() } else { ask_to_quit(edit state) }
-    }
-
-    return true
-  }
-
-  match key {
-    :char('q' | 'Q') => ask_to_quit(edit state)
-    :char('?') => state.pause = :rules(:basics)
-    :char('t' | 'T') => if state.prompt is not :chart(_, _) { state.pause = :news(0) }
-    :char('n' | 'N') if state.prompt is :chart(_, _) => state = App.fresh()
-    :enter | :char(' ') => state.confirm()
-    :escape | :backspace => state.go_back()
-    :left => state.turn_chart(-1)
-    :right | :tab => state.turn_chart(1)
-    :up => state.select_card(-1)
-    :down => state.select_card(1)
-    :char(char) => state.press(char)
-    else => return false
-  }
-
-  true
-}
-
-fn handle_news_key(edit state: App, key: tui.Key, skipped: Size) {
-  match key {
-    :up => state.pause = :news(past_news.scroll(skipped, -1, state.game.tape.printed))
-    :down => state.pause = :news(past_news.scroll(skipped, 1, state.game.tape.printed))
-    :char('t' | 'T' | ' ') | :escape | :backspace | :enter => state.pause = none
-    :char('q' | 'Q') => ask_to_quit(edit state)
-    else => {}
-  }
-}
-
-// A game isn't saved, so one stray key shouldn't end it before the chart has shown its result.
-fn ask_to_quit(edit state: App) {
-  if state.game.tape.cards.is_empty() or state.prompt is :chart(_, _) {
-    ui.quit()
-  } else {
-    state.pause = :quitting
-  }
 }
 
 // This isn't given the App, which holds the hidden cards.
