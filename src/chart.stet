@@ -1,10 +1,9 @@
 // Draws the closing page: the standings, and for one company its price above a row for each of its
 // cards. The two charts share a time axis, with a column for each turn.
 import extra/tui { Frame, Style }
-import ./floor
 import ./game { Game, Standing }
 import ./history { Quote, Story }
-import ./look { bold, dollars, faint, plain, put_right }
+import ./look { append_key, bold, dollars, faint, plain, put_right }
 import ./news { Company }
 import ./market
 import ./tape
@@ -12,19 +11,35 @@ import ./tape
 const first_column = 11
 const side_column = first_column + history.bell + 4
 const price_row = 3
+const tallest_page = 36
 
 // The standings take three rows, the axis one, and the selected card and the keys three.
 const fixed_rows = 7
 
-// Uses all of the frame's rows but the last. `selected` is one of the company's cards.
-pub fn draw(edit frame: Frame, state: Game, company: Company, selected: Size) {
+// The page grows with the terminal's `rows`. `selected` is one of the company's cards.
+pub fn draw(state: Game, seed: Int, company: Company, selected: Size, rows: Size) -> Frame {
   proved require state.phase == :closed
-  require frame.rows >= look.page_rows
+  require rows >= look.page_rows
+
+  standings = state.standings()
+  title = "CLOSING BELL   {verdict(standings)}"
+  var page = look.new_page("Game {seed}", title, min(rows, tallest_page))
+  draw_standings(edit page, standings)
+  draw_company(edit page, state, company, selected)
+  look.begin_keys(edit page)
+  append_key(edit page, "← →", "company")
+  append_key(edit page, "↑ ↓", "card")
+  append_key(edit page, "n", "new game")
+  append_key(edit page, "q", "quit")
+  page
+}
+
+fn draw_company(edit frame: Frame, state: Game, company: Company, selected: Size) {
+  proved require state.phase == :closed
 
   stories = history.stories(state, company)
   chart_rows = frame.rows - fixed_rows
   price_rows = (chart_rows - stories.size).clamp(7, 14)
-  draw_standings(edit frame, state.standings())
   draw_tabs(edit frame, state, company)
   draw_prices(edit frame, history.quotes(state, company), price_rows, company)
   draw_legend(edit frame, company)
@@ -39,7 +54,7 @@ pub fn draw(edit frame: Frame, state: Game, company: Company, selected: Size) {
     row = axis_row + 1 + index - first
     story = stories[index]
     draw_story(edit frame, row, story)
-    floor.draw_planter(
+    look.put_planter(
       edit frame,
       side_column,
       row,

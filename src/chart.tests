@@ -2,11 +2,9 @@ import ./helpers/wording { deed_on, names }
 import ./game { Move }
 import ./helpers/scripted { attempt, buy, computer_game, finish, hold_for, take_turn }
 
-fn chart_lines(state: Game, company: Company, selected: Size, rows: Int = 24) -> List<Text> {
+fn chart_lines(state: Game, company: Company, selected: Size, rows: Size = 24) -> List<Text> {
   if state.phase != :closed { panic("the test should have finished the game") }
-  var frame = Frame.new((80, rows))
-  draw(edit frame, state, company, selected)
-  frame.text().lines().map(line => "{line}")
+  draw(state, 1, company, selected, rows).text().lines().map(line => "{line}")
 }
 
 // You bluff on a pickle card in round 1, and Otto and Finn both peek at it.

@@ -1,7 +1,6 @@
 // Draws the trading floor from one broker's seat: prices and holdings, the tape, the latest news
 // and their hand.
 import extra/tui { Frame, Style }
-import ./estimate
 import ./game { Game, Turn }
 import ./look { bold, dollars, faint, plain, put_card, put_right, put_rule, signed }
 import ./market { Broker }
@@ -184,25 +183,7 @@ fn draw_news(edit frame: Frame, seat: Seat) {
     row = news_row + 1 + age
     position = seat.printed_news.size - 1 - age
     draw_headline(edit frame, row, card, Style { bold: age == 0 })
-    draw_planter(edit frame, 55, row, position, card, seat.evidence.turns[position])
-  }
-}
-
-// Says who planted a card that's now face up, and what they did on that turn.
-pub fn draw_planter(
-  edit frame: Frame,
-  column: Int,
-  row: Int,
-  position: Size,
-  card: Card,
-  turn: Turn,
-) {
-  frame.put(column, row, "{game.broker_for(position).title} ", plain)
-  if turn.trade is some(trade) {
-    frame.append(look.trade_text(trade, turn.is_short), faint)
-    if estimate.tell(card, trade) == :bluff { frame.append(" BLUFF", look.warning) }
-  } else {
-    frame.append(if turn.peeks.is_empty() { "held" } else { "peeked" }, faint)
+    look.put_planter(edit frame, 55, row, position, card, seat.evidence.turns[position])
   }
 }
 

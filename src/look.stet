@@ -1,6 +1,8 @@
 // Colors, wording and small drawing helpers that the screens share. Color only ever repeats what
 // the text says, so the game can be played without it.
 import extra/tui { Color, Frame, Style }
+import ./estimate
+import ./game { Turn }
 import ./market { Trade }
 import ./news { Card, Company }
 
@@ -40,7 +42,7 @@ pub fn dollars(amount: Int) -> Text {
   "{sign}${amount.abs().with_commas()}"
 }
 
-pub fn trade_text(trade: Trade, is_short: Bool) -> Text {
+fn trade_text(trade: Trade, is_short: Bool) -> Text {
   verb = if is_short { "shorted" } else { trade.side.past_tense }
   "{verb} {trade.shares} {trade.company.symbol}"
 }
@@ -56,9 +58,30 @@ pub fn put_card(edit frame: Frame, column: Int, row: Int, card: Card) {
   frame.append(signed(card.change).pad_start(4), change_style(card.change))
 }
 
-pub fn put_title(edit frame: Frame, left: Str, right: Str) {
-  frame.put(0, 0, " {left}".pad_end(page_columns), key)
-  put_right(edit frame, page_columns - 1, 0, right, key)
+// Says who planted a card that's now face up, and what they did on that turn.
+pub fn put_planter(
+  edit frame: Frame,
+  column: Int,
+  row: Int,
+  position: Size,
+  card: Card,
+  turn: Turn,
+) {
+  frame.put(column, row, "{game.broker_for(position).title} ", plain)
+  if turn.trade is some(trade) {
+    frame.append(trade_text(trade, turn.is_short), faint)
+    if estimate.tell(card, trade) == :bluff { frame.append(" BLUFF", warning) }
+  } else {
+    frame.append(if turn.peeks.is_empty() { "held" } else { "peeked" }, faint)
+  }
+}
+
+// A page that's blank but for its title bar.
+pub fn new_page(detail: Str, title: Str = "THE TAPE RUNS LATE", rows: Size = page_rows) -> Frame {
+  var page = Frame.new((page_columns, rows))
+  page.put(0, 0, " {title}".pad_end(page_columns), key)
+  put_right(edit page, page_columns - 1, 0, detail, key)
+  page
 }
 
 pub fn put_rule(edit frame: Frame, row: Int, title: Str, detail: Str = "") {
@@ -66,6 +89,9 @@ pub fn put_rule(edit frame: Frame, row: Int, title: Str, detail: Str = "") {
   frame.put(1, row, " {title} ", bold)
   if not detail.is_empty() { frame.append("· {detail} ", faint) }
 }
+
+// Moves to the start of the last row, which lists the keys.
+pub fn begin_keys(edit frame: Frame) { frame.put(0, frame.rows - 1, " ", plain) }
 
 // Adds a key and what it does to the line that's being written.
 pub fn append_key(edit frame: Frame, name: Str, meaning: Str) {

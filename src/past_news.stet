@@ -1,8 +1,7 @@
 // Draws the page that lists the printed cards. It's given no face-down card, not even the player's.
 import extra/tui { Frame }
-import ./floor
 import ./game { Turn }
-import ./look { bold, faint, plain, put_right }
+import ./look { append_key, bold, faint, plain, put_right }
 import ./news { Card }
 
 const first_row = 2
@@ -19,7 +18,17 @@ pub fn scroll(skipped: Size, step: Int, card_count: Size) -> Size {
 }
 
 // `printed` is in the tape's order, and those from the position `first_new` on are marked as new.
-pub fn draw(edit frame: Frame, printed: [Card], turns: [Turn], first_new: Size, skipped: Size) {
+pub fn draw(printed: [Card], turns: [Turn], first_new: Size, skipped: Size) -> Frame {
+  var page = look.new_page("Past news, newest first")
+  draw_list(edit page, printed, turns, first_new, skipped)
+  look.begin_keys(edit page)
+  append_key(edit page, "↑ ↓", "scroll")
+  append_key(edit page, "Esc", "back")
+  append_key(edit page, "q", "quit")
+  page
+}
+
+fn draw_list(edit frame: Frame, printed: [Card], turns: [Turn], first_new: Size, skipped: Size) {
   if printed.is_empty() {
     return frame.put(card_column, first_row, "Nothing yet.", faint)
   }
@@ -36,7 +45,7 @@ pub fn draw(edit frame: Frame, printed: [Card], turns: [Turn], first_new: Size, 
     put_right(edit frame, card_column - 1, row, "{game.round_of(position)}", plain)
     look.put_card(edit frame, card_column, row, card)
     frame.put(headline_column, row, card.headline(), plain)
-    floor.draw_planter(edit frame, planter_column, row, position, card, turns[position])
+    look.put_planter(edit frame, planter_column, row, position, card, turns[position])
   }
 
   more_row = first_row + list_rows

@@ -14,10 +14,7 @@ test "no card's line is cut off, even with the longest deed in the last round" {
   is_short = trade.side == :sell and each(false, true)
   verb = if is_short { "shorted" } else { trade.side.past_tense }
   turn = Turn { printed_before: 0, trade, is_short }
-  var frame = Frame.new((80, 24))
-  draw(edit frame, List.filled(40, card), List.filled(40, turn), 0, 0)
-
-  text = frame.text()
+  text = draw(List.filled(40, card), List.filled(40, turn), 0, 0).text()
   line = text.lines()[first_row]
   expect line.starts_with("NEW 10 {card.company.symbol} ")
   expect line.contains("{card.change} {card.headline()} ")

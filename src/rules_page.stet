@@ -2,7 +2,7 @@
 import extra/tui { Frame, Run }
 import ./app { RulesPage }
 import ./game
-import ./look { bold, dollars, plain }
+import ./look { append_key, bold, dollars, plain }
 import ./market
 import ./tape
 
@@ -58,8 +58,18 @@ fn short_selling() -> List<(Text, Text)> {
   ]
 }
 
-pub fn draw(edit frame: Frame, page: RulesPage) {
-  sections = match page {
+pub fn draw(shown: RulesPage) -> Frame {
+  var page = look.new_page("How to play, page {Int(shown) + 1} of {RulesPage.all.size}")
+  draw_sections(edit page, shown)
+  look.begin_keys(edit page)
+  append_key(edit page, "Enter", "play")
+  append_key(edit page, "← →", shown.other().topic)
+  append_key(edit page, "q", "quit")
+  page
+}
+
+fn draw_sections(edit frame: Frame, shown: RulesPage) {
+  sections = match shown {
     :basics => basics()
     :short_selling => short_selling()
   }

@@ -5,7 +5,7 @@ import ./app { App, Pause, Prompt, RulesPage }
 import ./chart
 import ./floor
 import ./keyboard
-import ./look { append_key, bold, page_columns, page_rows }
+import ./look { append_key, begin_keys, bold, page_columns, page_rows }
 import ./market { Broker, Side }
 import ./news { Company }
 import ./past_news
@@ -17,7 +17,6 @@ import ./game
 pub const beat = 700ms
 
 const status_row = 22
-const tallest_chart = 36
 const quit_question = "Leave this game unfinished?"
 
 pub fn show(edit state: App) {
@@ -56,17 +55,22 @@ fn draw_page(state: App, rows: Size) -> Frame {
   // The floor is drawn from the player's seat, whoever's turn it is.
   claim before floor.draw(_, shown, _) { shown == Seat.of(state.game, :you) }
 
-  if state.pause is :rules(shown) { return draw_rules(shown) }
-  if state.pause is :news(skipped) { return draw_past_news(state.seat(), skipped) }
-  if state.prompt is :chart(company, selected) and state.game.phase == :closed {
-    var page = Frame.new((page_columns, min(rows, tallest_chart)))
-    draw_chart(edit page, state, company, selected)
-    return page
+  if state.pause is :rules(shown) { return rules_page.draw(shown) }
+  if state.pause is :news(skipped) {
+    seat = state.seat()
+    return past_news.draw(
+      seat.printed_news,
+      seat.evidence.turns,
+      seat.printed_by_last_turn(),
+      skipped,
+    )
   }
 
-  var page = Frame.new((page_columns, page_rows))
-  draw_floor(edit page, state.seat(), state.prompt, state.notice, state.pause)
-  page
+  if state.prompt is :chart(company, selected) and state.game.phase == :closed {
+    return chart.draw(state.game, state.seed, company, selected, rows)
+  }
+
+  draw_floor(state.seat(), state.prompt, state.notice, state.pause)
 }
 
 // **The screen keeps secrets.** Until the tape has run out, no cell or color of the page depends on
@@ -93,59 +97,21 @@ pub proof fn past_news_shows_only_printed_cards(a: App, b: App, rows: Size) {
   }
 }
 
-fn draw_rules(shown: RulesPage) -> Frame {
-  var page = Frame.new((page_columns, page_rows))
-  look.put_title(
-    edit page,
-    "THE TAPE RUNS LATE",
-    "How to play, page {Int(shown) + 1} of {RulesPage.all.size}",
-  )
-  rules_page.draw(edit page, shown)
-  begin_keys(edit page)
-  append_key(edit page, "Enter", "play")
-  append_key(edit page, "← →", shown.other().topic)
-  append_key(edit page, "q", "quit")
-  page
-}
-
-fn draw_past_news(seat: Seat, skipped: Size) -> Frame {
-  var page = Frame.new((page_columns, page_rows))
-  look.put_title(edit page, "THE TAPE RUNS LATE", "Past news, newest first")
-  first_new = seat.printed_by_last_turn()
-  past_news.draw(edit page, seat.printed_news, seat.evidence.turns, first_new, skipped)
-  begin_keys(edit page)
-  append_key(edit page, "↑ ↓", "scroll")
-  append_key(edit page, "Esc", "back")
-  append_key(edit page, "q", "quit")
-  page
-}
-
-fn draw_chart(edit frame: Frame, state: App, company: Company, selected: Size) {
-  proved require state.game.phase == :closed
-
-  look.put_title(
-    edit frame,
-    "CLOSING BELL   {chart.verdict(state.game.standings())}",
-    "Game {state.seed}",
-  )
-  chart.draw(edit frame, state.game, company, selected)
-  draw_keys(edit frame, state.prompt, state.seat())
-}
-
 // This isn't given the App, which holds the hidden cards.
-fn draw_floor(edit frame: Frame, seat: Seat, prompt: Prompt, notice: Str, pause: Pause?) {
+fn draw_floor(seat: Seat, prompt: Prompt, notice: Str, pause: Pause?) -> Frame {
   time = match seat.current_turn {
     some(turn) => "Round {game.round_of(turn)} of {game.rounds}"
     none => "Closing bell"
   }
 
-  look.put_title(edit frame, "THE TAPE RUNS LATE", "{time}   t past news   ? rules   q quit")
+  var frame = look.new_page("{time}   t past news   ? rules   q quit")
   floor.draw(edit frame, seat, is_peeking: prompt == :peek)
   if pause == :quitting {
     frame.put(1, status_row, quit_question, bold)
     begin_keys(edit frame)
     append_key(edit frame, "q", "quit")
-    return append_key(edit frame, "any other key", "keep playing")
+    append_key(edit frame, "any other key", "keep playing")
+    return frame
   }
 
   if notice.is_empty() {
@@ -155,6 +121,7 @@ fn draw_floor(edit frame: Frame, seat: Seat, prompt: Prompt, notice: Str, pause:
   }
 
   draw_keys(edit frame, prompt, seat)
+  frame
 }
 
 fn question(prompt: Prompt, seat: Seat) -> Text {
@@ -178,9 +145,6 @@ fn rival_status(broker: Broker, seat: Seat) -> Text {
     "{broker.title} plants a card, and eyes the floor…"
   }
 }
-
-// Moves to the start of the last row, which lists the keys.
-fn begin_keys(edit frame: Frame) { frame.put(0, frame.rows - 1, " ", look.plain) }
 
 fn draw_keys(edit frame: Frame, prompt: Prompt, seat: Seat) {
   begin_keys(edit frame)
@@ -206,12 +170,7 @@ fn draw_keys(edit frame: Frame, prompt: Prompt, seat: Seat) {
       append_key(edit frame, "Enter", if seat.has_peeked() { "end your turn" } else { "back" })
     }
     :rival(_) | :bell | :over => append_key(edit frame, "Enter", "skip ahead")
-    :chart(_, _) => {
-      append_key(edit frame, "← →", "company")
-      append_key(edit frame, "↑ ↓", "card")
-      append_key(edit frame, "n", "new game")
-      append_key(edit frame, "q", "quit")
-    }
+    :chart(_, _) => {}  // The chart has its own page.
   }
 }
 
