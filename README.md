@@ -129,9 +129,9 @@ src/helpers/.
 | `seat` | A seat is the game as one broker may see it. |
 | `estimate`, `rival` | These are the computer brokers. |
 | `app` | It knows what the player is being asked, and turns their answers into moves. |
-| `main`, `view` | These take over the terminal, show the pages and pace the rivals. |
+| `main`, `view` | These take over the terminal, choose the page and pace the rivals. |
 | `keyboard` | It says what each key does on each screen. |
-| `floor`, `past_news`, `chart`, `rules_page` | Each draws a page, with helpers from `look`. The chart's facts come from `history`. |
+| `floor`, `past_news`, `chart`, `rules_page`, `too_small` | Each draws a whole page, with helpers from `look`. The floor's prompts are worded in `prompts`, and the chart's facts come from `history`. |
 
 test/run.stet plays a whole game in the built program. SPEC.md is the owner's brief, and NOTES.md has
 the rules that must always hold, and the finer ones that this page leaves out.

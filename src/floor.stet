@@ -1,10 +1,12 @@
-// Draws the trading floor from one broker's seat: prices and holdings, the tape, the latest news
-// and their hand.
+// Draws the trading floor from one broker's seat: prices and holdings, the tape, the latest news,
+// their hand and the prompt.
 import extra/tui { Frame, Style }
+import ./app { Prompt }
 import ./game { Game, Turn }
 import ./look { bold, dollars, faint, plain, put_card, put_right, put_rule, signed }
 import ./market { Broker }
 import ./news { Card, Company }
+import ./prompts
 import ./seat { Evidence, Seat }
 import ./tape
 
@@ -16,14 +18,27 @@ const card_columns = 6
 const news_shown = 3
 const squeeze_mark = "!"
 
-// While the broker is peeking, each card that they could pay to see shows its key.
-pub fn draw(edit frame: Frame, seat: Seat, is_peeking: Bool) {
-  draw_prices(edit frame, seat)
-  for broker in Broker.all { draw_account(edit frame, seat, broker) }
-  draw_account_notes(edit frame, seat)
-  draw_tape(edit frame, seat, is_peeking)
-  draw_news(edit frame, seat)
-  draw_hand(edit frame, seat)
+// This isn't given the App, which holds the hidden cards.
+pub fn draw(seat: Seat, prompt: Prompt, notice: Str, is_quitting: Bool) -> Frame {
+  time = match seat.current_turn {
+    some(turn) => "Round {game.round_of(turn)} of {game.rounds}"
+    none => "Closing bell"
+  }
+
+  var page = look.new_page("{time}   t past news   ? rules   q quit")
+  draw_prices(edit page, seat)
+  for broker in Broker.all { draw_account(edit page, seat, broker) }
+  draw_account_notes(edit page, seat)
+  draw_tape(edit page, seat, is_peeking: prompt == :peek)
+  draw_news(edit page, seat)
+  draw_hand(edit page, seat)
+  if is_quitting {
+    prompts.draw_quit_question(edit page)
+  } else {
+    prompts.draw(edit page, prompt, notice, seat)
+  }
+
+  page
 }
 
 fn draw_prices(edit frame: Frame, seat: Seat) {
@@ -99,6 +114,7 @@ fn draw_account_notes(edit frame: Frame, seat: Seat) {
   }
 }
 
+// While the broker is peeking, each card that they could pay to see shows its key.
 fn draw_tape(edit frame: Frame, seat: Seat, is_peeking: Bool) {
   evidence = seat.evidence
   match seat.phase {

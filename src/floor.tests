@@ -4,9 +4,8 @@ import ./helpers/wording { deed_on, is_short_sale, names, with_sign }
 import ./helpers/scripted { attempt, buy, hold_for, positions_of, sell, take_turn }
 
 fn floor_text(state: Game, is_peeking: Bool = false) -> Text {
-  var frame = Frame.new((80, 24))
-  draw(edit frame, Seat.of(state, :you), is_peeking)
-  frame.text()
+  prompt: Prompt = if is_peeking { :peek } else { :card }
+  draw(Seat.of(state, :you), prompt, "", is_quitting: false).text()
 }
 
 fn busy_game() -> Game {
