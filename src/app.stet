@@ -258,8 +258,8 @@ pub fn App.confirm(edit self) {
   // **Enter stops at zero,** so it never turns shares held into shares owed, or the other way
   // round.
   claim if old @prompt is :shares(side, company) {
-    @game.market.held(:you, company)
-      == (old @game).market.held(:you, company)
+    @game.market.holding(:you, company)
+      == (old @game).market.holding(:you, company)
         + side.sign * (old self).seat().most_stopping_at_zero(side, company)
   }
 

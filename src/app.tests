@@ -37,9 +37,9 @@ test "four keys plant a card and make a trade" {
   expect app.prompt == :rival(:vera)
 }
 
-test "Enter trades as many shares as it can" {
-  expect after_keys("1b1{enter}").game.market.held(:you, :zeppelin) == 14
-  expect after_keys("1S1{enter}").game.market.held(:you, :zeppelin) == 0
+test "Enter buys the most that it can, but sells only what's held" {
+  expect after_keys("1b1{enter}").game.market.holding(:you, :zeppelin) == 14
+  expect after_keys("1S1{enter}").game.market.holding(:you, :zeppelin) == 0
 }
 
 test "Esc steps back, but not past a planted card" {

@@ -59,7 +59,7 @@ fn draw_prices(edit frame: Frame, seat: Seat) {
       if inside == 0 { "·" } else { signed(inside) },
       look.change_style(inside),
     )
-    put_right(edit frame, 48, row, "{seat.market.available(company)}", plain)
+    put_right(edit frame, 48, row, "{seat.market.shares_for_sale(company)}", plain)
   }
 
   put_right(edit frame, 47, board_row + 4, "Cash", faint)
@@ -91,7 +91,8 @@ fn draw_account(edit frame: Frame, seat: Seat, broker: Broker) {
   put_right(edit frame, end, board_row, broker.title, Style { ..style, underline: true })
   if is_squeezed(seat, broker) { frame.append(squeeze_mark, look.warning) }
   for index, company in Company.all {
-    put_right(edit frame, end, board_row + 1 + index, "{seat.market.held(broker, company)}", style)
+    holding = seat.market.holding(broker, company)
+    put_right(edit frame, end, board_row + 1 + index, "{holding}", style)
   }
 
   put_right(edit frame, end, board_row + 4, dollars(seat.market.cash(broker)), style)

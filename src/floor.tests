@@ -86,9 +86,10 @@ test "the board and the delay are right before every move of a game" {
     expect lines[tape_row].contains("runs {5 + volume / 6} turns late")
     for index, price in state.tape.prices {
       row = lines[board_row + 1 + index]
-      held = state.market.accounts.map(account => "{account.shares[index]}").join(" ")
+      holdings = state.market.accounts.map(account => "{account.shares[index]}").join(" ")
       expect row.contains(" ${price}")
-      expect row.words().list().last_items(5).join(" ") == "{state.market.for_sale[index]} {held}"
+      expect row.words().list().last_items(5).join(" ")
+        == "{state.market.for_sale[index]} {holdings}"
     }
 
     cash = state.market.accounts.map(account => "${account.cash.with_commas()}").join(" ")
@@ -96,7 +97,7 @@ test "the board and the delay are right before every move of a game" {
       account.cash + 2 * [0, 1, 2].sum(at => min(account.shares[at], 0) * state.tape.prices[at])
     })
 
-    owes = state.market.accounts[0].shares.any(held => held < 0)
+    owes = state.market.accounts[0].shares.any(holding => holding < 0)
     note: Text = if owes { "Your spare cash {dollars(spare[0])} " } else { "" }
     expect lines[board_row + 4].words().list().join(" ") == "{note}Cash {cash}"
     for at, name in names {

@@ -29,14 +29,14 @@ pub type Phase = planting | dealing | running_out | closed
 // enough.
 pub type Move = plant(HandSlot) | trade(Trade) | peek(position: Size) | end_turn
 
-pub type Refusal = wrong_phase | trade_after_peek | nothing_to_learn | short_of(Shortage)
+pub type Refusal = wrong_phase | trade_after_peek | nothing_to_learn | lacking(Shortage)
 
 pub fn Refusal.message(self) -> Str {
   match self {
     :wrong_phase => "It isn't the time for that."
     :trade_after_peek => "You can't trade on a turn when you peek."
     :nothing_to_learn => "There's no card there that you don't already know."
-    :short_of(shortage) => shortage.message
+    :lacking(shortage) => shortage.message
   }
 }
 
@@ -269,10 +269,10 @@ spec fn Game.reason_against(self, move: Move) -> Refusal {
     :plant(_) | :end_turn => :wrong_phase
     :trade(_) if not @turns[@turns.size - 1].peeks.is_empty() => :trade_after_peek
     :trade(trade) if @market.for_sale_after(broker, trade) < 0 =>
-      :short_of(if trade.side == :buy { :shares_for_sale } else { :shares_to_set_aside })
+      :lacking(if trade.side == :buy { :shares_for_sale } else { :shares_to_set_aside })
     :peek(position) if not @is_hidden_from(broker, position) => :nothing_to_learn
-    :trade(_) | :peek(_) if cost_of(move, @tape) > @market.cash(broker) => :short_of(:cash)
-    :trade(_) | :peek(_) => :short_of(:spare_cash)
+    :trade(_) | :peek(_) if cost_of(move, @tape) > @market.cash(broker) => :lacking(:cash)
+    :trade(_) | :peek(_) => :lacking(:spare_cash)
   }
 }
 
@@ -332,7 +332,7 @@ pub fn Game.play(edit self, move: Move) {
   claim if succeeds and (old self).to_move() is some(broker) {
     @turns[@turns.size - 1].is_short == match move {
       :trade(trade) =>
-        trade.side == :sell and trade.shares > (old @market).held(broker, trade.company)
+        trade.side == :sell and trade.shares > (old @market).holding(broker, trade.company)
       :plant(_) => false
       :peek(_) | :end_turn => (old @turns)[@turns.size - 1].is_short
     }
@@ -349,8 +349,8 @@ pub fn Game.play(edit self, move: Move) {
   // exchange has the rest, by the claim on Market.
   claim every broker: Broker {
     every company: Company {
-      @market.held(broker, company)
-        == (old @market).held(broker, company)
+      @market.holding(broker, company)
+        == (old @market).holding(broker, company)
           + if succeeds and (old self).to_move() == broker {
             shares_bought(move, company)
           } else {
@@ -423,7 +423,7 @@ fn Game.trade(edit self, trade: Trade) {
   number = @turns.size - 1
   if not @turns[number].peeks.is_empty() { fail Refusal.trade_after_peek }
   broker = broker_for(number)
-  @market.settle(broker, trade, @tape.prices) catch shortage { fail Refusal.short_of(shortage) }
+  @market.settle(broker, trade, @tape.prices) catch shortage { fail Refusal.lacking(shortage) }
 
   @turns[number].trade = trade
   @turns[number].is_short = trade.side == :sell and @market.owed(broker, trade.company) > 0
@@ -437,7 +437,7 @@ fn Game.peek(edit self, position: Size) {
   broker = broker_for(number)
   is_face_down = @tape.printed <= position < @tape.cards.size
   if not is_face_down or @has_seen(broker, position) { fail Refusal.nothing_to_learn }
-  @market.charge(broker, peek_fee, @tape.prices) catch shortage { fail Refusal.short_of(shortage) }
+  @market.charge(broker, peek_fee, @tape.prices) catch shortage { fail Refusal.lacking(shortage) }
   @turns[number].peeks.push(position)
 }
 

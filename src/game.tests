@@ -79,7 +79,7 @@ test "a turn is a card and then a trade, and only then is the card replaced" {
 test "a trade that the market refuses leaves the turn open" {
   var game = Game.new(1)
   for _ in 0..2 { take_turn(edit game, [:trade(buy(9, :radio))]) }
-  expect take_turn(edit game, [:trade(buy(3, :radio))]) fails :short_of(:shares_for_sale)
+  expect take_turn(edit game, [:trade(buy(3, :radio))]) fails :lacking(:shares_for_sale)
   expect game.to_move() == :otto and game.phase == :dealing
 }
 
@@ -186,6 +186,6 @@ test "each closing account is the opening one, plus that broker's own trades and
 
   for index, account in game.market.accounts {
     expect account.cash == cash[index]
-    for company, held in account.shares { expect held == shares[index][company] }
+    for company, holding in account.shares { expect holding == shares[index][company] }
   }
 }

@@ -75,19 +75,20 @@ pub fn Market.new() -> Market {
 
 pub fn Market.cash(self, broker: Broker) -> Cash { @accounts[Int(broker)].cash }
 
-pub fn Market.held(self, broker: Broker, company: Company) -> Holding {
+// It's negative for shares that are owed.
+pub fn Market.holding(self, broker: Broker, company: Company) -> Holding {
   @accounts[Int(broker)].shares[Int(company)]
 }
 
 pub fn Market.owed(self, broker: Broker, company: Company) -> Size {
-  max(-@held(broker, company), 0)
+  max(-@holding(broker, company), 0)
 }
 
-pub fn Market.available(self, company: Company) -> Size { @for_sale[Int(company)] }
+pub fn Market.shares_for_sale(self, company: Company) -> Size { @for_sale[Int(company)] }
 
 // A broker's cash, plus what they hold and less what they owe at these prices.
 pub fn Market.worth(self, broker: Broker, prices: Prices) -> Int {
-  @cash(broker) + Company.all.sum(company => @held(broker, company) * prices[Int(company)])
+  @cash(broker) + Company.all.sum(company => @holding(broker, company) * prices[Int(company)])
 }
 
 // A broker's cash, less twice the value of what they owe. They're squeezed if it's below zero.
@@ -102,15 +103,15 @@ pub spec fn Account.spare(self, prices: Prices) -> Int {
 }
 
 // The cash that a holding keeps from being spare.
-spec fn cover(held: Int, price: Int) -> Int {
-  if held < 0 { 2 * -held * price } else { 0 }
+spec fn cover(holding: Int, price: Int) -> Int {
+  if holding < 0 { 2 * -holding * price } else { 0 }
 }
 
 // How many shares a broker has to buy back or sell before a trade on this side passes zero.
 pub fn Market.to_zero(self, broker: Broker, side: Side, company: Company) -> Size {
   match side {
     :buy => @owed(broker, company)
-    :sell => max(@held(broker, company), 0)
+    :sell => max(@holding(broker, company), 0)
   }
 }
 
@@ -123,16 +124,16 @@ pub fn Market.growth(self, broker: Broker, trade: Trade) -> Int {
 }
 
 proof fn growth_uses_spare_cash(market: Market, broker: Broker, trade: Trade, price: Price) {
-  spec held = market.held(broker, trade.company)
+  spec holding = market.holding(broker, trade.company)
 
-  claim trade.bought() * price + cover(held + trade.bought(), price) - cover(held, price)
+  claim trade.bought() * price + cover(holding + trade.bought(), price) - cover(holding, price)
     == market.growth(broker, trade) * price
 }
 
 pub fn Market.shortage(self, broker: Broker, trade: Trade, prices: Prices) -> Shortage? {
   price = prices[Int(trade.company)]
   growth = @growth(broker, trade)
-  if growth > @available(trade.company) {
+  if growth > @shares_for_sale(trade.company) {
     return if trade.side == :buy { :shares_for_sale } else { :shares_to_set_aside }
   }
 
@@ -152,7 +153,7 @@ pub fn Market.most(self, broker: Broker, side: Side, company: Company, prices: P
 
   price = prices[Int(company)]
   to_zero = @to_zero(broker, side, company)
-  most_growth = min(@available(company), @spare_cash(broker, prices).floor_div(price))
+  most_growth = min(@shares_for_sale(company), @spare_cash(broker, prices).floor_div(price))
   past_zero = max(to_zero + most_growth, 0)
   limit = min(to_zero + past_zero, largest_lot)
   if side == :buy { min(limit, @cash(broker) / price) } else { limit }
@@ -165,8 +166,8 @@ spec fn Trade.bought(self) -> Int {
 
 // The exchange has every share that isn't held, and sets one aside for each that's owed.
 pub spec fn Market.for_sale_after(self, broker: Broker, trade: Trade) -> Int {
-  before = @held(broker, trade.company)
-  @available(trade.company) + before.abs() - (before + trade.bought()).abs()
+  before = @holding(broker, trade.company)
+  @shares_for_sale(trade.company) + before.abs() - (before + trade.bought()).abs()
 }
 
 // A trade goes through exactly when it leaves no less than nothing for sale or in cash. A short
@@ -175,7 +176,7 @@ pub spec fn Market.for_sale_after(self, broker: Broker, trade: Trade) -> Int {
 pub spec fn Market.allows(self, broker: Broker, trade: Trade, prices: Prices) -> Bool {
   price = prices[Int(trade.company)]
   cost = trade.bought() * price
-  before = @held(broker, trade.company)
+  before = @holding(broker, trade.company)
   after = before + trade.bought()
   needs_spare = if trade.side == :buy { after > 0 } else { after < 0 }
   spare = @accounts[Int(broker)].spare(prices) - cost + cover(before, price) - cover(after, price)
@@ -193,8 +194,8 @@ pub fn Market.settle(edit self, broker: Broker, trade: Trade, prices: Prices) {
 
   claim if succeeds {
     every company: Company {
-      @held(broker, company)
-        == (old self).held(broker, company) + if company == trade.company { bought } else { 0 }
+      @holding(broker, company)
+        == (old self).holding(broker, company) + if company == trade.company { bought } else { 0 }
     }
   }
 
@@ -206,9 +207,9 @@ pub fn Market.settle(edit self, broker: Broker, trade: Trade, prices: Prices) {
 
   // **A way out.** However squeezed they are, and whatever is for sale, a broker can sell what they
   // hold and buy back what they can pay for.
-  spec held = (old self).held(broker, trade.company)
-  claim if trade.side == :sell and trade.shares <= held { succeeds }
-  claim if trade.side == :buy and trade.shares <= -held {
+  spec holding = (old self).holding(broker, trade.company)
+  claim if trade.side == :sell and trade.shares <= holding { succeeds }
+  claim if trade.side == :buy and trade.shares <= -holding {
     succeeds == ((old self).cash(broker) >= trade.shares * prices[Int(trade.company)])
   }
 

@@ -13,9 +13,9 @@ pub fn market_with(
 ) -> Market {
   var accounts = [Account { cash: 500, shares: [0; 3] }; 4], set_aside: Shares = [0; 3]
   accounts[Int(broker)] = Account { cash, shares }
-  for at, held in shares {
-    set_aside[at] = max(-held, 0)
-    accounts[(Int(broker) + 1) % 4].shares[at] = 40 - for_sale[at] - held.abs()
+  for at, holding in shares {
+    set_aside[at] = max(-holding, 0)
+    accounts[(Int(broker) + 1) % 4].shares[at] = 40 - for_sale[at] - holding.abs()
   }
 
   Market { accounts, for_sale, set_aside }
@@ -24,7 +24,7 @@ pub fn market_with(
 test "buying and selling move shares between a broker and the exchange" {
   var market = Market.new()
   market.settle(:vera, buy(9, :radio), at_50)
-  expect market.cash(:vera) == 50 and market.held(:vera, :radio) == 14
+  expect market.cash(:vera) == 50 and market.holding(:vera, :radio) == 14
   expect market.for_sale == [20, 20, 11]
 
   market.settle(:vera, sell(4, :radio), [50, 50, 60])
@@ -32,7 +32,7 @@ test "buying and selling move shares between a broker and the exchange" {
   expect market.worth(:vera, [1, 2, 60]) == 290 + 5 + 10 + 600
 }
 
-test "a refused trade says what was short" {
+test "a refused trade says what was lacking" {
   var market = Market.new()
   expect market.settle(:you, buy(9, :radio), [50, 50, 56]) fails :cash
 
@@ -76,7 +76,7 @@ test "the exchange sets aside a share for each that's owed, even one that it has
   market = market_with(500, [2, 0, 0], for_sale: [0, 20, 20])
   expect market.settle(:you, sell(5, :zeppelin), at_50) fails :shares_to_set_aside
   market.settle(:you, sell(4, :zeppelin), at_50)
-  expect market.owed(:you, :zeppelin) == 2 and market.available(:zeppelin) == 0
+  expect market.owed(:you, :zeppelin) == 2 and market.shares_for_sale(:zeppelin) == 0
 }
 
 test "buying back frees shares, which the same purchase can go on to buy" {
@@ -84,7 +84,7 @@ test "buying back frees shares, which the same purchase can go on to buy" {
   expect market.settle(:you, buy(9, :radio), [50, 50, 40]) fails :shares_for_sale
   market.settle(:you, buy(8, :radio), [50, 50, 40])
   expect market.accounts[0] == Account { cash: 630, shares: [0, 0, 4] }
-  expect market.available(:radio) == 0 and market.set_aside == [0, 0, 0]
+  expect market.shares_for_sale(:radio) == 0 and market.set_aside == [0, 0, 0]
 }
 
 test "a squeezed broker may only sell what they hold and buy back what they owe" {
@@ -166,7 +166,7 @@ test "trades and refusals match a model that moves one share at a time" (seed: I
     market.settle(broker, trade, prices)
     (who, at) = (Int(broker), Int(trade.company))
     expect market.cash(broker) == books.cash[who]
-    expect market.held(broker, trade.company) == books.held[who][at] - books.owed[who][at]
+    expect market.holding(broker, trade.company) == books.held[who][at] - books.owed[who][at]
     expect market.for_sale[at] == books.for_sale[at] and market.set_aside[at] == books.set_aside[at]
   }
 }

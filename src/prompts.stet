@@ -81,11 +81,11 @@ fn draw_keys(edit frame: Frame, prompt: Prompt, seat: Seat) {
 
 fn draw_share_keys(edit frame: Frame, seat: Seat, side: Side, company: Company) {
   most = seat.most(side, company)
-  held = seat.market.held(seat.evidence.broker, company)
-  meaning: Text = if side == :buy or most <= held {
+  holding = seat.market.holding(seat.evidence.broker, company)
+  meaning: Text = if side == :buy or most <= holding {
     "shares"
-  } else if held > 0 {
-    "shares (more than {held} sells short)"
+  } else if holding > 0 {
+    "shares (more than {holding} sells short)"
   } else {
     "shares (any number sells short)"
   }
@@ -94,8 +94,8 @@ fn draw_share_keys(edit frame: Frame, seat: Seat, side: Side, company: Company) 
 
   usual = seat.most_stopping_at_zero(side, company)
   verb = match side {
-    :buy => if held < 0 { "buy back" } else { "buy" }
-    :sell => if held > 0 { "sell" } else { "short" }
+    :buy => if holding < 0 { "buy back" } else { "buy" }
+    :sell => if holding > 0 { "sell" } else { "short" }
   }
 
   append_key(

@@ -162,8 +162,8 @@ fn best_slot(seat: Seat, estimates: Estimates) -> HandSlot {
 fn card_value(seat: Seat, estimates: Estimates, card: Card) -> Int {
   proved require seat.is_in_range() and estimate.are_at_most(estimates, 125_000)
 
-  own = seat.market.held(seat.evidence.broker, card.company)
-  rivals = Broker.all.sum(broker => seat.market.held(broker, card.company)) - own
+  own = seat.market.holding(seat.evidence.broker, card.company)
+  rivals = Broker.all.sum(broker => seat.market.holding(broker, card.company)) - own
   var with_card = estimates
   estimate.add_news(edit with_card, card.company, card.change * 100)
   trade_gain = best_plan(seat, with_card)?.gain else 0
@@ -177,7 +177,7 @@ fn bluff(seat: Seat) -> Trade? {
 
   card = try try seat.evidence.cards.last()
   if card.change > -5 or is_last_round(seat) { return none }
-  room_to_sell = market.largest_lot - seat.market.held(seat.evidence.broker, card.company)
+  room_to_sell = market.largest_lot - seat.market.holding(seat.evidence.broker, card.company)
   shares = try Lot.of(min(seat.most(:buy, card.company), room_to_sell))
   Trade { side: :buy, company: card.company, shares }
 }

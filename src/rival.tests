@@ -95,7 +95,7 @@ fn all_plans(seat: Seat) -> List<Plan> {
   plans
 }
 
-test "short of a bluff that's meant, a rival makes their best trade, and Vera her best straight one" {
+test "unless they mean to bluff, a rival makes their best trade, and Vera her best straight one" {
   for state in positions_of(each(1..=30)) {
     broker = state.to_move() else break
     seat = Seat.of(state, broker)

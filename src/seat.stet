@@ -183,11 +183,11 @@ pub fn Seat.most(self, side: market.Side, company: Company) -> Size {
 
 // The most that this broker can trade without going from holding a company to owing it, or back.
 pub fn Seat.most_stopping_at_zero(self, side: market.Side, company: Company) -> Size {
-  spec held = @market.held(@evidence.broker, company)
+  spec holding = @market.holding(@evidence.broker, company)
 
   claim result <= 9
   claim every shares: Lot {
-    passes_zero = if side == :sell { 0 < held < shares } else { 0 < -held < shares }
+    passes_zero = if side == :sell { 0 < holding < shares } else { 0 < -holding < shares }
     is_allowed = @market.allows(@evidence.broker, Trade { side, company, shares }, @evidence.prices)
     (shares <= result) == (is_allowed and not passes_zero)
   }

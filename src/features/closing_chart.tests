@@ -63,7 +63,7 @@ test "in game 10, Finn bluffs with his last $50, and the chart marks it" {
 
   _ = player.press(hold_rounds(1))
   after = player.state.game.market
-  expect after.cash(:finn) == 0 and after.held(:finn, :radio) == 6
+  expect after.cash(:finn) == 0 and after.holding(:finn, :radio) == 6
 
   screen = player.press(hold_rounds(8) + "{enter}{enter}3")
   expect screen.lines()

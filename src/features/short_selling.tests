@@ -16,22 +16,25 @@ test "in game 7 the prompt says that more than 5 RAD sells short, and Enter sell
   expect words_on(player.press(enter), 12) == "sell"
 
   after = player.state.game.market
-  expect after.cash(:you) == 750 and after.held(:you, :radio) == 0 and after.available(:radio) == 25
+  expect after.cash(:you) == 750
+    and after.holding(:you, :radio) == 0
+    and after.shares_for_sale(:radio) == 25
 }
 
 test "the prompts offer what's allowed, and say which numbers sell short" {
-  (cash, held, most, keys) = each(
+  (cash, holding, most, keys) = each(
     (100, 0, 2, "1-2 shares (any number sells short) Enter short 2 for $100"),
     (150, -1, 1, "1 shares (any number sells short) Enter short 1 for $50"),
     (0, 2, 4, "1-4 shares (more than 2 sells short) Enter sell 2 for $100"),
     (0, 9, 9, "1-9 shares Enter sell 9 for $450"),
   )
 
-  var player = staged_player(market_with(cash, [held, 0, 0]))
+  var player = staged_player(market_with(cash, [holding, 0, 0]))
   expect player.press("1s").contains("ZEP (up to {most})")
   expect words_on(player.press("1"), 23) == "{keys} Esc back"
   _ = player.press(enter)
-  expect player.state.game.market.held(:you, :zeppelin) == if held > 0 { 0 } else { held - most }
+  expect player.state.game.market.holding(:you, :zeppelin)
+    == if holding > 0 { 0 } else { holding - most }
 }
 
 test "the longest lines of keys fit, at the highest price that the deck can make" {
@@ -64,8 +67,8 @@ test "Enter buys back what's owed and no more, or as much of it as the cash pays
   _ = player.press(enter)
 
   after = player.state.game.market
-  expect after.cash(:you) == cash - 40 * bought and after.available(:radio) == bought
-  expect after.held(:you, :radio) == bought - 4
+  expect after.cash(:you) == cash - 40 * bought and after.shares_for_sale(:radio) == bought
+  expect after.holding(:you, :radio) == bought - 4
 }
 
 test "in game 7, after selling 9 RAD the floor shows 4 owed and $550 spare" {

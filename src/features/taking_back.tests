@@ -18,7 +18,7 @@ test "in game 7, u mends a RAD +3 that was planted by mistake" {
   mended = player.press("2b19")
   state = player.state.game
   expect state.tape.cards == [Card { company: :zeppelin, change: 12 }]
-  expect state.market.held(:you, :zeppelin) == 14 and state.market.cash(:you) == 50
+  expect state.market.holding(:you, :zeppelin) == 14 and state.market.cash(:you) == 50
   expect mended.contains("The tape runs 6 turns late")
   expect hand_on(mended) == "RAD +3, RAD -4, RAD +6"
 }
@@ -29,7 +29,7 @@ test "in game 7, U drops a half-chosen sale, and a second u changes nothing" {
   expect player.press("1s3").contains("How many RAD do you want to sell")
   expect player.press("U") == before
   state = player.state.game
-  expect state.market.held(:you, :radio) == 5 and state.market.cash(:you) == 500
+  expect state.market.holding(:you, :radio) == 5 and state.market.cash(:you) == 500
   expect player.press("u") == before and player.state.game == state
 }
 

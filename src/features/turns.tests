@@ -57,13 +57,14 @@ test "a trade costs what its prompts said, and Enter buys the most offered or se
   _ = player.press(enter)
 
   after = player.state.game.market
-  shares = side.sign * (after.held(:you, company) - before.held(:you, company))
+  shares = side.sign * (after.holding(:you, company) - before.holding(:you, company))
   cost = side.sign * (before.cash(:you) - after.cash(:you))
   most = before.most(:you, side, company, prices)
   expect offer.contains("{company.symbol} (up to {most})")
   expect shares == if side == :buy { most } else { 5 }
   if shares == 0 {
-    expect before.available(company) == 0 and asked.contains("doesn't have that many for sale")
+    expect before.shares_for_sale(company) == 0
+      and asked.contains("doesn't have that many for sale")
     return
   }
 
@@ -78,7 +79,7 @@ test "in game 7, 0 is no number of shares, and Space sells 5 RAD and then skips 
 
   _ = player.press(" ")
   after = player.state.game.market
-  expect after.cash(:you) == 750 and after.held(:you, :radio) == 0
+  expect after.cash(:you) == 750 and after.holding(:you, :radio) == 0
 
   screen = player.press(" ")
   expect screen.contains("Round 2 of 10") and screen.contains("Which card goes on the tape?")

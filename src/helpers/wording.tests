@@ -6,13 +6,13 @@ pub const names: List<Text> = ["You", "Vera", "Otto", "Finn"]
 // Works this out from the trades alone, so that it can't share a mistake with the record's mark.
 pub fn is_short_sale(state: Game, number: Size) -> Bool {
   sale = state.turns[number].trade else return false
-  var held = 5
+  var holding = 5
   for earlier in number % 4..=number by 4 {
     trade = state.turns[earlier].trade else continue
-    if trade.company == sale.company { held += trade.side.sign * trade.shares }
+    if trade.company == sale.company { holding += trade.side.sign * trade.shares }
   }
 
-  sale.side == :sell and held < 0
+  sale.side == :sell and holding < 0
 }
 
 pub fn deed_on(state: Game, number: Size) -> Text {
