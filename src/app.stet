@@ -2,7 +2,7 @@
 // screen or the clock.
 import random { Rng }
 import ./estimate
-import ./game { Game, HandSlot, Move }
+import ./game { Game, HandSlot, Move, ends_with_peek }
 import ./market { Broker, Lot, Side, Trade }
 import ./news { Company }
 import ./rival
@@ -51,7 +51,7 @@ pub type App {
     :over | :chart(_, _) => @game.phase == :closed
   }
   // It only offers a trade before any peek, and asks how many shares only if one would go through.
-  claim if @prompt is :action | :company(_) | :shares(_, _) { not has_peeked(@game) }
+  claim if @prompt is :action | :company(_) | :shares(_, _) { not ends_with_peek(@game.turns) }
   claim if @prompt is :shares(side, company) {
     @game.allows(:trade(Trade { side, company, shares: 1 }))
   }
@@ -61,10 +61,6 @@ pub type App {
       estimate.tell(@game.tape.cards[number], trade) != :bluff
     }
   }
-
-spec fn has_peeked(state: Game) -> Bool {
-  state.turns.last() is some(turn) and not turn.peeks.is_empty()
-}
 
 // The rivals' dice are a stream apart from the shuffle's.
 pub fn App.new(seed: Int) -> App {
@@ -166,7 +162,7 @@ pub fn App.press(edit self, key: Char) {
   spec takes_back = key is 'u' | 'U'
     and (old @game).phase == :dealing
     and (old @game).to_move() == :you
-    and not has_peeked(old @game)
+    and not ends_with_peek(old @game.turns)
   claim Game.take_back.calls.size == if takes_back { 1 } else { 0 }
   claim if takes_back {
     @prompt == :card and @notice.is_empty() and identical(@rivals_rng, old @rivals_rng)
@@ -176,7 +172,7 @@ pub fn App.press(edit self, key: Char) {
 
   // **Too late, and told so.** After a paid peek only a digit does anything, and the letters that
   // would have taken the card back, traded or held get a notice.
-  claim if old @prompt == :peek and has_peeked(old @game) and key is not '1'..='9' {
+  claim if old @prompt == :peek and ends_with_peek(old @game.turns) and key is not '1'..='9' {
     @game == old @game
       and @prompt == :peek
       and @notice.is_empty() == (key is not 'u' | 'U' | 'b' | 'B' | 's' | 'S' | 'h' | 'H')
@@ -252,7 +248,7 @@ pub fn App.confirm(edit self) {
   claim if old @prompt is :card | :action | :company(_) { @prompt == old @prompt }
   claim if old @prompt is :shares(_, _) { @prompt == :rival(:vera) }
   claim if old @prompt == :peek {
-    @prompt == if has_peeked(old @game) { :rival(:vera) } else { :action }
+    @prompt == if ends_with_peek(old @game.turns) { :rival(:vera) } else { :action }
   }
 
   // **Enter stops at zero,** so it never turns shares held into shares owed, or the other way
@@ -291,7 +287,7 @@ pub fn App.go_back(edit self) {
   claim @prompt == match old @prompt {
     :shares(side, _) => :company(side)
     :company(_) => :action
-    :peek => if has_peeked(old @game) { :rival(:vera) } else { :action }
+    :peek => if ends_with_peek(old @game.turns) { :rival(:vera) } else { :action }
     else => old @prompt
   }
 
@@ -305,7 +301,9 @@ pub fn App.go_back(edit self) {
 }
 
 fn App.take_back(edit self) {
-  proved require @game.phase == :dealing and @game.to_move() == :you and not has_peeked(@game)
+  proved require @game.phase == :dealing
+    and @game.to_move() == :you
+    and not ends_with_peek(@game.turns)
 
   @game.take_back()
   @prompt = :card

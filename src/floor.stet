@@ -20,9 +20,9 @@ const squeeze_mark = "!"
 
 // This isn't given the App, which holds the hidden cards.
 pub fn draw(seat: Seat, prompt: Prompt, notice: Str, is_quitting: Bool) -> Frame {
-  time = match seat.current_turn {
-    some(turn) => "Round {game.round_of(turn)} of {game.rounds}"
-    none => "Closing bell"
+  time = match seat.phase {
+    :planting | :dealing => "Round {game.round_of(seat.finished_turns)} of {game.rounds}"
+    :running_out | :closed => "Closing bell"
   }
 
   var page = look.new_page("{time}   t past news   ? rules   q quit")
@@ -120,8 +120,7 @@ fn draw_tape(edit frame: Frame, seat: Seat, is_peeking: Bool) {
   evidence = seat.evidence
   match seat.phase {
     :planting | :dealing => {
-      finished = evidence.cards.size - if seat.phase == :dealing { 1 } else { 0 }
-      delay = game.delay_after(evidence.turns[..finished])
+      delay = game.delay_after(evidence.turns[..seat.finished_turns])
       put_rule(
         edit frame,
         tape_row,
@@ -140,7 +139,7 @@ fn draw_tape(edit frame: Frame, seat: Seat, is_peeking: Bool) {
     key = if is_peeking { peek_order.find(position).map(index => index + 1) } else { none }
     draw_card(edit frame, column, evidence, position, key)
 
-    is_undecided = seat.phase == :dealing and position == evidence.cards.size - 1
+    is_undecided = position >= seat.finished_turns
     draw_deed(edit frame, column, evidence.turns[position], is_undecided)
   }
 }
@@ -183,7 +182,7 @@ fn draw_deed(edit frame: Frame, column: Int, turn: Turn, is_undecided: Bool) {
     frame.put(column + 1, tape_row + 6, "{trade.shares} ", plain)
     frame.append(trade.company.symbol, Style { color: look.company_color(trade.company) })
   } else {
-    deed = if not turn.peeks.is_empty() { "peek" } else if is_undecided { "…" } else { "hold" }
+    deed = if turn.has_peek() { "peek" } else if is_undecided { "…" } else { "hold" }
     frame.put(column + 1, tape_row + 5, deed, faint)
   }
 }
@@ -207,7 +206,7 @@ fn draw_news(edit frame: Frame, seat: Seat) {
 fn draw_hand(edit frame: Frame, seat: Seat) {
   put_rule(edit frame, hand_row, "Your hand")
   is_choosing =
-    seat.phase == :planting and game.broker_for(seat.evidence.cards.size) == seat.evidence.broker
+    seat.phase == :planting and game.broker_for(seat.finished_turns) == seat.evidence.broker
   for slot, card in seat.hand {
     if seat.spent_slot == slot { continue }
     if is_choosing { frame.put(1, hand_row + 1 + slot, " {slot + 1} ", look.key) }

@@ -21,6 +21,14 @@ pub data Turn {
   peeks: List<Size> = [],  // positions on the tape
 }
 
+pub fn Turn.has_peek(self) -> Bool { not @peeks.is_empty() }
+
+// Whether the newest of these turns has a paid peek. Claims ask this, and running code asks
+// `Turn.has_peek`.
+pub spec fn ends_with_peek(turns: [Turn]) -> Bool {
+  turns.last() is some(turn) and not turn.peeks.is_empty()
+}
+
 // Each turn is `planting` and then `dealing`. After the last turn the bell rings, and the tape is
 // `running_out` until the game is `closed`.
 pub type Phase = planting | dealing | running_out | closed
@@ -52,7 +60,7 @@ pub type Game {
 }
   claim @turns.size == @tape.cards.size
   // There's a card to draw on every turn that's left.
-  claim @deck.size + @tape.cards.size - (if @phase == :dealing { 1 } else { 0 }) >= total_turns
+  claim @deck.size + @finished_turns() >= total_turns
   claim match @phase {
     :planting => @turns.size < total_turns
     :dealing => 0 < @turns.size <= total_turns
@@ -95,14 +103,10 @@ pub type Game {
   }
   // **Planting comes before peeking.** Once a turn has a paid peek, its card stays on the tape too.
   claim every method {
-    if (old @turns).last() is some(turn) and not turn.peeks.is_empty() {
-      (old @tape.cards).is_prefix_of(@tape.cards)
-    }
+    if ends_with_peek(old @turns) { (old @tape.cards).is_prefix_of(@tape.cards) }
   }
   // Cash can't overflow, since a turn sells at most 9 shares, at no more than $650 each.
-  claim every account in @market.accounts {
-    account.cash <= 500 + 9 * 650 * (@tape.cards.size - if @phase == :dealing { 1 } else { 0 })
-  }
+  claim every account in @market.accounts { account.cash <= 500 + 9 * 650 * @finished_turns() }
 
 pub fn Game.new(seed: Int) -> Game {
   claim result.phase == :planting and result.turns.is_empty()
@@ -133,13 +137,16 @@ pub fn broker_for(turn: Size) -> Broker { Broker.all[turn % turns_per_round] }
 // Rounds count from 1, as they do on the screen.
 pub fn round_of(turn: Size) -> Int { turn / turns_per_round + 1 }
 
+// A turn is in `turns` from when its card is planted, which is before it has finished.
+pub fn Game.count_finished_turns(self) -> Size {
+  claim result == @finished_turns()
+
+  if @phase == :dealing { @turns.size - 1 } else { @turns.size }
+}
+
 // The number of the turn that's being played, or none after the bell.
 pub fn Game.current_turn(self) -> Size? {
-  match @phase {
-    :planting => @turns.size
-    :dealing => @turns.size - 1
-    :running_out | :closed => none
-  }
+  if @phase is :planting | :dealing { @count_finished_turns() } else { none }
 }
 
 pub fn Game.to_move(self) -> Broker? {
@@ -235,6 +242,7 @@ pub spec fn Game.half_turns_left(self) -> Int {
   2 * (40 - @tape.cards.size) + if @phase == :dealing { 1 } else { 0 }
 }
 
+// Claims ask this, and running code asks `count_finished_turns`.
 pub spec fn Game.finished_turns(self) -> Int {
   @tape.cards.size - if @phase == :dealing { 1 } else { 0 }
 }
@@ -253,8 +261,7 @@ pub spec fn Game.allows(self, move: Move) -> Bool {
   if @phase == :planting { return move is :plant(_) }
   match move {
     :plant(_) => false
-    :trade(trade) =>
-      @turns[@turns.size - 1].peeks.is_empty() and @market.allows(broker, trade, @tape.prices)
+    :trade(trade) => not ends_with_peek(@turns) and @market.allows(broker, trade, @tape.prices)
     :peek(position) =>
       @is_hidden_from(broker, position) and @market.accounts[Int(broker)].spare(@tape.prices) >= 3
     :end_turn => true
@@ -267,7 +274,7 @@ spec fn Game.reason_against(self, move: Move) -> Refusal {
   if @phase == :planting { return :wrong_phase }
   match move {
     :plant(_) | :end_turn => :wrong_phase
-    :trade(_) if not @turns[@turns.size - 1].peeks.is_empty() => :trade_after_peek
+    :trade(_) if ends_with_peek(@turns) => :trade_after_peek
     :trade(trade) if @market.for_sale_after(broker, trade) < 0 =>
       :lacking(if trade.side == :buy { :shares_for_sale } else { :shares_to_set_aside })
     :peek(position) if not @is_hidden_from(broker, position) => :nothing_to_learn
@@ -390,9 +397,7 @@ fn Game.plant(edit self, slot: HandSlot) {
 
 // Takes the player's card back off the tape, and begins their turn again. Rivals never do.
 pub fn Game.take_back(edit self) {
-  proved require @phase == :dealing
-    and @to_move() == :you
-    and @turns[@turns.size - 1].peeks.is_empty()
+  proved require @phase == :dealing and @to_move() == :you and not ends_with_peek(@turns)
 
   // **It's free, and isn't a turn.** No account changes, nothing prints, and the record, which sets
   // the delay, keeps every finished turn.
@@ -421,7 +426,7 @@ fn Game.trade(edit self, trade: Trade) {
   require @phase == :dealing
 
   number = @turns.size - 1
-  if not @turns[number].peeks.is_empty() { fail Refusal.trade_after_peek }
+  if @turns[number].has_peek() { fail Refusal.trade_after_peek }
   broker = broker_for(number)
   @market.settle(broker, trade, @tape.prices) catch shortage { fail Refusal.lacking(shortage) }
 

@@ -72,7 +72,7 @@ pub fn put_planter(
     frame.append(trade_text(trade, turn.is_short), faint)
     if estimate.tell(card, trade) == :bluff { frame.append(" BLUFF", warning) }
   } else {
-    frame.append(if turn.peeks.is_empty() { "held" } else { "peeked" }, faint)
+    frame.append(if turn.has_peek() { "peeked" } else { "held" }, faint)
   }
 }
 

@@ -50,8 +50,7 @@ pub fn choose_move(seat: Seat, luck: Roll) -> Move uses nothing {
   if seat.phase == :planting { return :plant(best_slot(seat, estimates)) }
 
   character = temperament(seat.evidence.broker)
-  peeks_so_far = seat.evidence.turns[seat.evidence.turns.size - 1].peeks.size
-  if peeks_so_far == 0 {
+  if not seat.has_peeked() {
     if bluff(seat) is some(trade) and luck < character.bluff_percent { return :trade(trade) }
 
     least_gain = if is_last_round(seat) { 1 } else { character.least_gain }
@@ -61,6 +60,7 @@ pub fn choose_move(seat: Seat, luck: Roll) -> Move uses nothing {
     }
   }
 
+  peeks_so_far = seat.evidence.turns[seat.evidence.turns.size - 1].peeks.size
   if peeks_so_far < character.most_peeks and worth_a_peek(seat) is some(position) {
     return :peek(position)
   }
@@ -139,10 +139,9 @@ fn cash_premium(seat: Seat) -> Int {
   if is_low and not is_last_round(seat) { 150 } else { 0 }
 }
 
-// Whether the broker has no later turn. It's asked both before and after they plant.
+// Whether the broker has no later turn.
 fn is_last_round(seat: Seat) -> Bool {
-  turn = seat.evidence.turns.size - if seat.phase == :dealing { 1 } else { 0 }
-  turn >= game.total_turns - game.turns_per_round
+  seat.finished_turns >= game.total_turns - game.turns_per_round
 }
 
 fn best_slot(seat: Seat, estimates: Estimates) -> HandSlot {

@@ -1,6 +1,6 @@
 // The game as one broker sees it. Computer brokers and the trading screen are given a Seat and
 // never the Game, so they have no way to read a hidden card.
-import ./game { Game, Hand, HandSlot, Move, Phase, Turn, played_or_peeked }
+import ./game { Game, Hand, HandSlot, Move, Phase, Turn, ends_with_peek, played_or_peeked }
 import ./market { Broker, Lot, Market, Trade }
 import ./news { Card, Company }
 import ./tape { Prices, Tape }
@@ -21,7 +21,7 @@ pub data Seat {
   spent_slot: HandSlot?,  // the card in `hand` that's on the tape, until its turn ends
   market: Market,
   phase: Phase,
-  current_turn: Size?,
+  finished_turns: Size,
   printed_news: List<Card>,
 }
 
@@ -68,8 +68,7 @@ pub spec fn Seat.allows(self, move: Move) -> Bool {
   if @phase == :planting { return move is :plant(_) }
   match move {
     :plant(_) => false
-    :trade(trade) => @evidence.turns.last() is some(turn)
-      and turn.peeks.is_empty()
+    :trade(trade) => not ends_with_peek(@evidence.turns)
       and @market.allows(@evidence.broker, trade, @evidence.prices)
     :peek(position) => @evidence.printed <= position < @evidence.cards.size
       and @evidence.cards[position] is none
@@ -81,6 +80,7 @@ pub spec fn Seat.allows(self, move: Move) -> Bool {
 pub fn Seat.of(state: Game, broker: Broker) -> Seat {
   claim result.evidence == Evidence.of(state, broker) and result.hand == state.hands[Int(broker)]
   claim result.market == state.market and result.phase == state.phase
+  claim result.finished_turns == state.finished_turns()
   claim result.printed_news == state.tape.cards[..state.tape.printed]
   claim result.is_in_range()
 
@@ -95,7 +95,7 @@ pub fn Seat.of(state: Game, broker: Broker) -> Seat {
     spent_slot: state.spent_slot(broker),
     market: state.market,
     phase: state.phase,
-    current_turn: state.current_turn(),
+    finished_turns: state.count_finished_turns(),
     printed_news: copy state.tape.cards[..state.tape.printed],
   }
 }
@@ -203,7 +203,7 @@ pub fn Seat.spare_cash(self) -> Int { @market.spare_cash(@evidence.broker, @evid
 // them. Nothing prints until everyone has finished a turn.
 pub fn Seat.printed_by_last_turn(self) -> Size {
   for number, turn in reverse @evidence.turns {
-    is_finished = @current_turn != number
+    is_finished = number < @finished_turns
     if is_finished and game.broker_for(number) == @evidence.broker { return turn.printed_before }
   }
 
@@ -217,6 +217,4 @@ pub fn Seat.price_change(self, company: Company) -> Int {
 }
 
 // Whether there has been a peek on the newest turn.
-pub fn Seat.has_peeked(self) -> Bool {
-  @evidence.turns.last() is some(turn) and not turn.peeks.is_empty()
-}
+pub fn Seat.has_peeked(self) -> Bool { @evidence.turns.last() is some(turn) and turn.has_peek() }
