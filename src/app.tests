@@ -32,7 +32,7 @@ fn after_keys(keys: Str) -> App {
 
 test "four keys plant a card and make a trade" {
   app = after_keys("2b34")
-  expect app.game.tape.cards == [App.new(1).game.hands[0][1]]
+  expect app.game.tape.cards.size == 1 and app.game.tape.cards[0] == App.new(1).game.hands[0][1]
   expect app.game.turns[0].trade == buy(4, :radio)
   expect app.prompt == :rival(:vera)
 }

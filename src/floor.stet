@@ -207,8 +207,8 @@ fn draw_hand(edit frame: Frame, seat: Seat) {
   put_rule(edit frame, hand_row, "Your hand")
   is_choosing =
     seat.phase == :planting and game.broker_for(seat.finished_turns) == seat.evidence.broker
-  for slot, card in seat.hand {
-    if seat.spent_slot == slot { continue }
+  for slot, place in seat.hand {
+    card = place else continue
     if is_choosing { frame.put(1, hand_row + 1 + slot, " {slot + 1} ", look.key) }
     draw_headline(edit frame, hand_row + 1 + slot, card, plain)
   }

@@ -175,9 +175,12 @@ test "what you know, each broker's worth, the latest news and the hand are right
       expect row.ends_with(" {names[position % 4]} {deed_on(state, position)}")
     }
 
-    for slot, card in state.hands[0] {
+    for slot, place in state.hands[0] {
       row = lines[hand_row + 1 + slot]
-      expect if state.tape.cards.has(card) { row.is_blank() } else { shows_card(row, card) }
+      expect match place {
+        some(card) => shows_card(row, card) and not state.tape.cards.has(card)
+        none => row.is_blank() and state.phase == :dealing and state.to_move() == :you
+      }
     }
   }
 }

@@ -10,7 +10,9 @@ pub const total_turns = rounds * turns_per_round
 pub const peek_fee = 3
 
 pub type HandSlot = Int where 0 <= it < 3
-pub type Hand = [Card; 3]
+
+// A planted card leaves a gap in its hand, which is filled from the deck as the turn ends.
+pub type Hand = [Card?; 3]
 
 // What everyone saw of a turn. Turns count from 0, and turn n plants the card at position n of the
 // tape.
@@ -53,12 +55,15 @@ pub type Game {
   pub readonly market: Market,
   pub readonly turns: List<Turn>,
   pub readonly phase: Phase,
-  // A planted card keeps its place in its hand until the turn ends, and is only then replaced.
   pub readonly hands: [Hand; 4],
-  pub readonly planted_from: HandSlot = 0,  // that place, for the last card to be planted
   deck: List<Card>,
 }
   claim @turns.size == @tape.cards.size
+  // The broker who's dealing has one gap in their hand, and every other hand is full.
+  claim every broker in 0..4 {
+    gaps_in(@hands[broker])
+      == if @phase == :dealing and broker == @finished_turns() % 4 { 1 } else { 0 }
+  }
   // There's a card to draw on every turn that's left.
   claim @deck.size + @finished_turns() >= total_turns
   claim match @phase {
@@ -132,6 +137,13 @@ fn draw(edit deck: List<Card>) -> Card {
   deck.remove(deck.size - 1)
 }
 
+spec fn gaps_in(hand: Hand) -> Int { hand.count(card => card is none) }
+
+fn fill_gap(edit hand: Hand, card: Card) {
+  gap = hand.find_where(place => place is none) else panic("a planted card leaves a gap")
+  hand[gap] = card
+}
+
 pub fn broker_for(turn: Size) -> Broker { Broker.all[turn % turns_per_round] }
 
 // Rounds count from 1, as they do on the screen.
@@ -158,11 +170,6 @@ pub fn Game.to_move(self) -> Broker? {
   }
 
   broker_for(try @current_turn())
-}
-
-// The place in a broker's hand whose card they've planted on this turn, and not yet replaced.
-pub fn Game.spent_slot(self, broker: Broker) -> HandSlot? {
-  if @phase == :dealing and @to_move() == broker { @planted_from } else { none }
 }
 
 pub spec fn played_or_peeked(turns: [Turn], broker: Broker, position: Int) -> Bool {
@@ -291,25 +298,35 @@ pub fn Game.play(edit self, move: Move) {
   claim if fails { self == old self }
 
   // Only planting changes the cards on the tape, and it adds the chosen one at the end.
+  spec mover = (old self).finished_turns() % 4
   claim if succeeds and move is :plant(slot) {
-    @tape.cards == old @tape.cards + [(old @hands)[(old @tape.cards).size % 4][slot]]
+    (old @hands)[mover][slot] is some(card) and @tape.cards == old @tape.cards + [card]
   } else {
     @tape.cards == old @tape.cards
   }
 
-  // A card is drawn only as a turn ends. It leaves the deck and takes the planted card's place, so
-  // neither is played twice.
-  claim @planted_from == if succeeds and move is :plant(slot) { slot } else { old @planted_from }
-  claim if succeeds and move is :trade(_) | :end_turn {
-    planter = (@turns.size - 1) % 4
-    old @deck == @deck + [@hands[planter][@planted_from]] and every broker in 0..4 {
-      every at in 0..3 {
-        (broker == planter and at == @planted_from)
-          or @hands[broker][at] == (old @hands)[broker][at]
-      }
-    }
+  // A planted card leaves its hand. A card is drawn only as a turn ends, and leaves the deck to
+  // fill that gap. So neither is played twice.
+  spec ends_turn = succeeds and move is :trade(_) | :end_turn
+  claim if ends_turn {
+    old @deck.last() is some(drawn) and old @deck == @deck + [drawn]
   } else {
-    @hands == old @hands and @deck == old @deck
+    @deck == old @deck
+  }
+
+  claim every broker in 0..4 {
+    every slot: HandSlot {
+      was = (old @hands)[broker][slot]
+      is_planted = succeeds and broker == mover and move == :plant(slot)
+      @hands[broker][slot]
+        == if is_planted {
+          none
+        } else if ends_turn and was is none {
+          old @deck.last()
+        } else {
+          was
+        }
+    }
   }
 
   // The tape prints only as a turn ends, and then leaves as many cards face down as the delay.
@@ -375,22 +392,18 @@ pub fn Game.play(edit self, move: Move) {
 
   match (@phase, move) {
     (:planting, :plant(slot)) => @plant(slot)
-    (:dealing, :trade(trade)) => @trade(trade)
+    (:dealing, :trade(trade)) => @end_turn(trade)
     (:dealing, :peek(position)) => @peek(position)
-    (:dealing, :end_turn) => @phase = end_turn(edit @tape, @turns)
+    (:dealing, :end_turn) => @end_turn(trade: none)
     else => fail Refusal.wrong_phase
-  }
-
-  if move is :trade(_) | :end_turn {
-    @hands[Int(broker_for(@turns.size - 1))][@planted_from] = draw(edit @deck)
   }
 }
 
 fn Game.plant(edit self, slot: HandSlot) {
   require @phase == :planting
 
-  @tape.add(@hands[Int(broker_for(@tape.cards.size))][slot])
-  @planted_from = slot
+  edit hand = @hands[Int(broker_for(@turns.size))]
+  @tape.add(hand[slot].take() else panic("a hand is full until a card is planted"))
   @turns.push(Turn { printed_before: @tape.printed })
   @phase = :dealing
 }
@@ -404,7 +417,7 @@ pub fn Game.take_back(edit self) {
   claim @market == old @market and @turns == (old @turns)[..(old self).finished_turns()]
   claim @tape.printed == old @tape.printed and @current_turn() == (old self).current_turn()
 
-  @tape.remove_newest()
+  fill_gap(edit @hands[Int(Broker.you)], @tape.remove_newest())
   @turns.truncate(@turns.size - 1)
   @phase = :planting
 }
@@ -422,19 +435,6 @@ pub fn taking_back_restores_the_cards(before: Game, slot: HandSlot) -> Bool {
   after.tape == before.tape and after.hands == before.hands and after.deck == before.deck
 }
 
-fn Game.trade(edit self, trade: Trade) {
-  require @phase == :dealing
-
-  number = @turns.size - 1
-  if @turns[number].has_peek() { fail Refusal.trade_after_peek }
-  broker = broker_for(number)
-  @market.settle(broker, trade, @tape.prices) catch shortage { fail Refusal.lacking(shortage) }
-
-  @turns[number].trade = trade
-  @turns[number].is_short = trade.side == :sell and @market.owed(broker, trade.company) > 0
-  @phase = end_turn(edit @tape, @turns)
-}
-
 fn Game.peek(edit self, position: Size) {
   require @phase == :dealing
 
@@ -446,11 +446,27 @@ fn Game.peek(edit self, position: Size) {
   @turns[number].peeks.push(position)
 }
 
-// Prints the cards that are due after the last of these turns, and returns the next phase.
-fn end_turn(edit ticker: Tape, turns: [Turn]) -> Phase {
-  if turns.size == total_turns { return :running_out }
-  ticker.catch_up(delay_after(turns))
-  :planting
+// Makes the turn's trade if it has one, replaces the planted card, and prints the cards that are
+// due.
+fn Game.end_turn(edit self, trade: Trade?) {
+  require @phase == :dealing
+
+  broker = broker_for(@turns.size - 1)
+  if trade is some(chosen) {
+    edit turn = @turns[@turns.size - 1]
+    if turn.has_peek() { fail Refusal.trade_after_peek }
+    @market.settle(broker, chosen, @tape.prices) catch shortage { fail Refusal.lacking(shortage) }
+    turn.trade = chosen
+    turn.is_short = chosen.side == :sell and @market.owed(broker, chosen.company) > 0
+  }
+
+  fill_gap(edit @hands[Int(broker)], draw(edit @deck))
+  if @turns.size == total_turns {
+    @phase = :running_out
+  } else {
+    @tape.catch_up(delay_after(@turns))
+    @phase = :planting
+  }
 }
 
 // Prints one of the cards that were still face down at the bell.

@@ -29,7 +29,7 @@ pub fn with_other_secrets(state: Game, broker: Broker) -> Game {
   var hands = state.hands
   for other in Broker.all {
     if other != broker {
-      for edit card in hands[Int(other)] { card = other_card(card) }
+      for edit card in hands[Int(other)] { card = card.map(other_card) }
     }
   }
 
@@ -58,7 +58,13 @@ pub fn staged_game(market: Market, printed: [Card] = []) -> Game {
   var ticker = Tape.after(printed)
   while ticker.cards.size < state.turns.size { ticker.add(blank) }
   ticker.catch_up(state.tape.face_down())
-  Game { ..state, tape: ticker, market, hands: [[blank; 3]; 4], deck: state.deck.map(_ => blank) }
+  Game {
+    ..state,
+    tape: ticker,
+    market,
+    hands: [[some(blank); 3]; 4],
+    deck: state.deck.map(_ => blank),
+  }
 }
 
 test "a turn is a card and then a trade, and only then is the card replaced" {
@@ -68,7 +74,8 @@ test "a turn is a card and then a trade, and only then is the card replaced" {
   expect game.play(:end_turn) fails :wrong_phase
 
   game.play(:plant(1))
-  expect game.tape.cards == [hand[1]] and not game.hands[0].has(next)
+  expect game.tape.cards.size == 1 and game.tape.cards[0] == hand[1]
+  expect game.hands[0] == [hand[0], none, hand[2]]
   expect game.play(:plant(0)) fails :wrong_phase
 
   game.play(:trade(buy(2, :radio)))
@@ -124,8 +131,7 @@ test "a card that's taken back leaves the tape, the hands and the deck as they w
   var direct = copy game
   game.play(:plant(each(0..3)))
   game.take_back()
-  expect game.tape == direct.tape and game.hands == direct.hands and game.deck == direct.deck
-  expect game.current_turn() == direct.current_turn()
+  expect game == direct
 
   final_choice: Move = :plant(each(0..3))
   game.play(final_choice)

@@ -3,7 +3,7 @@ import random { Rng }
 import ./estimate { Estimates }
 import ./game { Game, HandSlot, Move }
 import ./market { Broker, Lot, Side, Trade }
-import ./news { Card, Company }
+import ./news { Company }
 import ./seat { Seat }
 
 // A broker whose `bluff_percent` is 0 plays it straight, and won't go against their own card even
@@ -149,18 +149,17 @@ fn best_slot(seat: Seat, estimates: Estimates) -> HandSlot {
 
   var best: HandSlot = 0
   for slot in 1..3 {
-    if card_value(seat, estimates, seat.hand[slot]) > card_value(seat, estimates, seat.hand[best]) {
-      best = slot
-    }
+    if card_value(seat, estimates, slot) > card_value(seat, estimates, best) { best = slot }
   }
 
   best
 }
 
 // The cents that planting a card gains on the average rival, counting the trade that can follow it.
-fn card_value(seat: Seat, estimates: Estimates, card: Card) -> Int {
+fn card_value(seat: Seat, estimates: Estimates, slot: HandSlot) -> Int {
   proved require seat.is_in_range() and estimate.are_at_most(estimates, 125_000)
 
+  card = seat.hand[slot] else panic("a hand is full until a card is planted")
   own = seat.market.holding(seat.evidence.broker, card.company)
   rivals = Broker.all.sum(broker => seat.market.holding(broker, card.company)) - own
   var with_card = estimates

@@ -1,6 +1,6 @@
 import random
 import ./market { Market, market_with }
-import ./news { Change }
+import ./news { Card, Change }
 import ./helpers/scripted {
   attempt, buy, computer_game, computer_move, dice_for, positions_of, sell, take_turn,
 }

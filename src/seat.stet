@@ -1,6 +1,6 @@
 // The game as one broker sees it. Computer brokers and the trading screen are given a Seat and
 // never the Game, so they have no way to read a hidden card.
-import ./game { Game, Hand, HandSlot, Move, Phase, Turn, ends_with_peek, played_or_peeked }
+import ./game { Game, Hand, Move, Phase, Turn, ends_with_peek, played_or_peeked }
 import ./market { Broker, Lot, Market, Trade }
 import ./news { Card, Company }
 import ./tape { Prices, Tape }
@@ -18,7 +18,6 @@ pub data Evidence {
 pub data Seat {
   evidence: Evidence,
   hand: Hand,
-  spent_slot: HandSlot?,  // the card in `hand` that's on the tape, until its turn ends
   market: Market,
   phase: Phase,
   finished_turns: Size,
@@ -34,7 +33,9 @@ pub spec fn Evidence.is_in_range(self) -> Bool {
 }
 
 pub spec fn Seat.is_in_range(self) -> Bool {
-  @evidence.is_in_range() and (@phase != :dealing or @evidence.turns.size > 0)
+  @evidence.is_in_range()
+    and (@phase != :dealing or @evidence.turns.size > 0)
+    and (@phase != :planting or every card in @hand { card is not none })
 }
 
 pub fn Evidence.of(state: Game, broker: Broker) -> Evidence {
@@ -92,7 +93,6 @@ pub fn Seat.of(state: Game, broker: Broker) -> Seat {
   Seat {
     evidence: Evidence.of(state, broker),
     hand: state.hands[Int(broker)],
-    spent_slot: state.spent_slot(broker),
     market: state.market,
     phase: state.phase,
     finished_turns: state.count_finished_turns(),
@@ -120,7 +120,6 @@ pub spec fn differ_only_in_secrets(a: Game, b: Game, broker: Broker) -> Bool {
     and a.market == b.market
     and a.phase == b.phase
     and a.hands[Int(broker)] == b.hands[Int(broker)]
-    and (a.phase != :dealing or a.to_move() != broker or a.planted_from == b.planted_from)
     and a.tape.cards[..a.tape.printed] == b.tape.cards[..b.tape.printed]
 }
 

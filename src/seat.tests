@@ -21,7 +21,7 @@ test "a broker knows their own cards and their own peeks, and not a rival's" {
 
 test "inside news stops counting once it has printed" {
   var state = Game.new(3)
-  card = state.hands[0][0]
+  card = state.hands[0][0] else panic("a hand starts full")
   hold_for(edit state, 4)
   expect Evidence.of(state, :you).inside_news(card.company) == card.change
 

@@ -55,13 +55,13 @@ pub fn Tape.add(edit self, card: Card) {
 }
 
 // Removes the newest card, which has to be face down still.
-pub fn Tape.remove_newest(edit self) {
+pub fn Tape.remove_newest(edit self) -> Card {
   require @printed < @cards.size
 
-  claim @cards == (old @cards)[..(old @cards).size - 1]
+  claim old @cards == @cards + [result]
   claim @printed == old @printed
 
-  @cards.truncate(@cards.size - 1)
+  @cards.remove(@cards.size - 1)
 }
 
 // Lets the oldest face-down card take effect.

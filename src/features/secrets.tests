@@ -61,8 +61,12 @@ test "the player's own hand stays on the screen while a rival moves" {
   screen = player.wait(each(0, 1))
   expect player.state.prompt == :rival(:vera)
   for broker in Broker.all {
-    for card in player.state.game.hands[Int(broker)] {
+    for place in player.state.game.hands[Int(broker)] {
+      card = place else continue
       expect screen.contains(card.headline()) == (broker == :you)
     }
   }
+
+  expect not hand_on(screen).contains("no card")
+  for card in player.state.game.tape.cards[1..] { expect not screen.contains(card.headline()) }
 }
