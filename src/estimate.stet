@@ -48,7 +48,13 @@ pub fn trust_in(evidence: Evidence, rival: Broker) -> Int {
 // The news, in cents, that an honest broker would have planted before making this trade.
 fn implied_news(trade: Trade) -> Int { trade.side.sign * (200 + 50 * trade.shares) }
 
-// No card is worth more than $15, so estimates stay far too small to overflow.
+// These bounds are in cents, and are only for proving that nothing overflows. No card is worth more
+// than $15, and no trade hints at as much. An estimate starts from the ticker's price, and adds at
+// most one piece of news for each turn.
+pub const largest_news = 15 * 100
+const highest_price = tape.opening_price * 100 + game.total_turns * largest_news
+pub const highest_estimate = highest_price + game.total_turns * largest_news
+
 pub spec fn are_at_most(estimates: Estimates, limit: Int) -> Bool {
   every cents in estimates { 0 <= cents <= limit }
 }
@@ -57,12 +63,12 @@ pub fn estimate(evidence: Evidence) -> Estimates {
   proved require evidence.is_in_range()
 
   claim never panics
-  claim are_at_most(result, 125_000)
+  claim are_at_most(result, highest_estimate)
 
   var cents: Estimates = [0; 3]
   for index, price in evidence.prices { cents[index] = price * 100 }
   for position in evidence.printed..evidence.turns.size {
-    invariant are_at_most(cents, 65_000 + 1500 * position)
+    invariant are_at_most(cents, highest_price + largest_news * position)
 
     if evidence.cards[position] is some(card) {
       add_news(edit cents, card.company, card.change * 100)
@@ -76,7 +82,7 @@ pub fn estimate(evidence: Evidence) -> Estimates {
 }
 
 pub fn add_news(edit cents: Estimates, company: Company, change: Int) {
-  proved require are_at_most(cents, 125_000) and -1500 <= change <= 1500
+  proved require are_at_most(cents, highest_estimate) and -largest_news <= change <= largest_news
 
   cents[Int(company)] = max(cents[Int(company)] + change, tape.lowest_price * 100)
 }

@@ -1,6 +1,6 @@
 // How a computer broker chooses a move, from nothing but their own seat.
 import random { Rng }
-import ./estimate { Estimates }
+import ./estimate { Estimates, highest_estimate }
 import ./game { Game, HandSlot, Move }
 import ./market { Broker, Lot, Side, Trade }
 import ./news { Company }
@@ -21,6 +21,16 @@ table temperament(broker: Broker) -> Temperament {
   :finn => Temperament { bluff_percent: 60, least_gain: 1000, most_peeks: 2 }
   :you  => Temperament { bluff_percent: 25, least_gain: 1200, most_peeks: 2 }
 }
+
+// A broker is low on money with less spare cash than this many dollars. They then give up this many
+// cents a share to have some ready for the next tip.
+const low_spare_cash = 250
+const premium_when_low = 150
+
+// These bounds are in cents, and are only for proving that nothing overflows. Choosing a card adds
+// its news to an estimate. A trade then gains or loses at most that and the premium on each share.
+const highest_with_card = highest_estimate + estimate.largest_news
+const largest_gain = market.largest_lot * (highest_with_card + premium_when_low)
 
 // All the luck that goes into one move.
 pub type Roll = Int where 0 <= it < 100
@@ -82,17 +92,17 @@ fn is_against_own_card(seat: Seat, trade: Trade) -> Bool {
 
 // With `is_straight`, it's the best of the trades that aren't against the card just planted.
 fn best_plan(seat: Seat, estimates: Estimates, is_straight: Bool = false) -> Plan? {
-  proved require seat.is_in_range() and estimate.are_at_most(estimates, 126_500)
+  proved require seat.is_in_range() and estimate.are_at_most(estimates, highest_with_card)
 
   claim never panics
-  claim if result is some(plan) { -2_000_000 <= plan.gain <= 2_000_000 }
+  claim if result is some(plan) { -largest_gain <= plan.gain <= largest_gain }
   claim if result is some(plan) { can_settle(seat, plan.trade) }
   claim if is_straight and result is some(plan) { not is_against_own_card(seat, plan.trade) }
 
   var plans = List<Plan>()
   for trade in trades_to_weigh(seat) {
     invariant every plan in plans {
-      -2_000_000 <= plan.gain <= 2_000_000 and can_settle(seat, plan.trade)
+      -largest_gain <= plan.gain <= largest_gain and can_settle(seat, plan.trade)
     }
 
     if is_straight and is_against_own_card(seat, trade) { continue }
@@ -128,15 +138,15 @@ fn trades_to_weigh(seat: Seat) -> List<Trade> {
   trades
 }
 
-// Cents a share that a broker gives up to have spare cash ready for the next tip.
+// Cents a share that this broker would give up now for spare cash.
 fn cash_premium(seat: Seat) -> Int {
   proved require seat.is_in_range()
 
   claim never panics
-  claim 0 <= result <= 150
+  claim 0 <= result <= premium_when_low
 
-  is_low = seat.spare_cash() < 250
-  if is_low and not is_last_round(seat) { 150 } else { 0 }
+  is_low = seat.spare_cash() < low_spare_cash
+  if is_low and not is_last_round(seat) { premium_when_low } else { 0 }
 }
 
 // Whether the broker has no later turn.
@@ -145,7 +155,7 @@ fn is_last_round(seat: Seat) -> Bool {
 }
 
 fn best_slot(seat: Seat, estimates: Estimates) -> HandSlot {
-  proved require seat.is_in_range() and estimate.are_at_most(estimates, 125_000)
+  proved require seat.is_in_range() and estimate.are_at_most(estimates, highest_estimate)
 
   var best: HandSlot = 0
   for slot in 1..3 {
@@ -157,7 +167,7 @@ fn best_slot(seat: Seat, estimates: Estimates) -> HandSlot {
 
 // The cents that planting a card gains on the average rival, counting the trade that can follow it.
 fn card_value(seat: Seat, estimates: Estimates, slot: HandSlot) -> Int {
-  proved require seat.is_in_range() and estimate.are_at_most(estimates, 125_000)
+  proved require seat.is_in_range() and estimate.are_at_most(estimates, highest_estimate)
 
   card = seat.hand[slot] else panic("a hand is full until a card is planted")
   own = seat.market.holding(seat.evidence.broker, card.company)
@@ -186,7 +196,11 @@ fn worth_a_peek(seat: Seat) -> Size? {
 
   evidence = seat.evidence
   if is_last_round(seat) or seat.spare_cash() < game.peek_fee { return none }
-  oldest_useful = evidence.turns.size + 3 - game.delay_after(evidence.turns)
+
+  // Each of the others plants one more card before that turn. If the delay stays as it is, just
+  // that many of the newest will be face down.
+  cards_by_next_turn = evidence.turns.size + game.turns_per_round - 1
+  oldest_useful = cards_by_next_turn - game.delay_after(evidence.turns)
   position = try evidence.rival_positions().first_where(at => evidence.cards[at] is none)
   if position >= oldest_useful { position } else { none }
 }
