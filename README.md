@@ -132,6 +132,7 @@ src/helpers/.
 | `main`, `view` | These take over the terminal, choose the page and pace the rivals. |
 | `keyboard` | It says what each key does on each screen. |
 | `floor`, `past_news`, `chart`, `rules_page`, `too_small` | Each draws a whole page, with helpers from `look`. The floor's prompts are worded in `prompts`, and the chart's facts come from `history`. |
+| `lemmas` | It has the proofs that play several moves. Every other claim is beside its code. |
 
 test/run.stet plays a whole game in the built program. SPEC.md is the owner's brief, and NOTES.md has
 the rules that must always hold, and the finer ones that this page leaves out.

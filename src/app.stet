@@ -346,33 +346,3 @@ fn App.play(edit self, move: Move) {
 
   if move is not :peek(_) { @prompt = next_prompt(@game) }
 }
-
-// **Keys keep secrets.** The prompt and the notice that follow a key don't depend on a hidden card.
-// Nothing calls this lemma, which isn't a `proof fn` because those can't edit.
-pub fn keys_keep_secrets(take a: App, take b: App, key: Char) -> Bool {
-  proved require differ_only_in_secrets(a, b) and a.game.phase != :closed
-
-  claim result
-
-  proof seat.hidden_cards_leave_no_trace(a.game, b.game, :you)
-  a.press(key)
-  b.press(key)
-  a.prompt == b.prompt and a.notice == b.notice
-}
-
-// **As if planted in the first place.** A card that's taken back leaves no trace in the game, the
-// prompt or the rivals' dice.
-pub fn taking_back_leaves_no_trace(start: App, slip: Char, choice: Char) -> ProofOnly<Bool> {
-  proved require start.prompt == :card and slip is '1'..='3' and choice is '1'..='3'
-
-  claim result
-
-  var mended = copy start
-  mended.press(slip)
-  mended.press('u')
-  mended.press(choice)
-
-  var direct = copy start
-  direct.press(choice)
-  proof_only(identical(mended, direct))
-}

@@ -422,19 +422,6 @@ pub fn Game.take_back(edit self) {
   @phase = :planting
 }
 
-// **Every card goes back.** The tape, the hands and the deck are as they were before planting.
-// Nothing calls this lemma, which isn't a `proof fn` because those can't edit.
-pub fn taking_back_restores_the_cards(before: Game, slot: HandSlot) -> Bool {
-  proved require before.to_move() == :you and before.allows(:plant(slot))
-
-  claim succeeds and result
-
-  var after = copy before
-  after.play(:plant(slot))
-  after.take_back()
-  after.tape == before.tape and after.hands == before.hands and after.deck == before.deck
-}
-
 fn Game.peek(edit self, position: Size) {
   require @phase == :dealing
 

@@ -129,20 +129,6 @@ pub proof fn hidden_cards_leave_no_trace(a: Game, b: Game, broker: Broker) {
   claim Seat.of(a, broker) == Seat.of(b, broker)
 }
 
-// **No look at the deck.** Two games that differ only in the deck and the rivals' hands still do
-// after any move that leaves it the player's turn, and so they look the same. Nothing calls this
-// lemma, which isn't a `proof fn` because those can't edit.
-pub fn moves_keep_the_deck_secret(take a: Game, take b: Game, move: Move) -> ProofOnly<Bool> {
-  proved require differ_only_in_secrets(a, b, :you) and a.tape == b.tape
-  proved require a.to_move() == :you and a.allows(move)
-
-  claim succeeds and result
-
-  a.play(move)
-  b.play(move)
-  proof_only(a.to_move() != :you or (differ_only_in_secrets(a, b, :you) and a.tape == b.tape))
-}
-
 // **What's new** starts with the first card that was still face down during the broker's last
 // finished turn.
 pub proof fn new_cards_follow_the_last_turn(state: Game, broker: Broker) {
