@@ -417,6 +417,15 @@ pub fn Game.take_back(edit self) {
   claim @market == old @market and @turns == (old @turns)[..(old self).finished_turns()]
   claim @tape.printed == old @tape.printed and @current_turn() == (old self).current_turn()
 
+  // The card goes from the end of the tape to the gap that it left, and no other card moves.
+  claim @tape.cards == (old @tape.cards)[..(old self).finished_turns()] and @deck == old @deck
+  claim every broker in 0..4 {
+    every slot: HandSlot {
+      was = (old @hands)[broker][slot]
+      @hands[broker][slot] == if was is none { (old @tape.cards).last() } else { was }
+    }
+  }
+
   fill_gap(edit @hands[Int(Broker.you)], @tape.remove_newest())
   @turns.truncate(@turns.size - 1)
   @phase = :planting

@@ -97,6 +97,12 @@ fn press_on_chart(edit state: App, key: Key) {
 }
 
 fn press_on_floor(edit state: App, key: Key) {
+  // This is `handle_key`'s claim about peeks, which is much quicker to prove here.
+  claim if old state.prompt == :peek and key is not :char('1'..='9') {
+    state.game.market == (old state.game).market
+      and state.game.turns.is_prefix_of((old state.game).turns)
+  }
+
   match key {
     :char('?') => state.pause = :rules(:basics)
     :char('t' | 'T') => state.pause = :news(0)

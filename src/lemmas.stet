@@ -51,7 +51,11 @@ pub fn taking_back_leaves_no_trace(start: App, slip: Char, choice: Char) -> Proo
 
   var mended = copy start
   mended.press(slip)
+  prove mended.prompt == :action and not game.ends_with_peek(mended.game.turns)
   mended.press('u')
+
+  // Saying this here keeps the proof quick.
+  prove identical(mended.game, start.game) and mended.prompt == :card
   mended.press(choice)
 
   var direct = copy start
