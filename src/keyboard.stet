@@ -2,6 +2,7 @@
 import extra/term_ui as ui
 import extra/tui { Key, Mods }
 import ./app { App, RulesPage }
+import ./game { Game }
 import ./past_news
 
 // `fits` says whether the terminal is large enough for the game. It returns false for a key that's
@@ -30,8 +31,7 @@ pub fn handle_key(edit state: App, key: Key, mods: Mods, fits: Bool) -> Bool {
   // **Only a card's number buys a peek.** No other key at that prompt changes an account or adds to
   // the record, so ending your peeking is free.
   claim if old state.prompt == :peek and key is not :char('1'..='9') {
-    state.game.market == (old state.game).market
-      and state.game.turns.is_prefix_of((old state.game).turns)
+    costs_nothing(old state.game, state.game)
   }
 
   // **Reading is free.** A key that opens past news, or is pressed there, changes only the pause.
@@ -59,6 +59,10 @@ pub fn handle_key(edit state: App, key: Key, mods: Mods, fits: Bool) -> Bool {
   }
 
   true
+}
+
+spec fn costs_nothing(before: Game, after: Game) -> Bool {
+  after.market == before.market and after.turns.is_prefix_of(before.turns)
 }
 
 // A game isn't saved, so one stray key shouldn't end it before the chart has shown its result.
@@ -99,8 +103,7 @@ fn press_on_chart(edit state: App, key: Key) {
 fn press_on_floor(edit state: App, key: Key) {
   // This is `handle_key`'s claim about peeks, which is much quicker to prove here.
   claim if old state.prompt == :peek and key is not :char('1'..='9') {
-    state.game.market == (old state.game).market
-      and state.game.turns.is_prefix_of((old state.game).turns)
+    costs_nothing(old state.game, state.game)
   }
 
   match key {
