@@ -77,23 +77,23 @@ The last line of the screen always lists the keys that you need next.
 `stet prove --thorough` checks the proofs, which cover every deal and every way to play it.
 `stet test --thorough --scripts` runs the tests, which try only some.
 
-**News counts once, in order.** It's proved that every price is the result of the printed cards, each
-applied once in the order that they were planted, and that the game closes only when all 40 have
-printed. The delay is five turns, plus one for every six shares traded in the last four, so until the
-bell a card stays face down through its planter's next turn. That the deck's 60 cards all differ is
-only tested.
+**News counts once, in order.** It's proved that every price is the result of the printed cards,
+each applied once in the order that they were planted, and that the game closes only when all 40
+have printed. The delay is five turns, plus one for every six shares traded in the last four, so
+until the bell a card stays face down through its planter's next turn. That the deck's 60 cards all
+differ is only tested.
 
 **Shares and money add up.** It's proved that each company always has 40 shares, and that only the
 broker to move gains or loses anything: the shares in their trade at the ticker's price, or the fee
-for a peek. A trade or a peek that's in order is refused only for lack of shares at the exchange,
-cash or spare cash. The refusal names the first of those that's lacking, and changes nothing. Only
-news can squeeze a broker, who may still plant, hold, sell what they hold and buy back what they can
-pay for. That the prompts offer all that the rules allow is only tested.
+for a peek. The only shortages that stop a move are of shares at the exchange, cash and spare cash.
+A refusal names the first of those that's lacking, and changes nothing. Only news can squeeze a
+broker, who may still plant, hold, sell what they hold and buy back what they can pay for. That the
+prompts offer all that the rules allow is only tested.
 
 **The computers play fair.** It's proved that a rival's move is legal, and depends only on one roll
-of the dice, their hand, what's public, and the cards that they played or peeked at. Vera never trades
-against the card that she has just planted. It's only tested that the dice carry no trace of the
-cards, and that the rivals play sensibly.
+of the dice, their hand, what's public, and the cards that they played or peeked at. Vera never
+trades against the card that she has just planted. It's only tested that the dice carry no trace of
+the cards, and that the rivals play sensibly.
 
 **The screen keeps secrets.** It's proved that until the tape has run out, nothing on the page
 depends on a card that's hidden from you, or on the card that you're about to draw. Nor does what
@@ -101,27 +101,30 @@ you're asked or told after a key on your turn. The page of past news depends on 
 and reading it changes nothing in the game. It's only tested that the pauses give nothing away, and
 that nothing but the page is drawn.
 
-**A key does what it says.** It's proved that a letter or a digit that reaches a prompt makes at most
-one move, and only the one that it stands for. Enter stops at zero, and ending your peeking is free.
-Taking a card back leaves no trace, and can't be done once you've paid for a peek or your turn has
-ended. While a game is under way, it quits only for a `q` that answers its question. `n` on the chart
-deals a game that's drawn at random from all million. It's only tested that each key reaches the right
-prompt or page, that the notices and the question are shown, and that `q` and Ctrl-C do quit.
+**A key does what it says.** It's proved that a letter or a digit that reaches a prompt makes at
+most one move, and only the one that it stands for. Enter stops at zero, and ending your peeking is
+free. Planting, pressing `u` and planting again gives the same game as planting your final choice at
+once, and a card stays on the tape once you've paid for a peek or your turn has ended. A game that's
+under way quits only for a `q` that answers its question, though Ctrl-C is left to the terminal
+library. `n` on the chart deals a game that's drawn at random from all million. It's only tested
+that each key reaches the right prompt or page, that `u` leaves no trace of a half-chosen trade,
+that nothing but `n` deals again, that the notices and the question are shown, and that `q` and
+Ctrl-C do quit.
 
 **The game ends, and its result is true.** It's proved that you can always finish a turn, and that
 skipping ahead always gets to your next turn or the bell, and then to the chart. The standings rank
-the brokers by their cash, plus what they hold and less what they owe at the closing prices, and equal
-scores share a place. The history behind the chart has every card, peek and price as it happened. The
-timer that paces the rivals, and pausing it, are only tested.
+the brokers by their cash, plus what they hold and less what they owe at the closing prices, and
+equal scores share a place. The history behind the chart has every card, peek and price as it
+happened. The timer that paces the rivals, and pausing it, are only tested.
 
-**Drawing is only tested.** It's proved that the right arrow is chosen for each price, and which cards
-count as new, but not that they or any other figures and marks are put in the right places, or that
-drawing never panics. Reading the terminal, resizing and signals are only tested too.
+**Drawing is only tested.** It's proved that the right arrow is chosen for each price, and which
+cards count as new, but not that they or any other figures and marks are put in the right places, or
+that drawing never panics. Reading the terminal, resizing and signals are only tested too.
 
 ## Where things are
-The program is in src/, and each module's tests are in the .tests file beside it. The tests in
-src/features/ press keys and read the screen, with a file for each feature. What the tests share is in
-src/helpers/.
+The program is in src/, where a .tests file tests the module of the same name. The tests in
+src/features/ press keys and read the screen, with a file for each feature. What the tests share is
+in src/helpers/.
 
 | Files | What they have |
 |-|-|
